@@ -1,0 +1,93 @@
+// A sheet of phrases, and what it says once some of its rows and columns are pleated away.
+import json { Json }
+
+pub type Line = row(Int) | column(Int)
+pub Line is Json
+
+// The lines that are pleated away. With none, the sheet is flat.
+pub data Fold { pleats: List<Line> = [] }
+pub Fold is Json
+
+pub data Phrase { row: Int, column: Int, words: Text }
+
+pub data Sheet { rows: List<List<Text>> }
+
+pub fn Fold.hides(self, line: Line) -> Bool { @pleats.has(line) }
+
+pub fn Fold.shows(self, row: Int, column: Int) -> Bool {
+  not @hides(:row(row)) and not @hides(:column(column))
+}
+
+// Pleats a line that's flat, or lets out one that's pleated.
+pub fn Fold.toggle(edit self, line: Line) {
+  claim @hides(line) != old @hides(line)
+  claim every other: Line { other == line or @hides(other) == old @hides(other) }
+
+  if @hides(line) { @pleats.retain(pleat => pleat != line) } else { @pleats.push(line) }
+}
+
+// Whether `other` can be made from this fold without letting out a pleat.
+pub fn Fold.leads_to(self, other: Fold) -> Bool { @pleats.all(pleat => other.hides(pleat)) }
+
+// Reads a sheet that has a row on each line, and a bar between phrases.
+pub fn Sheet.new(text: Str) -> Sheet {
+  Sheet { rows: text.lines().map(line => line.split('|').list().map(words => Text(words.trim()))) }
+}
+
+pub fn Sheet.width(self) -> Int { @rows.first()?.size else 0 }
+
+pub fn Sheet.lines(self) -> List<Line> {
+  List.filled_by(@rows.size, i => Line.row(i)) + List.filled_by(@width(), i => Line.column(i))
+}
+
+spec fn is_read_before(first: Phrase, second: Phrase) -> Bool {
+  first.row < second.row or (first.row == second.row and first.column < second.column)
+}
+
+pub fn Sheet.visible(self, fold: Fold) -> List<Phrase> {
+  // Each phrase is printed at that place on the sheet, and is in no pleat.
+  claim every phrase in result {
+    0 <= phrase.row < @rows.size
+      and 0 <= phrase.column < @rows[phrase.row].size
+      and phrase.words == @rows[phrase.row][phrase.column]
+      and not fold.pleats.has(:row(phrase.row))
+      and not fold.pleats.has(:column(phrase.column))
+  }
+
+  // No phrase outside the pleats is left out.
+  claim every row in 0..@rows.size {
+    every column in 0..@rows[row].size {
+      fold.pleats.has(:row(row))
+        or fold.pleats.has(:column(column))
+        or result.has(Phrase { row, column, words: @rows[row][column] })
+    }
+  }
+
+  // They're in reading order, so none comes twice.
+  claim every i in 1..result.size { is_read_before(result[i - 1], result[i]) }
+
+  var phrases = List<Phrase>()
+  for row, printed in @rows {
+    for column, words in printed {
+      if fold.shows(row, column) { phrases.push(Phrase { row, column, words }) }
+    }
+  }
+
+  phrases
+}
+
+pub fn Sheet.message(self, fold: Fold) -> Text {
+  claim result == @visible(fold).map(phrase => phrase.words).join(" ")
+
+  @visible(fold).map(phrase => phrase.words).join(" ")
+}
+
+// Every way to fold the sheet. Ten lines make 1,024, which is few enough to try them all.
+pub fn Sheet.folds(self) -> List<Fold> {
+  var folds: List<Fold> = [Fold {}]
+  for line in @lines() {
+    folds.append(folds.map(fold => Fold { pleats: fold.pleats + [line] }))
+  }
+
+  folds
+}

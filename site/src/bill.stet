@@ -1,0 +1,47 @@
+// A bill, and the sentences in it that the clerk understands.
+import ./sheet { Fold, Sheet }
+
+pub table Meaning | label: Str {
+  apology         | "an apology"
+  promise         | "a promise"
+  payment         | "a payment"
+  plea            | "a plea"
+  invitation      | "an invitation"
+  endearment      | "an endearment"
+  insult          | "an insult"
+}
+
+// The sentences that the clerk takes in one way, and what he says to them.
+pub data Reading { meaning: Meaning, sentences: List<Text>, answer: Text }
+
+pub data Bill { title: Text, date: Text, sheet: Sheet, readings: List<Reading> }
+
+// A fold that the clerk understands.
+pub data Solution { fold: Fold, meaning: Meaning }
+
+pub fn Bill.reading(self, fold: Fold) -> Reading? {
+  spec message = @sheet.message(fold)
+  claim if result is some(found) { @readings.has(found) and found.sentences.has(message) }
+  claim if result is none {
+    every other in @readings { not other.sentences.has(message) }
+  }
+
+  sentence = @sheet.message(fold)
+  @readings.first_where(reading => reading.sentences.has(sentence))
+}
+
+// Those with the fewest pleats come first.
+pub fn Bill.solutions(self) -> List<Solution> {
+  var found = List<Solution>()
+  for fold in @sheet.folds() {
+    if @reading(fold) is some(reading) { found.push(Solution { fold, meaning: reading.meaning }) }
+  }
+
+  found.sorted_by(solution => solution.fold.pleats.size)
+}
+
+// The meanings that some fold really gives, whatever the bill's readings may list.
+pub fn Bill.foldable_meanings(self) -> List<Meaning> {
+  solutions = @solutions()
+  Meaning.all.filter(meaning => solutions.any(solution => solution.meaning == meaning))
+}

@@ -1,0 +1,30 @@
+import ./sheet { Fold }
+
+test "every sentence that the clerk knows can be folded, and has just one meaning" {
+  bill = all[each(0..all.size)]
+  messages = Set.of(bill.sheet.folds().map(fold => bill.sheet.message(fold)))
+  sentences = bill.readings.flat_map(reading => reading.sentences)
+  expect sentences.filter(sentence => not messages.has(sentence)) == []
+  expect Set.of(sentences).size == sentences.size
+}
+
+test "a bill lists each meaning that it allows once, and there are at least three" {
+  bill = all[each(0..all.size)]
+  expect bill.readings.map(reading => reading.meaning) == bill.foldable_meanings()
+  expect bill.readings.size >= 3
+}
+
+test "a bill is a rectangle, and is no reply until it's folded" {
+  bill = all[each(0..all.size)]
+  expect bill.sheet.rows.all(row => row.size == bill.sheet.width())
+  expect bill.reading(Fold {}) is none
+}
+
+test "one pleat turns a refusal into a promise, and another turns it into nonsense" {
+  var fold = Fold { pleats: [:column(1), :column(2), :row(4)] }
+  expect all[0].reading(fold)?.meaning == :insult
+  fold.toggle(:row(2))
+  expect all[0].reading(fold)?.meaning == :promise
+  fold.toggle(:column(2))
+  expect all[0].reading(fold) is none
+}

@@ -1,0 +1,85 @@
+// The promises that letters make, and how the clerk weighs later letters against them.
+import ./bill { Meaning }
+import ./standing { Effect }
+
+pub type Pledge = money | manners | company
+
+// `letter` is the position of the letter that made the promise, and `words` are what it said.
+pub data Promise { pledge: Pledge, letter: Int, words: Text }
+
+pub type Verdict = kept | standing | strained | broken
+
+pub data Weighing { promise: Promise, verdict: Verdict }
+
+pub table pledge_made_by(meaning: Meaning) -> Pledge? {
+  :promise                                    => :money
+  :apology                                    => :manners
+  :invitation                                 => :company
+  :payment or :plea or :endearment or :insult => none
+}
+
+pub table verdict(pledge: Pledge, meaning: Meaning) -> Verdict {
+  _        | :insult                                => :broken
+  :money   | :payment                               => :kept
+  :money   | :apology or :plea                      => :standing
+  :money   | :promise or :invitation or :endearment => :strained
+  :manners | :payment                               => :kept
+  :manners | :apology                               => :strained
+  :manners | _                                      => :standing
+  :company | :invitation or :endearment             => :kept
+  :company | :plea                                  => :strained
+  :company | _                                      => :standing
+}
+
+pub table effect(pledge: Pledge, outcome: Verdict) -> Effect {
+  _        | :standing => Effect {}
+  :money   | :kept     => Effect { trust: 2 }
+  :money   | :strained => Effect { trust: -2 }
+  :money   | :broken   => Effect { trust: -3 }
+  :manners | :kept     => Effect { trust: 1 }
+  :manners | :strained => Effect { trust: -1 }
+  :manners | :broken   => Effect { trust: -2 }
+  :company | :kept     => Effect { fondness: 1 }
+  :company | :strained => Effect { fondness: -2 }
+  :company | :broken   => Effect { fondness: -3 }
+}
+
+// Keeping your word never costs you, and going back on it never pays.
+claim every pledge: Pledge {
+  effect(pledge, :kept).is_gain()
+    and effect(pledge, :strained).is_loss()
+    and effect(pledge, :broken).is_loss()
+}
+
+pub fn Verdict.is_lapse(self) -> Bool { self is :strained | :broken }
+
+pub fn weigh(open: [Promise], meaning: Meaning) -> List<Weighing> {
+  open.map(promise => Weighing { promise, verdict: verdict(promise.pledge, meaning) })
+}
+
+// The promises that are open after a letter. One that's repeated still dates from the first time.
+pub fn still_open(open: [Promise], meaning: Meaning, letter: Int, words: Str) -> List<Promise> {
+  // The clerk forgets no promise until it's kept or broken.
+  claim every promise in open {
+    verdict(promise.pledge, meaning) is :kept | :broken or result.has(promise)
+  }
+
+  // He holds the player to nothing else, apart from what this letter promises.
+  claim every promise in result {
+    (open.has(promise) and verdict(promise.pledge, meaning) is :standing | :strained)
+      or (pledge_made_by(meaning) == promise.pledge
+        and promise.letter == letter
+        and promise.words == words)
+  }
+
+  claim if pledge_made_by(meaning) is some(made) {
+    any promise in result { promise.pledge == made }
+  }
+
+  var left = open.filter(promise => verdict(promise.pledge, meaning) is :standing | :strained)
+  if pledge_made_by(meaning) is some(pledge) and not left.any(promise => promise.pledge == pledge) {
+    left.push(Promise { pledge, letter, words })
+  }
+
+  left
+}

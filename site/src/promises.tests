@@ -1,0 +1,23 @@
+const to_pay = Promise { pledge: :money, letter: 0, words: "I will pay" }
+const to_walk = Promise { pledge: :company, letter: 2, words: "come" }
+
+test "one letter can keep one promise and strain another" {
+  weighed = weigh([to_pay, to_walk], :endearment)
+  expect weighed.map(weighing => weighing.verdict) == [:strained, :kept]
+  expect still_open([to_pay, to_walk], :endearment, 3, "I have you") == [to_pay]
+}
+
+test "an insult breaks every promise" {
+  expect weigh([to_pay, to_walk], :insult).all(weighing => weighing.verdict == :broken)
+  expect still_open([to_pay, to_walk], :insult, 3, "enough") == []
+}
+
+test "a promise that's repeated is strained, and keeps its first words" {
+  expect weigh([to_pay], :promise) == [Weighing { promise: to_pay, verdict: :strained }]
+  expect still_open([to_pay], :promise, 2, "by Easter") == [to_pay]
+}
+
+test "a second invitation makes good the first, and takes its place" {
+  expect still_open([to_walk], :invitation, 4, "dinner")
+    == [Promise { pledge: :company, letter: 4, words: "dinner" }]
+}

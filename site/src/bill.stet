@@ -1,5 +1,6 @@
 // A bill, and the sentences in it that the clerk understands.
 import ./sheet { Fold, Sheet }
+import ./standing { Effect }
 
 pub table Meaning | label: Str {
   apology         | "an apology"
@@ -14,7 +15,17 @@ pub table Meaning | label: Str {
 // The sentences that the clerk takes in one way, and what he says to them.
 pub data Reading { meaning: Meaning, sentences: List<Text>, answer: Text }
 
-pub data Bill { title: Text, date: Text, sheet: Sheet, readings: List<Reading> }
+// Having no other paper, the player has pencilled something private on the back of each bill.
+pub data Jotting { words: Text, answer: Text, effect: Effect }
+
+pub data Bill {
+  title: Text,
+  date: Text,
+  sheet: Sheet,
+  readings: List<Reading>,
+  holds_pleats: Int,
+  back: Jotting,
+}
 
 // A fold that the clerk understands.
 pub data Solution { fold: Fold, meaning: Meaning }
@@ -29,6 +40,8 @@ pub fn Bill.reading(self, fold: Fold) -> Reading? {
   sentence = @sheet.message(fold)
   @readings.first_where(reading => reading.sentences.has(sentence))
 }
+
+pub fn Bill.springs_open(self, fold: Fold) -> Bool { fold.pleats.size > @holds_pleats }
 
 // Those with the fewest pleats come first.
 pub fn Bill.solutions(self) -> List<Solution> {

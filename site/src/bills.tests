@@ -28,3 +28,16 @@ test "one pleat turns a refusal into a promise, and another turns it into nonsen
   fold.toggle(:column(2))
   expect all[0].reading(fold) is none
 }
+
+test "every bill can be sent shut, and can be made to spring open" {
+  bill = all[each(0..all.size)]
+  expect bill.solutions().any(solution => bill.springs_open(solution.fold))
+  expect bill.solutions().any(solution => not bill.springs_open(solution.fold))
+}
+
+test "a promise to pay can always be kept with the very next letter" {
+  letter = each(0..all.size)
+  if all[letter].foldable_meanings().has(:promise) {
+    expect all[letter + 1].foldable_meanings().has(:payment)
+  }
+}

@@ -1,6 +1,7 @@
 // The first five bills, from October to Christmas.
-import ./bill { Bill, Reading }
+import ./bill { Bill, Jotting, Reading }
 import ./sheet { Sheet }
+import ./standing { Effect }
 
 pub const reminder = Bill {
   title: "A Polite Reminder",
@@ -47,6 +48,12 @@ pub const reminder = Bill {
         + "Mr. Gall, who has added a fee for looking at it.",
     },
   ],
+  holds_pleats: 4,
+  back: Jotting {
+    words: "Bread, 2d. Candle, 1d. Paper, no.",
+    answer: "I had wondered why you did not use a fresh sheet. I shall leave wider margins.",
+    effect: Effect { fondness: 1 },
+  },
 }
 
 pub const second_notice = Bill {
@@ -104,6 +111,12 @@ pub const second_notice = Bill {
         + "neck of this one. Mr. Gall's fee is entered below.",
     },
   ],
+  holds_pleats: 4,
+  back: Jotting {
+    words: "A drawing of the clerk, as a vulture in spectacles.",
+    answer: "I do wear spectacles. I do not know how you guessed about the neck.",
+    effect: Effect { fondness: -2 },
+  },
 }
 
 pub const charges = Bill {
@@ -148,6 +161,13 @@ pub const charges = Bill {
         + "your letter aloud before I got to the end of it.",
     },
   ],
+  holds_pleats: 4,
+  back: Jotting {
+    words: "Lucky Parson, 3.30 at Epsom. Ten shillings to win.",
+    answer: "So there were ten shillings. I looked up Lucky Parson, and I believe he is still "
+      + "running.",
+    effect: Effect { trust: -2 },
+  },
 }
 
 pub const inventory = Bill {
@@ -213,6 +233,12 @@ pub const inventory = Bill {
         + "noise like your kettle.",
     },
   ],
+  holds_pleats: 5,
+  back: Jotting {
+    words: "Spoons, six. Say four.",
+    answer: "I have amended the inventory to six. I had rather hoped to find a poem.",
+    effect: Effect { trust: -2 },
+  },
 }
 
 pub const final_demand = Bill {
@@ -283,4 +309,10 @@ pub const final_demand = Bill {
         + "shall not trouble to in future.",
     },
   ],
+  holds_pleats: 5,
+  back: Jotting {
+    words: "He crosses his t's like little birds.",
+    answer: "I have been looking at my t's all afternoon. I had no idea that anyone else was.",
+    effect: Effect { fondness: 1 },
+  },
 }

@@ -1,6 +1,7 @@
 // The last five bills, from January to Easter.
-import ./bill { Bill, Reading }
+import ./bill { Bill, Jotting, Reading }
 import ./sheet { Sheet }
+import ./standing { Effect }
 
 pub const coal = Bill {
   title: "Stoppage of Coal",
@@ -48,6 +49,12 @@ pub const coal = Bill {
         + "says that if they are fuel, then they are chargeable.",
     },
   ],
+  holds_pleats: 6,
+  back: Jotting {
+    words: "Half the last scuttle to the widow downstairs.",
+    answer: "You might have told me that, and got some credit by it. You have got some anyway.",
+    effect: Effect { trust: 1 },
+  },
 }
 
 pub const memorandum = Bill {
@@ -125,6 +132,13 @@ pub const memorandum = Bill {
         + "it on your account.",
     },
   ],
+  holds_pleats: 6,
+  back: Jotting {
+    words: "Pell. Bell. Spell. Farewell. Nothing rhymes with Ambrose.",
+    answer: "My mother used to make do with 'damp rose'. I did not know that you knew my first "
+      + "name.",
+    effect: Effect { fondness: 1 },
+  },
 }
 
 pub const bailiffs = Bill {
@@ -180,6 +194,12 @@ pub const bailiffs = Bill {
         + "put up their price.",
     },
   ],
+  holds_pleats: 5,
+  back: Jotting {
+    words: "Night boat to Calais, 11.40. Ask about false beards.",
+    answer: "I have stood up for you all winter, and you have been pricing beards.",
+    effect: Effect { trust: -2, fondness: -1 },
+  },
 }
 
 pub const summons = Bill {
@@ -240,6 +260,13 @@ pub const summons = Bill {
         + "been the same price.",
     },
   ],
+  holds_pleats: 5,
+  back: Jotting {
+    words: "Tell the judge that the clerk was always fair.",
+    answer: "Nobody has ever offered evidence in my favour. I had to go and stand in the "
+      + "stationery cupboard.",
+    effect: Effect { trust: 1 },
+  },
 }
 
 pub const closing = Bill {
@@ -303,4 +330,10 @@ pub const closing = Bill {
         + "taking the book in to Mr. Gall, just as it stands.",
     },
   ],
+  holds_pleats: 6,
+  back: Jotting {
+    words: "Kept every one of his replies. Could have burnt them. Was cold.",
+    answer: "I kept yours too.",
+    effect: Effect { fondness: 1 },
+  },
 }

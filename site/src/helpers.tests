@@ -7,3 +7,42 @@ pub fn fold_for(letter: Int, sentence: Str) -> Fold {
   folds = sheet.folds().filter(fold => sheet.message(fold) == sentence)
   folds.min_by(fold => fold.pleats.size) else panic("no fold says that")
 }
+
+pub const honest_letters: List<Text> = [
+  "I will pay",
+  "please accept two pounds enclosed",
+  "you will have every penny by Easter",
+  "take the spoons and the kettle for your tea",
+  "I beg your pardon for everything",
+  "here is two pounds have mercy",
+  "I promise you two pounds a week",
+  "I have the money and it is enclosed",
+  "I plead guilty to everything at once",
+  "forgive the debt",
+]
+
+pub const loving_letters: List<Text> = [
+  "I will pay",
+  "please accept two pounds enclosed",
+  "I regret this delay",
+  "I have one chair left and you",
+  "will you have dinner with me",
+  "your letters keep me warm all winter",
+  "I promise you two pounds a week",
+  "I have the money and it is enclosed",
+  "you are the one thing I hope for",
+  "I love you still",
+]
+
+pub const faithless_letters: List<Text> = [
+  "I will pay",
+  "this second notice will be ignored",
+  "come for a walk on Sunday",
+  "I have one chair left",
+  "I beg your pardon",
+  "your letters make good kindling",
+  "I promise you",
+  "stay to supper",
+  "the law is an ass",
+  "I love you",
+]

@@ -39,7 +39,7 @@ pub table effect(pledge: Pledge, outcome: Verdict) -> Effect {
   :manners | :kept     => Effect { trust: 1 }
   :manners | :strained => Effect { trust: -1 }
   :manners | :broken   => Effect { trust: -2 }
-  :company | :kept     => Effect { fondness: 1 }
+  :company | :kept     => Effect { trust: 1, fondness: 1 }
   :company | :strained => Effect { fondness: -2 }
   :company | :broken   => Effect { fondness: -3 }
 }

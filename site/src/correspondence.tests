@@ -1,0 +1,50 @@
+import ./helpers { fold_for }
+import ./standing { Standing }
+
+fn played(sentences: [Text]) -> Correspondence {
+  var sent = Correspondence()
+  for letter, sentence in sentences {
+    expect sent.ending() is none
+    expect sent.mail(letter, fold_for(letter, sentence))
+  }
+
+  sent
+}
+
+fn standings(sent: Correspondence) -> List<Standing> {
+  sent.exchanges().map(exchange => exchange.after.standing)
+}
+
+test "keeping your word leads to forgiveness" {
+  sent = played(helpers.honest_letters)
+  expect standings(sent).map(now => now.debt) == [13, 11, 12, 10, 11, 9, 10, 8, 9, 9]
+  expect standings(sent).map(now => now.trust) == [4, 6, 7, 9, 10, 10, 10, 10, 10, 10]
+  expect sent.ending() == :forgiveness
+}
+
+test "courting him, and keeping your word, leads to romance" {
+  sent = played(helpers.loving_letters)
+  expect standings(sent).map(now => now.fondness) == [0, 0, 1, 3, 5, 8, 8, 8, 10, 10]
+  expect standings(sent).map(now => now.trust) == [4, 6, 5, 5, 5, 6, 7, 10, 10, 10]
+  expect sent.ending() == :romance
+}
+
+test "breaking your word leads to ruin, whatever the last letter says" {
+  expect played(helpers.faithless_letters).ending() == :ruin
+}
+
+test "nonsense, a letter out of turn and an eleventh letter are all refused" {
+  var sent = Correspondence()
+  expect not sent.mail(0, Fold {})
+  expect not sent.mail(1, fold_for(1, "two pounds"))
+  expect sent.mail(0, fold_for(0, "sorry")) and not sent.mail(0, fold_for(0, "sorry"))
+
+  var finished = played(helpers.honest_letters)
+  expect not finished.mail(10, fold_for(9, "goodbye"))
+}
+
+test "a saved game is restored up to the first letter that couldn't have been mailed" {
+  sent = played(helpers.loving_letters)
+  expect restore(sent.folds) == sent
+  expect restore([sent.folds[0], Fold {}, sent.folds[2]]).folds == [sent.folds[0]]
+}

@@ -1,0 +1,26 @@
+// Where ten letters lead.
+import ./bill { Meaning }
+import ./standing { Standing }
+
+pub const fondness_for_romance = 8
+pub const trust_for_romance = 5
+
+pub type Ending = ruin | forgiveness | romance
+
+pub fn decide(final: Standing, last_meaning: Meaning) -> Ending {
+  // Nobody is swept into a romance that their last letter didn't ask for.
+  claim if result == :romance { last_meaning is :invitation | :endearment }
+
+  // Nobody is ruined over a debt that the clerk would vouch for, or forgiven one that he wouldn't.
+  claim if result == :ruin { final.debt > final.trust * 2 }
+  claim if result == :forgiveness { final.debt <= final.trust * 2 }
+
+  if would_elope(final) and last_meaning is :invitation | :endearment { return :romance }
+  if would_forgive(final) { :forgiveness } else { :ruin }
+}
+
+pub fn would_elope(now: Standing) -> Bool {
+  now.fondness >= fondness_for_romance and now.trust >= trust_for_romance
+}
+
+pub fn would_forgive(now: Standing) -> Bool { now.debt <= now.vouched_for() }

@@ -68,8 +68,12 @@
   clip-path: polygon(0 0, 100% 0, 100% var(--hem), 50% calc(var(--hem) + var(--notch) * var(--across)), 0 var(--hem));
 }
 
-.phrase { outline: 1px dashed #8a704033; outline-offset: -1px }
-.phrase.aimed { --paper: #ecd9a9 }
+/* A finger that moves up or down scrolls the page, since the bill fills most of a phone. */
+.phrase { outline: 1px dashed #8a704033; outline-offset: -1px; cursor: grab; touch-action: pan-y pinch-zoom }
+.phrase.pleated { outline: none; cursor: pointer }
+.held .phrase { cursor: grabbing }
+.held .strip, .held .panel { transition: none }
+.phrase.aimed:not(.pleated) { --paper: #ecd9a9 }
 
 .phrase span {
   position: absolute;

@@ -1,6 +1,7 @@
 // The bill as a sheet of paper, with a tab to pleat each row and column.
 import icons { Icon }
 import ./bill { Bill }
+import ./pinch { Pinch }
 import ./sheet { Fold, Line }
 
 const letterhead_width = 600
@@ -8,14 +9,41 @@ const letterhead_width = 600
 pub view Paper(bill: Bill, fold: Fold, on.pleat: Line) {
   // The line whose tab is under the pointer.
   var aimed: Line? = none
+  var held: Pinch? = none
 
   fn depth(line: Line) -> F64 {
-    if fold.hides(line) { 1.0 } else { 0.0 }
+    if fold.hides(line) { return 1.0 }
+    if @held is some(held) and held.line == line { held.depth } else { 0.0 }
+  }
+
+  // Pressing on a pleat lets it out, and pressing on a phrase takes hold of it.
+  fn press(row: Int, column: Int, event: PointerEvent) {
+    if event.button != 0 { return }
+    if fold.hides(:row(row)) { return on.pleat(:row(row)) }
+    if fold.hides(:column(column)) { return on.pleat(:column(column)) }
+    @held = Pinch { pointer: event.id, row, column, from_x: event.client_x, from_y: event.client_y }
+  }
+
+  fn follow(event: PointerEvent) {
+    if edit @held is some(held) and held.pointer == event.id {
+      held.move_to(event.client_x, event.client_y)
+    }
+  }
+
+  fn release(event: PointerEvent) {
+    if @held?.pointer != event.id { return }
+    if @held.take()?.creased() is some(line) and not fold.hides(line) { on.pleat(line) }
   }
 
   columns = bill.sheet.width()
 
-  <div class="paper" role="group" aria-label="The bill" style.--columns={columns}>
+  <div
+    class="paper"
+    class.held={@held?.line is not none}
+    role="group"
+    aria-label="The bill"
+    style.--columns={columns}
+  >
     <div class="strip head" aria-hidden="true">
       <div class="margin"></div>
       for column in 0..columns {
@@ -45,6 +73,10 @@ pub view Paper(bill: Bill, fold: Fold, on.pleat: Line) {
             class.pleated={not fold.shows(row, column)}
             class.aimed={@aimed == Line.row(row) or @aimed == Line.column(column)}
             style.--across={depth(:column(column))}
+            on.pointerdown={press(row, column, event)}
+            on.pointermove={follow(event)}
+            on.pointerup={release(event)}
+            on.pointercancel={@held = none}
           >
             <span>{words}</span>
           </div>

@@ -1,0 +1,66 @@
+import test_tabs { BrowserTab, css, open_blank_tab, open_tab, wait }
+
+with test_tabs
+
+fn pleats(tab: BrowserTab) -> List<Text> {
+  names: List<Text> = [
+    "row 1", "row 2", "row 3", "row 4", "row 5", "column 1", "column 2", "column 3",
+  ]
+  names.filter(line => tab.attribute("Pleat {line}", "aria-pressed") == "true")
+}
+
+// Presses on a phrase and moves the pointer, without letting go.
+fn pull(tab: BrowserTab, words: Str, across: F64, down: F64) {
+  phrase = tab.bounding_box(css(".phrase", text: words))
+  blotter = tab.bounding_box(css(".blotter"))
+  (x, y) = (phrase.x - blotter.x + 20.0, phrase.y - blotter.y + 20.0)
+  tab.point_at(css(".blotter"), x, y)
+  tab.pointer_down()
+  tab.point_at(css(".blotter"), x + across, y + down)
+}
+
+fn let_go(tab: BrowserTab) {
+  tab.pointer_up()
+  wait(1s)
+}
+
+test "dragging sideways pleats a column, and dragging up pleats a row" {
+  tab = open_tab("/")
+  pull(tab, "you kindly", 70.0, 10.0)
+  expect pleats(tab) == []
+  let_go(tab)
+  expect pleats(tab) == ["column 2"]
+  pull(tab, "pay", 4.0, -40.0)
+  let_go(tab)
+  expect pleats(tab) == ["row 4", "column 2"]
+}
+
+test "a short drag springs back, and a click on a phrase does nothing" {
+  tab = open_tab("/")
+  pull(tab, "you kindly", 20.0, 0.0)
+  let_go(tab)
+  tab.click(css(".phrase", text: "pay"))
+  expect pleats(tab) == []
+}
+
+test "pressing on a pleat lets it out" {
+  tab = open_tab("/")
+  tab.click("Pleat column 1")
+  tab.click("Pleat row 5")
+  wait(1s)
+  tab.click(css(".strip:nth-child(3) .pleated"))
+  expect pleats(tab) == ["row 5"]
+}
+
+test "a touch that's interrupted leaves the paper flat" {
+  tab = open_blank_tab()
+  tab.add_touch_screen()
+  tab.visit("/")
+  phrase = css(".phrase", text: "you kindly")
+  flat = tab.attribute(phrase, "style")
+  tab.finger_down(phrase, 10.0, 20.0)
+  tab.finger_move(phrase, 50.0, 20.0)
+  expect tab.attribute(phrase, "style") != flat
+  tab.cancel_touch()
+  expect pleats(tab) == [] and tab.attribute(phrase, "style") == flat
+}

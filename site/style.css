@@ -18,11 +18,63 @@
   --chalk: #efe4cd;
   --faint-chalk: #bfb097;
   --candle: #f0c274;
+  --lift: 0 10px 22px #0008;
 }
 
-body {
-  background: #1c1513;
+body { background: #1c1513 }
+p { margin: 0 }
+
+/* A plank table by candlelight. */
+.room {
+  min-height: 100dvh;
+  background:
+    radial-gradient(ellipse 55% 420px at 50% 430px, #8a5a2a55, #0000),
+    repeating-linear-gradient(#0000 0 138px, #0004 138px 140px),
+    #241a16;
   color: var(--chalk);
+}
+
+.tabletop {
+  display: grid;
+  grid-template: "aside work ledger" / minmax(230px, 280px) minmax(0, 690px) minmax(230px, 270px);
+  align-items: start;
+  justify-content: center;
+  gap: 1.6rem;
+  padding: 1rem 1.4rem;
+}
+
+.work {
+  grid-area: work;
+  display: grid;
+  gap: .6rem;
+  container-type: inline-size;
+  text-align: center;
+}
+
+.work > .caption { color: var(--faint-chalk); outline: none }
+.buttons { display: flex; flex-wrap: wrap; justify-content: center; gap: .7rem }
+.buttons .primary { padding-inline: 1.5rem; font-weight: 700 }
+.aside { color: var(--faint-chalk); font-size: .92rem; line-height: 1.3 }
+
+/* What the player has written on the back of a bill. */
+.pencilled {
+  padding: .6rem .8rem;
+  background: #d9ccae;
+  color: #45433f;
+  font-family: "Segoe Print", "Bradley Hand", var(--font-sans);
+  font-size: .98rem;
+  font-style: italic;
+  line-height: 1.25;
+  rotate: 1.2deg;
+  clip-path: polygon(0 0, 100% 0, 100% calc(100% - 14px), calc(100% - 14px) 100%, 0 100%);
+}
+
+@media (max-width: 1060px) {
+  .tabletop { grid-template: "work work" "aside ledger" / repeat(2, minmax(0, 335px)) }
+}
+
+@media (max-width: 560px) {
+  .tabletop { grid-template: "work" "aside" "ledger" / minmax(0, 1fr); padding-inline: .7rem }
 }
 
 /* Each meaning has a color, which its swan wears on the wing. */

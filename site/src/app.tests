@@ -1,4 +1,5 @@
 import test_tabs { css, open_tab, wait }
+import ./helpers { fold_to, play, send }
 
 with test_tabs
 
@@ -12,4 +13,67 @@ test "the message is the phrases that can be seen on the paper" {
 
   tab.click("Pleat row 3")
   expect tab.texts(css(".message")) == ["I am not one penny so sorry"]
+}
+
+test "only a sentence that the clerk understands can be mailed, and that's what is sent" {
+  tab = open_tab("/")
+  expect tab.is_disabled("Mail it")
+  fold_to(tab, 0, "I not so")
+  expect tab.is_disabled("Mail it")
+  tab.click("Smooth it flat")
+  send(tab, 0, "I am so sorry")
+  expect tab.texts(css(".sent-words")) == ["I am so sorry"]
+  expect tab.has_text(css(".reply"), "I have filed it under S.")
+  expect tab.texts(css(".entries li")) == ["Debt +£1", "Trust +1", "Fondness +1"]
+  expect tab.is_visible("He left it folded.") and tab.is_focused(css("#heading"))
+}
+
+test "a reply quotes the promise that was broken, and shows the bill unfolded" {
+  tab = open_tab("/")
+  play(tab, ["I will pay"])
+  send(tab, 1, "please give me two pounds")
+  expect tab.has_text(css(".reply"), "On 3rd October you wrote “I will pay”. I repeated that")
+  expect tab.has_text(css(".reply"), "what you were hiding")
+  expect tab.texts(css(".entries li"))
+    == ["Debt +£2", "Trust −1", "Fondness −1", "Trust −3", "Fondness −2"]
+  expect tab.texts(css(".unfolded mark")) == ["please", "give me", "two pounds"]
+  expect tab.has_text(css(".pencilled"), "vulture") and tab.is_visible("To the Debtor,")
+}
+
+test "a reload keeps an unread reply, and the next bill arrives flat" {
+  tab = open_tab("/")
+  send(tab, 0, "I will pay")
+  tab.reload()
+  tab.click("Open the next bill")
+  tab.reload()
+  expect tab.has_text(css("#heading"), "Bill 2 of 10") and tab.is_disabled("Smooth it flat")
+}
+
+test "a bill that's answered in one tab can't be answered again in another" {
+  (first, second) = (open_tab("/"), open_tab("/"))
+  fold_to(second, 0, "I will not pay")
+  send(first, 0, "I will pay")
+  expect second.texts(css(".sent-words")) == ["I will pay"]
+  first.click("Open the next bill")
+  expect second.has_text(css("#heading"), "Bill 2 of 10") and second.is_disabled("Smooth it flat")
+}
+
+test "a tab that hasn't heard of another's letter doesn't mail its fold on the next bill" {
+  other = open_tab("/", browser: "other")
+  play(other, ["I will pay"])
+  tab = open_tab("/")
+
+  // On the second bill, these pleats would say "two pounds enclosed".
+  fold_to(tab, 0, "not one penny")
+  tab.store(:local, "correspondence", other.stored(:local, "correspondence"), is_heard: false)
+  tab.click("Mail it")
+  expect tab.has_text(css("#heading"), "Bill 2 of 10")
+}
+
+test "a damaged save starts a new game" {
+  tab = open_tab("/")
+  tab.store(:local, "correspondence", each("\{", `{"folds":[{"pleats":[]}],"replies_read":7}`))
+  tab.reload()
+  send(tab, 0, "sorry")
+  expect tab.texts(css(".sent-words")) == ["sorry"]
 }

@@ -1,17 +1,17 @@
-.work {
-  grid-area: work;
-  display: grid;
-  gap: .6rem;
-  container-type: inline-size;
-  text-align: center;
-}
-
-.caption { color: var(--faint-chalk); outline: none }
-
-/* This keeps the flat sheet's height, so that the buttons below don't move as it's folded. */
+/* These two keep their heights, so that the buttons below don't move as the sheet is folded. */
 .blotter {
-  --row-height: 46px;
+  --row-height: 44px;
   display: grid;
   place-content: center;
   height: calc(var(--rows) * var(--row-height) + 70px + min(84px, 13cqw));
+}
+
+.reading { display: grid; align-content: center; gap: .2rem; min-height: 4.2rem }
+
+.message { color: var(--faint-chalk); font-size: .98rem; font-style: italic; line-height: 1.2 }
+.message::first-letter { text-transform: uppercase }
+.message.understood { color: var(--candle); font-size: 1.65rem }
+
+@media (max-width: 560px) {
+  .reading { min-height: 8.4rem }
 }

@@ -1,3 +1,4 @@
+import test_tabs { BrowserTab }
 import ./bills
 import ./sheet { Fold }
 
@@ -6,6 +7,28 @@ pub fn fold_for(letter: Int, sentence: Str) -> Fold {
   sheet = bills.all[letter].sheet
   folds = sheet.folds().filter(fold => sheet.message(fold) == sentence)
   folds.min_by(fold => fold.pleats.size) else panic("no fold says that")
+}
+
+pub fn fold_to(tab: BrowserTab, letter: Int, sentence: Str) {
+  for line in fold_for(letter, sentence).pleats {
+    match line {
+      :row(row) => tab.click("Pleat row {row + 1}")
+      :column(column) => tab.click("Pleat column {column + 1}")
+    }
+  }
+}
+
+pub fn send(tab: BrowserTab, letter: Int, sentence: Str) {
+  fold_to(tab, letter, sentence)
+  tab.click("Mail it")
+}
+
+// Answers the bills from the first, and puts each reply away.
+pub fn play(tab: BrowserTab, sentences: List<Text>) {
+  for letter, sentence in sentences {
+    send(tab, letter, sentence)
+    tab.click(if letter < 9 { "Open the next bill" } else { "Wait for the knock" })
+  }
 }
 
 pub const honest_letters: List<Text> = [

@@ -1,0 +1,73 @@
+// One exchange: what the player sent, and the clerk's letter back.
+import ./bills
+import ./clerk { Exchange }
+import ./standing { Effect }
+import ./voice
+
+pub view Sent(exchange: Exchange) {
+  <section class="sent as-{exchange.meaning.name}">
+    <h2 class="caption">"You sent {exchange.meaning.label}"</h2>
+    <p class="sent-words">{exchange.message}</p>
+    if exchange.unfolding is none {
+      <p class="aside">"He left it folded."</p>
+    } else {
+      <Unfolded exchange={exchange}/>
+    }
+  </section>
+}
+
+// The bill smoothed flat again, with the creases still in it.
+view Unfolded(exchange: Exchange) {
+  bill = bills.all[exchange.letter]
+
+  <p class="aside">"He unfolded it, and turned it over."</p>
+  <div class="unfolded" style.--columns={bill.sheet.width()}>
+    for row, printed in bill.sheet.rows key row {
+      for column, words in printed key column {
+        if exchange.fold.shows(row, column) {
+          <mark>{words}</mark>
+        } else {
+          <span class.sideways={exchange.fold.hides(:column(column))}>{words}</span>
+        }
+      }
+    }
+  </div>
+  <p class="pencilled">{bill.back.words}</p>
+}
+
+pub view Reply(exchange: Exchange) {
+  letter = voice.reply_to(exchange)
+
+  <article class="reply" aria-label="Mr. Pell's reply">
+    <p class="caption">"Gall & Wormwood · The clerks' room"</p>
+    <p class="greeting">{letter.greeting}</p>
+    for i, paragraph in letter.paragraphs key i {
+      <div class="paragraph">
+        <p>{paragraph.words}</p>
+        <Entries effect={paragraph.effect}/>
+      </div>
+    }
+    <p class="farewell">{letter.closing} <span class="signature">{letter.signature}</span></p>
+  </article>
+}
+
+// What a paragraph did to the ledger, noted in its margin.
+view Entries(effect: Effect) {
+  <ul class="entries">
+    if effect.debt != 0 {
+      <li class.welcome={effect.debt < 0}>"Debt {sign(effect.debt)}£{effect.debt.abs()}"</li>
+    }
+    if effect.trust != 0 {
+      <li class.welcome={effect.trust > 0}>"Trust {sign(effect.trust)}{effect.trust.abs()}"</li>
+    }
+    if effect.fondness != 0 {
+      <li class.welcome={effect.fondness > 0}>
+        "Fondness {sign(effect.fondness)}{effect.fondness.abs()}"
+      </li>
+    }
+  </ul>
+}
+
+fn sign(amount: Int) -> Str {
+  if amount < 0 { "−" } else { "+" }
+}

@@ -2,6 +2,7 @@ import ./bills
 import ./clerk { Exchange }
 import ./desk { Desk }
 import ./game
+import ./ledger { Ledger }
 import ./reply { Reply, Sent }
 
 view Page() {
@@ -20,6 +21,7 @@ view Page() {
           }
         />
       }
+      <Ledger account={game.account}/>
     </main>
   </div>
 }

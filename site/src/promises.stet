@@ -2,7 +2,11 @@
 import ./bill { Meaning }
 import ./standing { Effect }
 
-pub type Pledge = money | manners | company
+pub table Pledge | label: Str {
+  money          | "to pay"
+  manners        | "to mend your ways"
+  company        | "to keep him company"
+}
 
 // `letter` is the position of the letter that made the promise, and `words` are what it said.
 pub data Promise { pledge: Pledge, letter: Int, words: Text }

@@ -15,6 +15,7 @@ view Page() {
         <Desk
           key={letter}
           letter={letter}
+          account={game.account}
           on.mail={
             game.mail(letter, value)
             turn_page()

@@ -15,3 +15,9 @@
 @media (max-width: 560px) {
   .reading { min-height: 8.4rem }
 }
+
+.advice { font-size: .98rem; line-height: 1.25; text-wrap: balance }
+
+.notes { grid-area: aside; display: grid; gap: 1.1rem }
+.notes section { display: grid; gap: .45rem }
+.notes .caption { color: var(--candle) }

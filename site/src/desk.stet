@@ -1,14 +1,21 @@
 // The desk, where a bill is folded and mailed.
 import icons { Icon }
+import ./advice
+import ./bill { Bill }
 import ./bills
+import ./clerk { Account }
 import ./paper { Paper }
 import ./sheet { Fold }
 
-pub view Desk(letter: Int, on.mail: Fold) {
+pub view Desk(letter: Int, account: Account, on.mail: Fold) {
   var fold = Fold {}
 
   live bill = bills.all[letter]
-  live meaning = @bill.reading(@fold)?.meaning
+  live solutions = @bill.solutions()
+  live message = @bill.sheet.message(@fold)
+
+  // What would come of mailing the bill as it's folded now.
+  live outcome = account.receive(letter, @bill, @fold)
 
   <section class="work">
     <h2 class="caption" id="heading" tabindex="-1">
@@ -19,15 +26,47 @@ pub view Desk(letter: Int, on.mail: Fold) {
       <Paper bill={@bill} fold={@fold} on.pleat={@fold.toggle(value)}/>
     </div>
     <div class="reading" role="status">
-      <p class="message" class.understood={@meaning is not none}>{@bill.sheet.message(@fold)}</p>
+      <p class="message" class.understood={@outcome is not none}>{@message}</p>
+      <p class="advice">
+        if @outcome is some(outcome) {
+          {advice.forecast(outcome)}
+        } else {
+          {advice.way_forward(@fold, @message, @solutions)}
+        }
+      </p>
     </div>
     <div class="buttons">
       <button class="ghost" disabled={@fold.pleats.is_empty()} on.click={@fold = Fold {}}>
         "Smooth it flat"
       </button>
-      <button class="primary" disabled={@meaning is none} on.click={on.mail(@fold)}>
+      <button class="primary" disabled={@outcome is none} on.click={on.mail(@fold)}>
         <Icon name={icons.origami}/>"Mail it"
       </button>
     </div>
+  </section>
+  <div class="notes">
+    if letter == 0 { <Welcome/> }
+    <Back bill={@bill} fold={@fold}/>
+  </div>
+}
+
+view Welcome() {
+  <section class="welcome">
+    <h2 class="caption">"How to answer"</h2>
+    <p class="aside">
+      "Press a red arrow, or drag a phrase, to pleat its row or column away. Whatever still shows "
+      "is your reply to Mr. Pell, the clerk."
+    </p>
+  </section>
+}
+
+view Back(bill: Bill, fold: Fold) {
+  <section class="back">
+    <h2 class="caption">"On the back, in your pencil"</h2>
+    <p class="pencilled">{bill.back.words}</p>
+    <p class="aside">
+      "He'll see this only if he unfolds it. This paper holds {bill.holds_pleats} pleats, and you "
+      "have made {fold.pleats.size}."
+    </p>
   </section>
 }

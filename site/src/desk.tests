@@ -1,0 +1,36 @@
+import test_tabs { css, open_tab }
+import ./helpers { fold_to, play }
+
+with test_tabs
+
+test "the desk says whether to keep folding or to let a pleat out" {
+  tab = open_tab("/")
+  expect tab.has_text(css(".advice"), "still their demand")
+  tab.click("Pleat column 1")
+  expect tab.has_text(css(".advice"), "Keep folding")
+  tab.click("Pleat column 2")
+  expect tab.has_text(css(".advice"), "no reply in these words")
+  tab.click("Pleat column 3")
+  expect tab.has_text(css(".advice"), "folded away every word") and tab.is_disabled("Mail it")
+}
+
+test "the forecast names the promise that a letter makes, and warns of a thick one" {
+  tab = open_tab("/")
+  fold_to(tab, 0, "I will pay")
+  expect tab.texts(css(".advice")) == ["Mr. Pell will take this as a promise. It binds you to pay."]
+  expect tab.has_text(css(".back"), "holds 4 pleats, and you have made 4.")
+  tab.click("Pleat row 1")
+  expect tab.has_text(css(".advice"), "too thick")
+  tab.click("Mail it")
+  expect tab.has_text(css(".reply"), "sprang a pleat")
+}
+
+test "the forecast weighs the letter against each open promise" {
+  tab = open_tab("/")
+  play(tab, ["I will pay", "please", "come for a walk on Sunday"])
+  fold_to(tab, 3, "I have one chair left and you")
+  expect tab.texts(css(".advice")) == [
+    "Mr. Pell will take this as an endearment. It strains your promise to pay. It keeps your "
+      + "promise to keep him company. He'll be suspicious, and look at the back.",
+  ]
+}

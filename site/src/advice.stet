@@ -1,8 +1,8 @@
 // What the desk tells the player about a fold before it's mailed.
-import ./bill { Solution }
+import ./bill { Bill, Meaning, Solution }
 import ./clerk { Exchange, Unfolding }
 import ./promises { Verdict }
-import ./sheet { Fold }
+import ./sheet { Fold, Phrase }
 
 // For a fold that the clerk doesn't understand.
 pub fn way_forward(fold: Fold, message: Str, solutions: [Solution]) -> Str {
@@ -46,4 +46,20 @@ table verb(verdict: Verdict) -> Str? {
 table warning(unfolding: Unfolding) -> Str {
   :sprang_open => "It's too thick to stay shut, so he'll see the back."
   :suspected   => "He'll be suspicious, and look at the back."
+}
+
+// The first few phrases of a sentence.
+pub data Hint { meaning: Meaning, phrases: List<Phrase>, is_whole: Bool }
+
+pub fn Hint.text(self) -> Text {
+  words = @phrases.map(phrase => phrase.words).join(" ")
+  if @is_whole { "Try: {words}" } else { "Try: {words} …" }
+}
+
+// Gives away one more phrase of the best sentence that has this meaning.
+pub fn next_hint(bill: Bill, meaning: Meaning, last: Hint?) -> Hint? {
+  phrases = bill.sheet.visible(try bill.best_fold(meaning))
+  known = if last is some(hint) and hint.meaning == meaning { hint.phrases.size } else { 0 }
+  shown = min(known + 1, phrases.size)
+  Hint { meaning, phrases: phrases[..shown], is_whole: shown == phrases.size }
 }

@@ -12,7 +12,7 @@ pub table Meaning | label: Str {
   insult          | "an insult"
 }
 
-// The sentences that the clerk takes in one way, and what he says to them.
+// The sentences that the clerk takes in one way, with the best first, and what he says to them.
 pub data Reading { meaning: Meaning, sentences: List<Text>, answer: Text }
 
 // Having no other paper, the player has pencilled something private on the back of each bill.
@@ -43,14 +43,18 @@ pub fn Bill.reading(self, fold: Fold) -> Reading? {
 
 pub fn Bill.springs_open(self, fold: Fold) -> Bool { fold.pleats.size > @holds_pleats }
 
-// Those with the fewest pleats come first.
 pub fn Bill.solutions(self) -> List<Solution> {
   var found = List<Solution>()
   for fold in @sheet.folds() {
     if @reading(fold) is some(reading) { found.push(Solution { fold, meaning: reading.meaning }) }
   }
 
-  found.sorted_by(solution => solution.fold.pleats.size)
+  found
+}
+
+pub fn Bill.best_fold(self, meaning: Meaning) -> Fold? {
+  reading = try @readings.first_where(reading => reading.meaning == meaning)
+  @sheet.folds().first_where(fold => @sheet.message(fold) == reading.sentences[0])
 }
 
 // The meanings that some fold really gives, whatever the bill's readings may list.

@@ -35,6 +35,14 @@ test "every bill can be sent shut, and can be made to spring open" {
   expect bill.solutions().any(solution => not bill.springs_open(solution.fold))
 }
 
+test "the sentence that's hinted at springs open only if all with its meaning do" {
+  bill = all[each(0..all.size)]
+  for solution in bill.solutions() {
+    best = bill.best_fold(solution.meaning) else panic("there's no hint")
+    expect bill.springs_open(solution.fold) or not bill.springs_open(best)
+  }
+}
+
 test "a promise to pay can always be kept with the very next letter" {
   letter = each(0..all.size)
   if all[letter].foldable_meanings().has(:promise) {

@@ -1,14 +1,17 @@
 // The desk, where a bill is folded and mailed.
 import icons { Icon }
-import ./advice
-import ./bill { Bill }
+import ./advice { Hint }
+import ./bill { Bill, Meaning }
 import ./bills
 import ./clerk { Account }
+import ./finds { Finds }
 import ./paper { Paper }
-import ./sheet { Fold }
+import ./sheet { Fold, Line }
 
 pub view Desk(letter: Int, account: Account, on.mail: Fold) {
   var fold = Fold {}
+  var found = Map<Meaning, Fold>()
+  var hint: Hint? = none
 
   live bill = bills.all[letter]
   live solutions = @bill.solutions()
@@ -17,13 +20,18 @@ pub view Desk(letter: Int, account: Account, on.mail: Fold) {
   // What would come of mailing the bill as it's folded now.
   live outcome = account.receive(letter, @bill, @fold)
 
+  fn pleat(line: Line) {
+    @fold.toggle(line)
+    if @outcome is some(outcome) { @found[outcome.meaning] = @fold }
+  }
+
   <section class="work">
     <h2 class="caption" id="heading" tabindex="-1">
       "Bill {letter + 1} of {bills.all.size} · {@bill.date}"
       <span class="sr-only">" · {@bill.title}"</span>
     </h2>
     <div class="blotter" style.--rows={@bill.sheet.rows.size}>
-      <Paper bill={@bill} fold={@fold} on.pleat={@fold.toggle(value)}/>
+      <Paper bill={@bill} fold={@fold} ringed={@hint?.phrases else []} on.pleat={pleat(value)}/>
     </div>
     <div class="reading" role="status">
       <p class="message" class.understood={@outcome is not none}>{@message}</p>
@@ -46,6 +54,15 @@ pub view Desk(letter: Int, account: Account, on.mail: Fold) {
   </section>
   <div class="notes">
     if letter == 0 { <Welcome/> }
+    <section>
+      <Finds
+        bill={@bill}
+        found={@found}
+        hint={@hint}
+        on.hint={@hint = advice.next_hint(@bill, value, @hint)}
+        on.refold={@fold = value}
+      />
+    </section>
     <Back bill={@bill} fold={@fold}/>
   </div>
 }

@@ -34,3 +34,29 @@ test "the forecast weighs the letter against each open promise" {
       + "promise to keep him company. He'll be suspicious, and look at the back.",
   ]
 }
+
+test "each hint rings one more phrase, and a hint at another meaning starts again" {
+  tab = open_tab("/")
+  expect tab.texts(css(".meaning")) == ["an apology", "a promise", "an insult"]
+  for _ in 0..3 { tab.click("Hint at an apology") }
+  expect tab.texts(css(".ringed")) == ["I", "am", "so"]
+  expect tab.texts(css(".clue")) == ["Try: I am so …"]
+  tab.click("Hint at an apology")
+  expect tab.texts(css(".clue")) == ["Try: I am so sorry"] and tab.is_disabled("Hint at an apology")
+  tab.click("Hint at a promise")
+  expect tab.texts(css(".ringed")) == ["I"]
+}
+
+test "a sentence that was found can be folded again, until the next bill comes" {
+  tab = open_tab("/")
+  fold_to(tab, 0, "I am so sorry")
+  tab.click("Smooth it flat")
+  fold_to(tab, 0, "I will not pay")
+  expect tab.texts(css(".sentence")) == ["“I am so sorry”", "“I will not pay”"]
+  tab.click("“I am so sorry”")
+  tab.click("Hint at an insult")
+  tab.click("Mail it")
+  expect tab.texts(css(".sent-words")) == ["I am so sorry"]
+  tab.click("Open the next bill")
+  expect tab.count(css(".sentence, .ringed")) == 0
+}

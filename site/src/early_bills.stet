@@ -103,8 +103,8 @@ pub const second_notice = Bill {
     Reading {
       meaning: :insult,
       sentences: [
-        "this second notice will be ignored",
         "please give me two pounds",
+        "this second notice will be ignored",
         "give me two pounds",
       ],
       answer: "For a person with no respect for our notices, you have spent a long time on the "
@@ -223,9 +223,9 @@ pub const inventory = Bill {
     Reading {
       meaning: :insult,
       sentences: [
+        "and you can whistle for your tea",
         "Mr. Gall can whistle",
         "and you can whistle",
-        "and you can whistle for your tea",
         "you were warned",
         "enough",
       ],
@@ -233,7 +233,7 @@ pub const inventory = Bill {
         + "noise like your kettle.",
     },
   ],
-  holds_pleats: 5,
+  holds_pleats: 6,
   back: Jotting {
     words: "Spoons, six. Say four.",
     answer: "I have amended the inventory to six. I had rather hoped to find a poem.",
@@ -256,8 +256,8 @@ pub const final_demand = Bill {
     Reading {
       meaning: :apology,
       sentences: [
-        "I beg your pardon",
         "I beg your pardon for everything",
+        "I beg your pardon",
         "your pardon",
         "your pardon for everything",
         "beg pardon",
@@ -301,9 +301,9 @@ pub const final_demand = Bill {
     Reading {
       meaning: :insult,
       sentences: [
+        "your conduct is past pardon or excuse",
         "I am sick of everything you send",
         "your conduct is past pardon",
-        "your conduct is past pardon or excuse",
       ],
       answer: "I copy out sixty of these a day, and yours is the only one that I blot twice. I "
         + "shall not trouble to in future.",

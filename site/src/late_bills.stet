@@ -17,13 +17,13 @@ pub const coal = Bill {
   readings: [
     Reading {
       meaning: :payment,
-      sentences: ["here is two pounds", "here is two pounds have mercy", "two pounds"],
+      sentences: ["here is two pounds have mercy", "here is two pounds", "two pounds"],
       answer: "The coins were so cold that they stuck to my fingers, and there was a pawn ticket "
         + "for an overcoat caught between them. The coal will be round within the hour.",
     },
     Reading {
       meaning: :plea,
-      sentences: ["have mercy", "mercy", "keep faith with me", "keep me warm all winter"],
+      sentences: ["keep faith with me", "have mercy", "mercy", "keep me warm all winter"],
       answer: "We had run out, but I found a little at the back of the cupboard. A sack may fall "
         + "off our cart outside your door on Tuesday. The road is very bad there.",
     },
@@ -72,8 +72,8 @@ pub const memorandum = Bill {
     Reading {
       meaning: :apology,
       sentences: [
-        "I was wrong",
         "I was wrong again",
+        "I was wrong",
         "was wrong",
         "my heart was wrong",
         "my heart was wrong never again",
@@ -194,7 +194,7 @@ pub const bailiffs = Bill {
         + "put up their price.",
     },
   ],
-  holds_pleats: 5,
+  holds_pleats: 6,
   back: Jotting {
     words: "Night boat to Calais, 11.40. Ask about false beards.",
     answer: "I have stood up for you all winter, and you have been pricing beards.",
@@ -236,11 +236,11 @@ pub const summons = Bill {
     Reading {
       meaning: :plea,
       sentences: [
+        "I hope for but expect no mercy",
         "I hope for mercy",
         "hope for mercy",
         "mercy",
         "mercy at once",
-        "I hope for but expect no mercy",
         "hope for but expect no mercy",
         "I plead",
       ],
@@ -317,8 +317,8 @@ pub const closing = Bill {
     Reading {
       meaning: :insult,
       sentences: [
-        "the matter is closed",
         "the matter is closed for ever",
+        "the matter is closed",
         "the matter is closed goodbye",
         "the matter is closed for ever goodbye",
         "I forgive the debt",

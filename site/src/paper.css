@@ -86,6 +86,15 @@
   scale: calc(1 - var(--across)) calc(1 - var(--down));
 }
 
+.ringed::after {
+  content: "";
+  position: absolute;
+  inset: -8px -2px;
+  border: 1.5px solid #45433faa;
+  border-radius: 48% 42% 50% 40% / 55% 45% 55% 48%;
+  rotate: -1.5deg;
+}
+
 .phrase.pleated span { visibility: hidden; transition: visibility 0s .35s }
 
 .tab {

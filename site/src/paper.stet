@@ -2,11 +2,11 @@
 import icons { Icon }
 import ./bill { Bill }
 import ./pinch { Pinch }
-import ./sheet { Fold, Line }
+import ./sheet { Fold, Line, Phrase }
 
 const letterhead_width = 600
 
-pub view Paper(bill: Bill, fold: Fold, on.pleat: Line) {
+pub view Paper(bill: Bill, fold: Fold, ringed: List<Phrase>, on.pleat: Line) {
   // The line whose tab is under the pointer.
   var aimed: Line? = none
   var held: Pinch? = none
@@ -78,7 +78,7 @@ pub view Paper(bill: Bill, fold: Fold, on.pleat: Line) {
             on.pointerup={release(event)}
             on.pointercancel={@held = none}
           >
-            <span>{words}</span>
+            <span class.ringed={ringed.has(Phrase { row, column, words })}>{words}</span>
           </div>
         }
         <div class="edge"></div>

@@ -1,0 +1,38 @@
+// The meanings that a bill allows, with the player's sentence for each or a hint toward one.
+import ./advice { Hint }
+import ./bill { Bill, Meaning }
+import ./sheet { Fold }
+
+pub view Finds(
+  bill: Bill,
+  found: Map<Meaning, Fold>,
+  hint: Hint?,
+  on.hint: Meaning,
+  on.refold: Fold,
+) {
+  <h2 class="caption">"This bill could become"</h2>
+  <ul class="finds" tabindex="-1">
+    for reading in bill.readings key reading.meaning.name {
+      meaning = reading.meaning
+      <li class="as-{meaning.name}" class.found={found.has(meaning)}>
+        <span class="meaning">{meaning.label}</span>
+        <button
+          class="link"
+          aria-label="Hint at {meaning.label}"
+          disabled={hint is some(given) and given.meaning == meaning and given.is_whole}
+          on.click={on.hint(meaning)}
+        >
+          "Hint"
+        </button>
+        if found.get(meaning) is some(fold) {
+          <button class="plain sentence" on.click={on.refold(fold)}>
+            "“{bill.sheet.message(fold)}”"
+          </button>
+        }
+        if hint is some(given) and given.meaning == meaning {
+          <span class="clue" role="status">{given.text()}</span>
+        }
+      </li>
+    }
+  </ul>
+}

@@ -4,9 +4,11 @@ import ./desk { Desk }
 import ./game
 import ./ledger { Ledger }
 import ./reply { Reply, Sent }
+import ./river { River }
 
 view Page() {
   <div class="dark room" id="top">
+    <River exchanges={game.exchanges}/>
     <main class="tabletop">
       if game.has_unread_reply and game.exchanges.last() is some(exchange) {
         <Delivery key={exchange.letter} exchange={exchange}/>

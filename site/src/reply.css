@@ -6,6 +6,7 @@
 }
 
 .sent .caption { color: var(--tint) }
+.folded { width: 150px; margin-inline: auto; filter: drop-shadow(0 8px 8px #0008) }
 .sent-words { font-size: 1.3rem; font-style: italic; line-height: 1.2 }
 .sent-words::first-letter { text-transform: uppercase }
 

@@ -2,11 +2,13 @@
 import ./bills
 import ./clerk { Exchange }
 import ./standing { Effect }
+import ./swan { FoldingSwan }
 import ./voice
 
 pub view Sent(exchange: Exchange) {
   <section class="sent as-{exchange.meaning.name}">
     <h2 class="caption">"You sent {exchange.meaning.label}"</h2>
+    <div class="folded"><FoldingSwan/></div>
     <p class="sent-words">{exchange.message}</p>
     if exchange.unfolding is none {
       <p class="aside">"He left it folded."</p>

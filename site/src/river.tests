@@ -1,0 +1,25 @@
+import test_tabs { css, open_tab }
+import ./helpers { fold_to, play }
+
+with test_tabs
+
+test "each exchange adds a pair of swans, in the color of its meaning" {
+  tab = open_tab("/")
+  expect tab.count(css(".pair")) == 0 and tab.count(css(".unsent")) == 10
+  play(tab, ["I will pay", "please"])
+  expect tab.count(css(".pair")) == 2 and tab.count(css(".unsent")) == 8
+  expect tab.name_of(css(".pair.as-promise")) == "Letter 1: I will pay"
+  expect tab.name_of(css(".pair.as-plea")) == "Letter 2: please"
+}
+
+test "a swan opens its exchange as it was then, and the bill in hand keeps its fold" {
+  tab = open_tab("/")
+  play(tab, ["I will pay", "please give me two pounds"])
+  fold_to(tab, 2, "I regret nothing")
+  tab.click("Letter 1: I will pay")
+  expect tab.texts(css("dialog .sent-words")) == ["I will pay"]
+  expect tab.texts(css("dialog .greeting")) == ["Dear Account 417,"]
+  tab.click("Set it back on the water")
+  expect tab.count(css("dialog .reply")) == 0
+  expect tab.texts(css(".message")) == ["I regret nothing"]
+}

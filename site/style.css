@@ -34,6 +34,19 @@ p { margin: 0 }
   color: var(--chalk);
 }
 
+/* It's night until the story ends, and then the day depends on how. */
+.sky-night { --zenith: #141a36; --horizon: #4b4a75; --distance: #272846; --shallows: #343d66; --deeps: #151d33 }
+.sky-ruin { --zenith: #1d2124; --horizon: #596063; --distance: #33393c; --shallows: #3d474a; --deeps: #171c1e }
+.sky-forgiveness { --zenith: #24568a; --horizon: #9dbfcc; --distance: #5a7a94; --shallows: #5f95b0; --deeps: #27526f }
+.sky-romance { --zenith: #43285a; --horizon: #e58e84; --distance: #7d4868; --shallows: #a9617b; --deeps: #43294f }
+
+.colophon { display: flex; justify-content: center; gap: 1.6rem; padding: .6rem 1rem 1.4rem }
+.colophon > .link { color: var(--faint-chalk); font-size: .9rem }
+
+.room dialog { background: #2b201b; color: var(--chalk) }
+.small-print h2 { outline: none }
+.small-print b { color: var(--candle) }
+
 .tabletop {
   display: grid;
   grid-template: "aside work ledger" / minmax(230px, 280px) minmax(0, 690px) minmax(230px, 270px);

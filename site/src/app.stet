@@ -1,59 +1,89 @@
+import widgets/dialog
 import ./bills
 import ./clerk { Exchange }
 import ./desk { Desk }
+import ./finale { Finale }
 import ./game
 import ./ledger { Ledger }
 import ./reply { Reply, Sent }
 import ./river { River }
+import ./sheet { Fold }
+import ./small_print { SmallPrint }
+
+claim before game.start_over() { dialog.confirm returned true }
 
 view Page() {
-  <div class="dark room" id="top">
+  live letter = game.exchanges.size
+
+  <div class="dark room sky-{game.outcome?.name else "night"}" id="top">
     <River exchanges={game.exchanges}/>
     <main class="tabletop">
-      if game.has_unread_reply and game.exchanges.last() is some(exchange) {
+      if game.unread is some(exchange) {
         <Delivery key={exchange.letter} exchange={exchange}/>
-      } else if game.exchanges.size < bills.all.size {
-        letter = game.exchanges.size
-        <Desk
-          key={letter}
-          letter={letter}
-          account={game.account}
-          on.mail={
-            game.mail(letter, value)
-            turn_page()
-          }
+      } else if game.outcome is some(outcome) {
+        <Finale
+          outcome={outcome}
+          final={game.account.standing}
+          exchanges={game.exchanges}
+          on.restart={ask_to_start_over()}
         />
+      } else {
+        <Desk key={@letter} letter={@letter} account={game.account} on.mail={mail(@letter, value)}/>
       }
       <Ledger account={game.account}/>
     </main>
+    <footer class="colophon">
+      <SmallPrint/>
+      <button class="link" disabled={@letter == 0} on.click={ask_to_start_over()}>
+        "Start over"
+      </button>
+    </footer>
+    <dialog.ConfirmDialog/>
   </div>
 }
 
 view Delivery(exchange: Exchange) {
+  is_last = exchange.letter + 1 == bills.all.size
+
   <Sent exchange={exchange}/>
   <section class="work">
     <h2 class="caption" id="heading" tabindex="-1">"By return of post"</h2>
     <Reply exchange={exchange}/>
     <div class="buttons">
-      <button
-        class="primary"
-        on.click={
-          game.put_reply_away(exchange.letter)
-          turn_page()
-        }
-      >
-        if exchange.letter + 1 < bills.all.size {
-          "Open the next bill"
-        } else {
-          "Wait for the knock"
-        }
+      <button class="primary" on.click={put_reply_away(exchange.letter)}>
+        if is_last { "Wait for the knock" } else { "Open the next bill" }
       </button>
     </div>
   </section>
 }
 
-// The button that was pressed has gone, so the reader starts again from the top of what replaced
-// it.
+fn mail(letter: Int, fold: Fold) {
+  game.mail(letter, fold)
+  turn_page()
+}
+
+fn put_reply_away(letter: Int) {
+  game.put_reply_away(letter)
+  turn_page()
+}
+
+action ask_to_start_over() {
+  skip if running
+
+  is_sure = await dialog.confirm(
+    "Start again from the first bill?",
+    detail: "Your swans will drift out to sea.",
+    accept: "Let them go",
+    decline: "Keep them",
+    is_destructive: true,
+  )
+  if is_sure {
+    game.start_over()
+    turn_page()
+  }
+}
+
+// The button that was pressed has gone, so reading starts again from the top of the page.
 action turn_page() {
   restart if running
 

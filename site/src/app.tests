@@ -77,3 +77,24 @@ test "a damaged save starts a new game" {
   send(tab, 0, "sorry")
   expect tab.texts(css(".sent-words")) == ["sorry"]
 }
+
+test "starting over asks first" {
+  tab = open_tab("/")
+  expect tab.is_disabled("Start over")
+  send(tab, 0, "I will pay")
+  tab.click("Start over")
+  tab.click("Keep them")
+  expect tab.count(css(".pair")) == 1
+  tab.click("Start over")
+  tab.click("Let them go")
+  tab.reload()
+  expect tab.count(css(".pair")) == 0 and tab.has_text(css("#heading"), "Bill 1 of 10")
+}
+
+test "the small print gives the terms of each ending" {
+  tab = open_tab("/")
+  tab.click("The small print")
+  expect tab.has_text(css(".small-print"), "fondness of 8, trust of 5")
+  tab.click("Close")
+  expect tab.count(css(".small-print")) == 0
+}

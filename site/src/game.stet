@@ -13,7 +13,10 @@ live sent = correspondence.restore(@saved.value.folds)
 
 pub live exchanges = @sent.exchanges()
 pub live account = @exchanges.last()?.after else Account {}
-pub live has_unread_reply = @saved.value.replies_read < @exchanges.size
+pub live unread = if @saved.value.replies_read < @exchanges.size { @exchanges.last() } else { none }
+
+// The ending is held back until the last reply has been read.
+pub live outcome = if @unread is none { @sent.ending() } else { none }
 
 pub fn mail(letter: Int, fold: Fold) {
   @saved.change(it => {
@@ -25,3 +28,5 @@ pub fn mail(letter: Int, fold: Fold) {
 pub fn put_reply_away(letter: Int) {
   @saved.change(it => it.replies_read = max(it.replies_read, letter + 1))
 }
+
+pub fn start_over() { @saved.set(Saved {}) }

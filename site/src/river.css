@@ -1,9 +1,4 @@
 .river {
-  --zenith: #141a36;
-  --horizon: #4b4a75;
-  --distance: #272846;
-  --shallows: #343d66;
-  --deeps: #151d33;
   overflow: hidden;
   border-bottom: 7px solid #120d0b;
   box-shadow: 0 1px #6b4a3055;
@@ -75,7 +70,7 @@
 @keyframes swim-back { from { translate: calc(100vw - var(--place) * 9vw) } }
 @keyframes bob { from { rotate: -2.5deg } to { rotate: 2.5deg } }
 
-.rereading { width: min(58rem, 100vw - 1rem); max-width: none; background: #2b201b; color: var(--chalk) }
+.rereading { width: min(58rem, 100vw - 1rem); max-width: none }
 .spread { display: grid; grid-template: "aside work" / 260px minmax(0, 1fr); align-items: start; gap: 1.5rem; outline: none }
 
 @media (max-width: 760px) {

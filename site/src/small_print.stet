@@ -1,0 +1,41 @@
+// The rules, for a player who wants to know just how they're being judged.
+import widgets/dialog
+import ./ending { fondness_for_romance, trust_for_romance }
+import ./standing { most_marks, pounds_vouched_per_mark }
+
+pub view SmallPrint() {
+  var is_open = false
+
+  <button class="link" on.click={@is_open = true}>"The small print"</button>
+  if @is_open {
+    <dialog.Dialog class="small-print" aria-label="The rules" on.close={@is_open = false}>
+      <div class="stack">
+        <h2 tabindex="-1" autofocus>"Terms of business"</h2>
+        <p>
+          <b>"Letters. "</b>
+          "You send the phrases that still show, left to right and top to bottom. Each letter adds "
+          "£1 of interest, except that a plea adds nothing, an insult adds £2, and a payment takes £2 off."
+        </p>
+        <p>
+          <b>"Promises. "</b>
+          "A promise binds you to pay, and an apology to mend your ways. A payment keeps both. An "
+          "invitation binds you to keep Mr. Pell company, and another fond letter keeps that. An "
+          "insult breaks them all."
+        </p>
+        <p>
+          <b>"Unfolding. "</b>
+          "He unfolds a swan that has more pleats than its paper holds, or that strains or breaks a "
+          "promise. Then he reads your pencil on the back, for better or worse."
+        </p>
+        <p>
+          <b>"The end. "</b>
+          "Trust and fondness run from 0 to {most_marks}. Finish with fondness of "
+          "{fondness_for_romance}, trust of {trust_for_romance} and an endearment or an invitation, "
+          "and it's romance. Otherwise he vouches for £{pounds_vouched_per_mark} for each mark of "
+          "trust. If that covers your debt you're forgiven, and if not you're ruined."
+        </p>
+        <button on.click={@is_open = false}>"Close"</button>
+      </div>
+    </dialog.Dialog>
+  }
+}

@@ -43,6 +43,15 @@ view Page() {
 }
 
 view Delivery(exchange: Exchange) {
+  var has_settled = false
+
+  // The button can appear just where Mail was, and a double click mustn't put the reply away
+  // unread.
+  task settle {
+    await sleep(500ms)
+    @has_settled = true
+  }
+
   is_last = exchange.letter + 1 == bills.all.size
 
   <Sent exchange={exchange}/>
@@ -50,7 +59,11 @@ view Delivery(exchange: Exchange) {
     <h2 class="caption" id="heading" tabindex="-1">"By return of post"</h2>
     <Reply exchange={exchange}/>
     <div class="buttons">
-      <button class="primary" on.click={put_reply_away(exchange.letter)}>
+      <button
+        class="primary"
+        disabled={not @has_settled}
+        on.click={put_reply_away(exchange.letter)}
+      >
         if is_last { "Wait for the knock" } else { "Open the next bill" }
       </button>
     </div>

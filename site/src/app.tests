@@ -44,7 +44,7 @@ test "a reload keeps an unread reply, and the next bill arrives flat" {
   tab = open_tab("/")
   send(tab, 0, "I will pay")
   tab.reload()
-  tab.click("Open the next bill")
+  helpers.read_on(tab)
   tab.reload()
   expect tab.has_text(css("#heading"), "Bill 2 of 10") and tab.is_disabled("Smooth it flat")
 }
@@ -54,7 +54,7 @@ test "a bill that's answered in one tab can't be answered again in another" {
   fold_to(second, 0, "I will not pay")
   send(first, 0, "I will pay")
   expect second.texts(css(".sent-words")) == ["I will pay"]
-  first.click("Open the next bill")
+  helpers.read_on(first)
   expect second.has_text(css("#heading"), "Bill 2 of 10") and second.is_disabled("Smooth it flat")
 }
 
@@ -97,4 +97,30 @@ test "the small print gives the terms of each ending" {
   expect tab.has_text(css(".small-print"), "fondness of 8, trust of 5")
   tab.click("Close")
   expect tab.count(css(".small-print")) == 0
+}
+
+test "a reply can't be put away within the time of a double click" {
+  tab = open_tab("/")
+  send(tab, 0, "I will pay")
+  wait(300ms)
+  expect tab.is_disabled("Open the next bill")
+  wait(300ms)
+  expect tab.is_enabled("Open the next bill")
+}
+
+test "a bill can be answered from the keyboard" {
+  tab = open_tab("/")
+  for line in ["column 2", "column 3", "row 5"] { tab.press_in("Pleat {line}", "space") }
+  tab.press("tab")
+  tab.press("tab")
+  tab.press("enter")
+  expect tab.texts(css(".sent-words")) == ["I will not pay"]
+}
+
+test "clicking at random in the middle of a game breaks nothing" {
+  set_time_limit(2m)
+  tab = open_tab("/")
+  play(tab, helpers.loving_letters[..3])
+  tab.run_random_steps(80)
+  expect tab.count(css(".flock li")) == 10
 }

@@ -57,6 +57,6 @@ test "a sentence that was found can be folded again, until the next bill comes" 
   tab.click("Hint at an insult")
   tab.click("Mail it")
   expect tab.texts(css(".sent-words")) == ["I am so sorry"]
-  tab.click("Open the next bill")
+  helpers.read_on(tab)
   expect tab.count(css(".sentence, .ringed")) == 0
 }

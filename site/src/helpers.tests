@@ -1,4 +1,4 @@
-import test_tabs { BrowserTab }
+import test_tabs { BrowserTab, wait }
 import ./bills
 import ./sheet { Fold }
 
@@ -23,11 +23,16 @@ pub fn send(tab: BrowserTab, letter: Int, sentence: Str) {
   tab.click("Mail it")
 }
 
+pub fn read_on(tab: BrowserTab, button: Str = "Open the next bill") {
+  wait(600ms)
+  tab.click(button)
+}
+
 // Answers the bills from the first, and puts each reply away.
 pub fn play(tab: BrowserTab, sentences: List<Text>) {
   for letter, sentence in sentences {
     send(tab, letter, sentence)
-    tab.click(if letter < 9 { "Open the next bill" } else { "Wait for the knock" })
+    read_on(tab, button: if letter < 9 { "Open the next bill" } else { "Wait for the knock" })
   }
 }
 

@@ -16,23 +16,20 @@ pub view Paper(bill: Bill, fold: Fold, ringed: List<Phrase>, on.pleat: Line) {
     if @held is some(held) and held.line == line { held.depth } else { 0.0 }
   }
 
-  // Pressing on a pleat lets it out, and pressing on a phrase takes hold of it.
   fn press(row: Int, column: Int, event: PointerEvent) {
     if event.button != 0 { return }
-    if fold.hides(:row(row)) { return on.pleat(:row(row)) }
-    if fold.hides(:column(column)) { return on.pleat(:column(column)) }
     @held = Pinch { pointer: event.id, row, column, from_x: event.client_x, from_y: event.client_y }
   }
 
   fn follow(event: PointerEvent) {
-    if edit @held is some(held) and held.pointer == event.id {
+    if edit @held is some(held) and held.pointer == event.id and fold.shows(held.row, held.column) {
       held.move_to(event.client_x, event.client_y)
     }
   }
 
   fn release(event: PointerEvent) {
     if @held?.pointer != event.id { return }
-    if @held.take()?.creased() is some(line) and not fold.hides(line) { on.pleat(line) }
+    if @held.take()?.line_to_toggle(fold) is some(line) { on.pleat(line) }
   }
 
   columns = bill.sheet.width()

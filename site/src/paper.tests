@@ -1,4 +1,5 @@
 import test_tabs { BrowserTab, css, open_blank_tab, open_tab, wait }
+import ./helpers
 
 with test_tabs
 
@@ -63,4 +64,35 @@ test "a touch that's interrupted leaves the paper flat" {
   expect tab.attribute(phrase, "style") != flat
   tab.cancel_touch()
   expect pleats(tab) == [] and tab.attribute(phrase, "style") == flat
+}
+
+test "a scroll that begins on a pleat leaves it folded" {
+  tab = open_blank_tab()
+  tab.add_touch_screen()
+  tab.visit("/")
+  tab.tap("Pleat column 1")
+  wait(1s)
+  tab.finger_down(css(".strip:nth-child(3) .pleated"), 8.0, 20.0)
+  tab.cancel_touch()
+  expect pleats(tab) == ["column 1"]
+}
+
+test "no phrase is cut off, on a small phone or a narrow desk" {
+  set_time_limit(3m)
+  tab = open_tab("/")
+  tab.set_reduced_motion(true)
+  for letter, sentence in helpers.honest_letters {
+    for width in [340, 1070] {
+      tab.resize(width, 800)
+      panels = tab.bounding_boxes(css(".phrase"))
+      for i, words in tab.bounding_boxes(css(".phrase span")) {
+        expect words.height <= panels[i].height
+      }
+
+      expect panels.size >= 15 and not tab.overflows_horizontally(css("html"))
+    }
+
+    helpers.send(tab, letter, sentence)
+    if letter < 9 { helpers.read_on(tab) }
+  }
 }

@@ -1,5 +1,5 @@
 // A drag that begins on a phrase. Sideways it pleats the column, and up or down it pleats the row.
-import ./sheet { Line }
+import ./sheet { Fold, Line }
 
 // These are in pixels.
 const slack = 6.0
@@ -27,7 +27,9 @@ pub fn Pinch.move_to(edit self, x: F64, y: F64) {
   @depth = min(pulled / full_pull, 1.0)
 }
 
-// The line that stays pleated if the pinch is let go now. A shallow one springs back.
-pub fn Pinch.creased(self) -> Line? {
+// Letting go opens a pleat that was pressed, or sets one that was pulled at least halfway.
+pub fn Pinch.line_to_toggle(self, fold: Fold) -> Line? {
+  if fold.hides(:row(@row)) { return Line.row(@row) }
+  if fold.hides(:column(@column)) { return Line.column(@column) }
   if @depth >= 0.5 { @line } else { none }
 }

@@ -1,6 +1,6 @@
 @import "stet/look";
 
-@palette { color: #e0a94f; gray: cool }
+@palette { color: #e0a94f; gray: warm }
 
 :root {
   --font-sans: "Iowan Old Style", "Palatino Linotype", Palatino, Georgia, "Liberation Serif", serif;
@@ -29,7 +29,7 @@ p { margin: 0 }
   min-height: 100dvh;
   background:
     radial-gradient(ellipse 55% 420px at 50% 430px, #8a5a2a55, #0000),
-    repeating-linear-gradient(#0000 0 138px, #0004 138px 140px),
+    repeating-linear-gradient(#0000 0 138px, #00000018 138px 140px),
     #241a16;
   color: var(--chalk);
 }

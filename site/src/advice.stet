@@ -7,7 +7,7 @@ import ./sheet { Fold, Phrase }
 // For a fold that the clerk doesn't understand.
 pub fn way_forward(fold: Fold, message: Str, solutions: [Solution]) -> Str {
   if fold.pleats.is_empty() {
-    return "This is still their demand. Pleat away what you don't mean."
+    return "This is still their demand. Press the red arrows to pleat words away."
   }
 
   if message.is_empty() { return "You have folded away every word. Let a pleat out." }

@@ -30,7 +30,7 @@ view Page() {
       } else {
         <Desk key={@letter} letter={@letter} account={game.account} on.mail={mail(@letter, value)}/>
       }
-      <Ledger account={game.account}/>
+      <Ledger account={game.account} is_closed={@letter == bills.all.size}/>
     </main>
     <footer class="colophon">
       <SmallPrint/>

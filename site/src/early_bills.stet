@@ -108,7 +108,7 @@ pub const second_notice = Bill {
         "give me two pounds",
       ],
       answer: "For a person with no respect for our notices, you have spent a long time on the "
-        + "neck of this one. Mr. Gall's fee is entered below.",
+        + "neck of this one. Mr. Gall's fee is in the margin.",
     },
   ],
   holds_pleats: 4,

@@ -12,7 +12,7 @@
 }
 
 .finale h2 { margin: 0; color: var(--red-ink); font-size: 2rem; letter-spacing: .14em; text-transform: uppercase; outline: none }
-.finale p { padding-inline: 5% }
+.finale p { padding-inline: 5%; text-wrap: balance }
 
 .tableau {
   position: relative;

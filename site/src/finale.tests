@@ -4,6 +4,7 @@ import ./helpers { play }
 with test_tabs
 
 test "ten letters end the story, with twenty swans on the river" {
+  set_time_limit(2m)
   (letters, heading, debt) = each(
     (helpers.honest_letters, "Forgiveness", "£9 "),
     (helpers.loving_letters, "Romance", "£16 "),
@@ -13,6 +14,7 @@ test "ten letters end the story, with twenty swans on the river" {
   play(tab, letters)
   expect tab.texts(css("#heading")) == [heading] and tab.has_text(css(".finale"), debt)
   expect tab.texts(css(".collected li")) == letters
+  expect tab.is_visible("Closed") and tab.count(css(".outlook")) == 0
   expect tab.count(css(".pair .bobbing")) == 20 and tab.count(css(".unsent")) == 0
 
   tab.click("Run up another debt")

@@ -135,8 +135,7 @@ pub const memorandum = Bill {
   holds_pleats: 6,
   back: Jotting {
     words: "Pell. Bell. Spell. Farewell. Nothing rhymes with Ambrose.",
-    answer: "My mother used to make do with 'damp rose'. I did not know that you knew my first "
-      + "name.",
+    answer: "My mother used to make do with 'damp rose'. Nobody else has ever tried.",
     effect: Effect { fondness: 1 },
   },
 }

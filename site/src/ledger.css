@@ -25,6 +25,18 @@ svg { display: block; width: 120px; color: var(--blue-ink); fill: none; stroke: 
 .fond svg { color: #b23a5b }
 .earned { fill: currentColor }
 
+.stamp {
+  justify-self: center;
+  margin: .3rem;
+  padding: .15rem .8rem;
+  border: 4px double;
+  color: var(--red-ink);
+  font-weight: 700;
+  letter-spacing: .2em;
+  text-transform: uppercase;
+  rotate: -5deg;
+}
+
 .outlook { font-style: italic }
 .nothing, small { color: var(--faint-ink); font-size: .9rem }
 .promises { display: grid; gap: .5rem; margin: 0; padding: 0; list-style: none }

@@ -4,7 +4,7 @@ import ./clerk { Account }
 import ./ending
 import ./standing { Standing, most_marks }
 
-pub view Ledger(account: Account) {
+pub view Ledger(account: Account, is_closed: Bool) {
   now = account.standing
 
   <section class="ledger" aria-label="Your account">
@@ -17,7 +17,7 @@ pub view Ledger(account: Account) {
         <dt>"Fondness"</dt><dd><Tally name="Fondness" marks={now.fondness}/></dd>
       </div>
     </dl>
-    <p class="outlook">{outlook(now)}</p>
+    if is_closed { <p class="stamp">"Closed"</p> } else { <p class="outlook">{outlook(now)}</p> }
     <h3 class="caption">"You have promised"</h3>
     if account.promises.is_empty() { <p class="nothing">"Nothing that he's still waiting on."</p> }
     <ul class="promises">

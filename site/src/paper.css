@@ -6,7 +6,7 @@
   --panel-width: min(600px / var(--columns), (100cqw - var(--margin) - var(--edge)) / var(--columns));
   width: max-content;
   color: var(--ink);
-  font-size: clamp(.84rem, 3.1cqw, 1.2rem);
+  font-size: clamp(.84rem, 2.9cqw, 1.2rem);
   filter: drop-shadow(0 10px 14px #0009);
   user-select: none;
   -webkit-user-select: none;

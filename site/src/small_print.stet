@@ -20,7 +20,7 @@ pub view SmallPrint() {
           <b>"Promises. "</b>
           "A promise binds you to pay, and an apology to mend your ways. A payment keeps both. An "
           "invitation binds you to keep Mr. Pell company, and another fond letter keeps that. An "
-          "insult breaks them all."
+          "insult breaks them all, and other letters may strain them. You're warned before you mail."
         </p>
         <p>
           <b>"Unfolding. "</b>

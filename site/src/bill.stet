@@ -44,6 +44,8 @@ pub fn Bill.reading(self, fold: Fold) -> Reading? {
 pub fn Bill.springs_open(self, fold: Fold) -> Bool { fold.pleats.size > @holds_pleats }
 
 pub fn Bill.solutions(self) -> List<Solution> {
+  claim every solution in result { @reading(solution.fold)?.meaning == solution.meaning }
+
   var found = List<Solution>()
   for fold in @sheet.folds() {
     if @reading(fold) is some(reading) { found.push(Solution { fold, meaning: reading.meaning }) }
@@ -59,6 +61,10 @@ pub fn Bill.best_fold(self, meaning: Meaning) -> Fold? {
 
 // The meanings that some fold really gives, whatever the bill's readings may list.
 pub fn Bill.foldable_meanings(self) -> List<Meaning> {
+  claim every meaning in result {
+    any fold: Fold { @reading(fold)?.meaning == meaning }
+  }
+
   solutions = @solutions()
   Meaning.all.filter(meaning => solutions.any(solution => solution.meaning == meaning))
 }

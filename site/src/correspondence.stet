@@ -42,6 +42,10 @@ pub fn Correspondence.exchanges(self) -> List<Exchange> {
     exchange.message == bills.all[letter].sheet.message(@folds[letter])
   }
 
+  claim every letter, exchange in result {
+    any reading in bills.all[letter].readings { reading.sentences.has(exchange.message) }
+  }
+
   var exchanges = List<Exchange>()
   for letter, fold in @folds {
     account = exchanges.last()?.after else Account {}

@@ -8,8 +8,9 @@ pub const trust_for_romance = 5
 pub type Ending = ruin | forgiveness | romance
 
 pub fn decide(final: Standing, last_meaning: Meaning) -> Ending {
-  // Nobody is swept into a romance that their last letter didn't ask for.
-  claim if result == :romance { last_meaning is :invitation | :endearment }
+  // Romance takes both of them: his fondness and trust, and a last letter that asks for it.
+  claim (result == :romance)
+    == (final.fondness >= 8 and final.trust >= 5 and last_meaning is :invitation | :endearment)
 
   // Nobody is ruined over a debt that the clerk would vouch for, or forgiven one that he wouldn't.
   claim if result == :ruin { final.debt > final.trust * 2 }

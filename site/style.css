@@ -83,7 +83,7 @@ p { margin: 0 }
 }
 
 @media (max-width: 1060px) {
-  .tabletop { grid-template: "work work" "aside ledger" / repeat(2, minmax(0, 335px)) }
+  .tabletop { grid-template: "work work" "aside ledger" / minmax(0, 335px) minmax(0, 335px) }
 }
 
 @media (max-width: 560px) {

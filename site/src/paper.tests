@@ -77,12 +77,12 @@ test "a scroll that begins on a pleat leaves it folded" {
   expect pleats(tab) == ["column 1"]
 }
 
-test "no phrase is cut off, on a small phone or a narrow desk" {
+test "no phrase is cut off, on a small phone, a tablet or a narrow desk" {
   set_time_limit(3m)
   tab = open_tab("/")
   tab.set_reduced_motion(true)
   for letter, sentence in helpers.honest_letters {
-    for width in [340, 1070] {
+    for width in [340, 820, 1070] {
       tab.resize(width, 800)
       panels = tab.bounding_boxes(css(".phrase"))
       for i, words in tab.bounding_boxes(css(".phrase span")) {

@@ -25,6 +25,7 @@ test "only a sentence that the clerk understands can be mailed, and that's what 
   expect tab.texts(css(".sent-words")) == ["I am so sorry"]
   expect tab.has_text(css(".reply"), "I have filed it under S.")
   expect tab.texts(css(".entries li")) == ["Debt +£1", "Trust +1", "Fondness +1"]
+  expect tab.texts(css(".entries .welcome")) == ["Trust +1", "Fondness +1"]
   expect tab.is_visible("He left it folded.") and tab.is_focused(css("#heading"))
 }
 
@@ -67,7 +68,7 @@ test "a tab that hasn't heard of another's letter doesn't mail its fold on the n
   fold_to(tab, 0, "not one penny")
   tab.store(:local, "correspondence", other.stored(:local, "correspondence"), is_heard: false)
   tab.click("Mail it")
-  expect tab.has_text(css("#heading"), "Bill 2 of 10")
+  expect tab.has_text(css("#heading"), "Bill 2 of 10") and tab.is_disabled("Smooth it flat")
 }
 
 test "a damaged save starts a new game" {

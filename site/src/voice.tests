@@ -1,4 +1,5 @@
 import ./clerk { Account }
+import ./standing { Standing }
 
 const solutions = bills.all.map(bill => bill.solutions())
 
@@ -22,4 +23,12 @@ test "in any game, the entries in a reply's margin are what changed in the ledge
 
     account = exchange.after
   }
+}
+
+test "his greeting warms with fondness, and not with trust alone" {
+  (trust, fondness, greeting) =
+    each((9, 1, "Dear Account 417,"), (4, 9, "My dear 417,"), (5, 8, "Dearest 417,"))
+  exchange = Account {}.receive(0, bills.all[0], solutions[0][0].fold) else panic("not understood")
+  after = Account { standing: Standing { trust, fondness } }
+  expect reply_to(Exchange { ..exchange, after }).greeting == greeting
 }

@@ -79,6 +79,20 @@ test "a damaged save starts a new game" {
   expect tab.texts(css(".sent-words")) == ["sorry"]
 }
 
+test "a saved pleat that's repeated, or isn't on the bill, doesn't unfold the letter" {
+  extra = each(`{"row":4}`, `{"row":99}`, `{"column":-1}`)
+  tab = open_tab("/")
+  send(tab, 0, "I will pay")
+  saved = tab.stored(:local, "correspondence") else panic("nothing was saved")
+  edited = saved.replace(`{"row":4}`, `{"row":4},` + extra)
+  expect edited != saved
+  tab.store(:local, "correspondence", edited)
+  tab.reload()
+  expect tab.texts(css(".sent-words")) == ["I will pay"]
+  expect tab.is_visible("He left it folded.")
+  expect tab.texts(css(".entries li")) == ["Debt +£1", "Trust +1"]
+}
+
 test "starting over asks first" {
   tab = open_tab("/")
   expect tab.is_disabled("Start over")

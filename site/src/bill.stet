@@ -41,7 +41,7 @@ pub fn Bill.reading(self, fold: Fold) -> Reading? {
   @readings.first_where(reading => reading.sentences.has(sentence))
 }
 
-pub fn Bill.springs_open(self, fold: Fold) -> Bool { fold.pleats.size > @holds_pleats }
+pub fn Bill.springs_open(self, fold: Fold) -> Bool { @sheet.creases(fold).size > @holds_pleats }
 
 pub fn Bill.solutions(self) -> List<Solution> {
   claim every solution in result { @reading(solution.fold)?.meaning == solution.meaning }

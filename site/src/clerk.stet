@@ -52,7 +52,7 @@ pub fn Account.receive(self, letter: Int, bill: Bill, fold: Fold) -> Exchange? {
   // What's on the back stays private for a player who folds lightly and keeps their word.
   claim if result is some(exchange) {
     (exchange.unfolding is none)
-      == (fold.pleats.size <= bill.holds_pleats
+      == (bill.sheet.creases(fold).size <= bill.holds_pleats
         and every weighing in exchange.weighings { weighing.verdict is :kept | :standing })
   }
 

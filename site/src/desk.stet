@@ -83,7 +83,7 @@ view Back(bill: Bill, fold: Fold) {
     <p class="pencilled">{bill.back.words}</p>
     <p class="aside">
       "He'll see this only if he unfolds it. This paper holds {bill.holds_pleats} pleats, and you "
-      "have made {fold.pleats.size}."
+      "have made {bill.sheet.creases(fold).size}."
     </p>
   </section>
 }

@@ -36,8 +36,30 @@ pub fn Sheet.new(text: Str) -> Sheet {
 
 pub fn Sheet.width(self) -> Int { @rows.first()?.size else 0 }
 
+pub spec fn Sheet.has_line(self, line: Line) -> Bool {
+  match line {
+    :row(row) => 0 <= row < @rows.size
+    :column(column) => @rows.size > 0 and 0 <= column < @rows[0].size
+  }
+}
+
 pub fn Sheet.lines(self) -> List<Line> {
+  claim every line: Line { result.has(line) == @has_line(line) }
+  claim result.all_distinct(line => line)
+
   List.filled_by(@rows.size, i => Line.row(i)) + List.filled_by(@width(), i => Line.column(i))
+}
+
+// The pleats that are really in the paper. A saved fold may have been edited to list a line twice,
+// or one that the sheet hasn't got.
+pub fn Sheet.creases(self, fold: Fold) -> List<Line> {
+  claim every line: Line {
+    result.has(line) == (@has_line(line) and fold.pleats.has(line))
+  }
+
+  claim result.all_distinct(line => line)
+
+  @lines().filter(line => fold.hides(line))
 }
 
 spec fn is_read_before(first: Phrase, second: Phrase) -> Bool {

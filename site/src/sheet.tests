@@ -25,3 +25,8 @@ test "a fold leads to those that keep all its pleats" {
 test "three rows and three columns fold in 64 ways" {
   expect sample.folds().size == 64 and Set.of(sample.folds()).size == 64
 }
+
+test "a line is creased once however often it's listed, and only if the sheet has it" {
+  fold = Fold { pleats: [:column(2), :row(1), :row(3), :row(1), :column(3), :row(-1)] }
+  expect sample.creases(fold) == [:row(1), :column(2)]
+}

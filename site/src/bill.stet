@@ -46,9 +46,37 @@ pub fn Bill.springs_open(self, fold: Fold) -> Bool { @sheet.creases(fold).size >
 pub fn Bill.solutions(self) -> List<Solution> {
   claim every solution in result { @reading(solution.fold)?.meaning == solution.meaning }
 
+  // No fold that the clerk understands is missed.
+  claim every fold: Fold {
+    if @reading(fold) returns some(reading) {
+      any solution in result {
+        solution.fold.pleats == @sheet.creases(fold) and solution.meaning == reading.meaning
+      }
+    }
+  }
+
   var found = List<Solution>()
-  for fold in @sheet.folds() {
+  folds = @sheet.folds()
+  for at, fold in folds {
+    invariant every tried in folds[..at] {
+      if @reading(tried) is some(reading) {
+        any solution in found {
+          solution.fold == tried and solution.meaning == reading.meaning
+        }
+      }
+    }
+
     if @reading(fold) is some(reading) { found.push(Solution { fold, meaning: reading.meaning }) }
+  }
+
+  prove every fold: Fold {
+    every tried in folds {
+      if tried.pleats == @sheet.creases(fold) and @reading(fold) returns some(reading) {
+        @reading(tried) == reading
+      }
+    }
+  } by {
+    sheet.only_creases_matter(@sheet, fold, tried)
   }
 
   found

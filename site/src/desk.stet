@@ -39,7 +39,7 @@ pub view Desk(letter: Int, account: Account, on.mail: Fold) {
         if @outcome is some(outcome) {
           {advice.forecast(outcome)}
         } else {
-          {advice.way_forward(@fold, @message, @solutions)}
+          {advice.way_forward(@bill, @fold, @solutions).words}
         }
       </p>
     </div>

@@ -10,7 +10,8 @@ pub Fold is Json
 
 pub data Phrase { row: Int, column: Int, words: Text }
 
-pub data Sheet { rows: List<List<Text>> }
+// It's a rectangle, so every phrase has a column that can be pleated.
+pub data Sheet { rows: List<List<Text>> } where rows.all(row => row.size == rows[0].size)
 
 pub fn Fold.hides(self, line: Line) -> Bool { @pleats.has(line) }
 
@@ -104,10 +105,52 @@ pub fn Sheet.message(self, fold: Fold) -> Text {
   @visible(fold).map(phrase => phrase.words).join(" ")
 }
 
+// The order of a fold's pleats doesn't matter, and nor do any that are repeated or off the sheet.
+pub proof fn only_creases_matter(sheet: Sheet, one: Fold, other: Fold) {
+  require every line: Line {
+    if sheet.has_line(line) { one.hides(line) == other.hides(line) }
+  }
+
+  claim sheet.creases(one) == sheet.creases(other)
+  claim sheet.visible(one) == sheet.visible(other)
+  claim sheet.message(one) == sheet.message(other)
+
+  filter_same(sheet.lines(), line => one.hides(line), line => other.hides(line))
+  same_phrases_read_alike(sheet.visible(one), sheet.visible(other))
+}
+
+// There's just one way to put some phrases in reading order.
+proof fn same_phrases_read_alike(these: [Phrase], those: [Phrase]) {
+  require every i in 1..these.size { is_read_before(these[i - 1], these[i]) }
+  require every i in 1..those.size { is_read_before(those[i - 1], those[i]) }
+  require every phrase in these { those.has(phrase) }
+  require every phrase in those { these.has(phrase) }
+
+  claim these == those
+
+  if these.size > 0 and those.size > 0 {
+    prove every i in 1..these.size { is_read_before(these[0], these[i]) }
+    prove every i in 1..those.size { is_read_before(those[0], those[i]) }
+    prove these[0] == those[0]
+    same_phrases_read_alike(these[1..], those[1..])
+  }
+}
+
 // Every way to fold the sheet. Ten lines make 1,024, which is few enough to try them all.
 pub fn Sheet.folds(self) -> List<Fold> {
+  claim every fold: Fold {
+    any listed in result { listed.pleats == @creases(fold) }
+  }
+
+  lines = @lines()
   var folds: List<Fold> = [Fold {}]
-  for line in @lines() {
+  for at, line in lines {
+    invariant every fold: Fold {
+      any listed in folds {
+        listed.pleats == lines[..at].filter(done => fold.hides(done))
+      }
+    }
+
     folds.append(folds.map(fold => Fold { pleats: fold.pleats + [line] }))
   }
 

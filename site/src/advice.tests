@@ -1,0 +1,34 @@
+import ./bills
+import ./sheet { Line }
+
+fn on_first_bill(pleats: List<Line>) -> WayForward {
+  way_forward(bills.all[0], Fold { pleats }, bills.all[0].solutions())
+}
+
+test on_first_bill {
+  []                                   => :begin
+  [:row(99)]                           => :begin
+  [:column(0)]                         => :keep_folding
+  [:column(0), :row(99), :column(0)]   => :keep_folding
+  [:column(0), :row(4)]                => :no_reply
+  [:column(2), :column(1), :column(0)] => :no_words
+}
+
+test "hints spell out a sentence with the meaning that was asked for, a phrase at a time" {
+  bill = bills.all[each(0..bills.all.size)]
+  for reading in bill.readings {
+    var hint = next_hint(bill, reading.meaning, none) else panic("there's no hint")
+    expect hint.phrases.size == 1
+    while not hint.is_whole {
+      next = next_hint(bill, reading.meaning, hint) else panic("the hints ran out")
+      expect next.phrases[..next.phrases.size - 1] == hint.phrases
+      hint = next
+    }
+
+    // The player pleats each line that has no ring in it.
+    ringed = hint.phrases.flat_map(phrase => [Line.row(phrase.row), Line.column(phrase.column)])
+    fold = Fold { pleats: bill.sheet.lines().filter(line => not ringed.has(line)) }
+    expect bill.reading(fold)?.meaning == reading.meaning
+    expect hint.text() == "Try: {bill.sheet.message(fold)}"
+  }
+}

@@ -20,7 +20,8 @@ pub data Exchange {
   after: Account,
 }
 
-// A pound of interest falls due with each letter, unless it's a payment or a plea.
+// A pound of interest falls due with each letter, unless it's a payment or a plea. An insult
+// costs a second pound.
 pub table effect(meaning: Meaning) -> Effect {
   :apology                   => Effect { debt: 1, trust: 1, fondness: 1 }
   :promise                   => Effect { debt: 1, trust: 1 }
@@ -28,6 +29,12 @@ pub table effect(meaning: Meaning) -> Effect {
   :plea                      => Effect { fondness: 1 }
   :invitation or :endearment => Effect { debt: 1, fondness: 2 }
   :insult                    => Effect { debt: 2, trust: -1, fondness: -1 }
+}
+
+// Only money brings the debt down, and only rudeness costs his regard by itself.
+claim every meaning: Meaning {
+  (effect(meaning).debt < 0) == (meaning == :payment)
+    and (effect(meaning).trust < 0 or effect(meaning).fondness < 0) == (meaning == :insult)
 }
 
 // Returns none if the clerk can make nothing of the letter.

@@ -10,6 +10,23 @@ fn answer(account: Account, letter: Int, sentence: Str) -> Exchange {
 
 expect Account {}.receive(0, bills.all[0], fold_for(0, "I not so")) is none
 
+test effect {
+  :apology    => Effect { debt: 1, trust: 1, fondness: 1 }
+  :promise    => Effect { debt: 1, trust: 1, fondness: 0 }
+  :payment    => Effect { debt: -2, trust: 0, fondness: 0 }
+  :plea       => Effect { debt: 0, trust: 0, fondness: 1 }
+  :invitation => Effect { debt: 1, trust: 0, fondness: 2 }
+  :endearment => Effect { debt: 1, trust: 0, fondness: 2 }
+  :insult     => Effect { debt: 2, trust: -1, fondness: -1 }
+}
+
+test "the pencil on each bill moves his regard, and never the debt" {
+  backs = bills.all.map(bill => bill.back.effect)
+  expect backs.map(back => back.trust) == [0, 0, -2, -2, 0, 1, 0, -2, 1, 0]
+  expect backs.map(back => back.fondness) == [1, -2, 0, 0, 1, 0, 1, -1, 0, 1]
+  expect backs.all(back => back.debt == 0)
+}
+
 test "a payment that was promised earns more than one that wasn't" {
   expect answer(Account {}, 1, "please accept two pounds enclosed").after.standing
     == Standing { debt: 10, trust: 3, fondness: 0 }

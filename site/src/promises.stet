@@ -35,6 +35,31 @@ pub table verdict(pledge: Pledge, meaning: Meaning) -> Verdict {
   :company | _                                      => :standing
 }
 
+// These three settle every verdict, since a promise that they don't touch is left standing.
+claim every pledge: Pledge {
+  every meaning: Meaning {
+    (verdict(pledge, meaning) == :broken) == (meaning == :insult)
+  }
+}
+
+claim every meaning: Meaning {
+  (verdict(:money, meaning) == :kept) == (meaning == :payment)
+    and (verdict(:manners, meaning) == :kept) == (meaning == :payment)
+    and (verdict(:company, meaning) == :kept) == (meaning is :invitation | :endearment)
+}
+
+claim every meaning: Meaning {
+  (verdict(:money, meaning) == :strained) == (meaning is :promise | :invitation | :endearment)
+    and (verdict(:manners, meaning) == :strained) == (meaning == :apology)
+    and (verdict(:company, meaning) == :strained) == (meaning == :plea)
+}
+
+// No promise is a trap: some letter keeps it, and paying is never held against you.
+claim every pledge: Pledge {
+  verdict(pledge, :payment) is :kept | :standing
+    and any meaning: Meaning { verdict(pledge, meaning) == :kept }
+}
+
 pub table effect(pledge: Pledge, outcome: Verdict) -> Effect {
   _        | :standing => Effect {}
   :money   | :kept     => Effect { trust: 2 }
@@ -53,6 +78,18 @@ claim every pledge: Pledge {
   effect(pledge, :kept).is_gain()
     and effect(pledge, :strained).is_loss()
     and effect(pledge, :broken).is_loss()
+}
+
+// One that's left standing changes nothing, and breaking one is never cheaper than straining it.
+claim every pledge: Pledge {
+  effect(pledge, :standing) == Effect { debt: 0, trust: 0, fondness: 0 }
+    and effect(pledge, :broken).trust <= effect(pledge, :strained).trust
+    and effect(pledge, :broken).fondness <= effect(pledge, :strained).fondness
+}
+
+// There's no fee that the small print doesn't mention.
+claim every pledge: Pledge {
+  every outcome: Verdict { effect(pledge, outcome).debt == 0 }
 }
 
 pub fn Verdict.is_lapse(self) -> Bool { self is :strained | :broken }

@@ -1,6 +1,28 @@
 const to_pay = Promise { pledge: :money, letter: 0, words: "I will pay" }
 const to_walk = Promise { pledge: :company, letter: 2, words: "come" }
 
+test pledge_made_by {
+  :apology    => :manners
+  :promise    => :money
+  :payment    => none
+  :plea       => none
+  :invitation => :company
+  :endearment => none
+  :insult     => none
+}
+
+test effect {
+  :money, :kept       => Effect { debt: 0, trust: 2, fondness: 0 }
+  :money, :strained   => Effect { debt: 0, trust: -2, fondness: 0 }
+  :money, :broken     => Effect { debt: 0, trust: -3, fondness: 0 }
+  :manners, :kept     => Effect { debt: 0, trust: 1, fondness: 0 }
+  :manners, :strained => Effect { debt: 0, trust: -1, fondness: 0 }
+  :manners, :broken   => Effect { debt: 0, trust: -2, fondness: 0 }
+  :company, :kept     => Effect { debt: 0, trust: 1, fondness: 1 }
+  :company, :strained => Effect { debt: 0, trust: 0, fondness: -2 }
+  :company, :broken   => Effect { debt: 0, trust: 0, fondness: -3 }
+}
+
 test "one letter can keep one promise and strain another" {
   weighed = weigh([to_pay, to_walk], :endearment)
   expect weighed.map(weighing => weighing.verdict) == [:strained, :kept]

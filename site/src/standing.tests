@@ -7,3 +7,17 @@ test "effects add up, and only then are held between nothing and ten marks" {
 }
 
 expect Standing { trust: 7 }.vouched_for() == 14
+
+test "an effect is a gain or a loss only if all that it changes goes one way" {
+  for gain in [Effect { debt: -1 }, Effect { trust: 1 }, Effect { fondness: 1 }] {
+    expect gain.is_gain() and not gain.is_loss()
+  }
+
+  for loss in [Effect { debt: 1 }, Effect { trust: -1 }, Effect { fondness: -1 }] {
+    expect loss.is_loss() and not loss.is_gain()
+  }
+
+  for neither in [Effect {}, Effect { trust: 1, fondness: -1 }, Effect { debt: 1, trust: 1 }] {
+    expect not neither.is_gain() and not neither.is_loss()
+  }
+}

@@ -109,9 +109,31 @@ test "starting over asks first" {
 test "the small print gives the terms of each ending" {
   tab = open_tab("/")
   tab.click("The small print")
-  expect tab.has_text(css(".small-print"), "fondness of 8, trust of 5")
+  expect tab.has_text(
+    css(".small-print"),
+    "fondness of 8, trust of 5 and an endearment or an invitation",
+  )
+  expect tab.has_text(css(".small-print"), "vouches for £2 for each mark of trust")
   tab.click("Close")
   expect tab.count(css(".small-print")) == 0
+}
+
+test "the small print gives the interest, and what keeps, strains and breaks each promise" {
+  tab = open_tab("/")
+  tab.click("The small print")
+  expect tab.has_text(
+    css(".small-print"),
+    "Each letter adds £1 of interest, except that a payment takes £2 off, a plea adds nothing and "
+      + "an insult adds £2.",
+  )
+  expect tab.texts(css(".small-print li")) == [
+    "You're bound to pay by a promise. That's kept by a payment, strained by a promise, an "
+      + "invitation or an endearment, and broken by an insult.",
+    "You're bound to mend your ways by an apology. That's kept by a payment, strained by an "
+      + "apology, and broken by an insult.",
+    "You're bound to keep him company by an invitation. That's kept by an invitation or an "
+      + "endearment, strained by a plea, and broken by an insult.",
+  ]
 }
 
 test "a reply can't be put away within the time of a double click" {

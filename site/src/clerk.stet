@@ -4,6 +4,8 @@ import ./promises { Promise, Weighing }
 import ./sheet { Fold }
 import ./standing { Effect, Standing }
 
+pub const interest = 1
+
 pub data Account { standing: Standing = Standing {}, promises: List<Promise> = [] }
 
 // Why a letter was unfolded.
@@ -23,11 +25,11 @@ pub data Exchange {
 // A pound of interest falls due with each letter, unless it's a payment or a plea. An insult
 // costs a second pound.
 pub table effect(meaning: Meaning) -> Effect {
-  :apology                   => Effect { debt: 1, trust: 1, fondness: 1 }
-  :promise                   => Effect { debt: 1, trust: 1 }
+  :apology                   => Effect { debt: interest, trust: 1, fondness: 1 }
+  :promise                   => Effect { debt: interest, trust: 1 }
   :payment                   => Effect { debt: -2 }
   :plea                      => Effect { fondness: 1 }
-  :invitation or :endearment => Effect { debt: 1, fondness: 2 }
+  :invitation or :endearment => Effect { debt: interest, fondness: 2 }
   :insult                    => Effect { debt: 2, trust: -1, fondness: -1 }
 }
 

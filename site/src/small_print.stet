@@ -1,7 +1,9 @@
 // The rules, for a player who wants to know just how they're being judged.
 import widgets/dialog
 import ./ending { fondness_for_romance, trust_for_romance }
+import ./promises { Pledge }
 import ./standing { most_marks, pounds_vouched_per_mark }
+import ./terms
 
 pub view SmallPrint() {
   var is_open = false
@@ -13,15 +15,16 @@ pub view SmallPrint() {
         <h2 tabindex="-1" autofocus>"Terms of business"</h2>
         <p>
           <b>"Letters. "</b>
-          "You send the phrases that still show, left to right and top to bottom. Each letter adds "
-          "£1 of interest, except that a plea adds nothing, an insult adds £2, and a payment takes £2 off."
+          "You send the phrases that still show, left to right and top to bottom. "
+          {terms.charges()}
         </p>
         <p>
           <b>"Promises. "</b>
-          "A promise binds you to pay, and an apology to mend your ways. A payment keeps both. An "
-          "invitation binds you to keep Mr. Pell company, and another fond letter keeps that. An "
-          "insult breaks them all, and other letters may strain them. You're warned before you mail."
+          "Mr. Pell weighs each letter against what you've promised. You're warned before you mail."
         </p>
+        <ul>
+          for pledge in Pledge.all { <li>{terms.binding(pledge)}</li> }
+        </ul>
         <p>
           <b>"Unfolding. "</b>
           "He unfolds a swan that has more pleats than its paper holds, or that strains or breaks a "

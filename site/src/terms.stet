@@ -1,0 +1,40 @@
+// The small print about interest and promises. It's written out from the clerk's own tables, so
+// that it changes when they do.
+import ./bill { Meaning }
+import ./clerk { interest }
+import ./promises { Pledge, Verdict }
+
+pub fn charges() -> Text {
+  unusual = Meaning.all.filter(meaning => clerk.effect(meaning).debt != interest)
+  exceptions = unusual.map(meaning => "{meaning.label} {charge(clerk.effect(meaning).debt)}")
+  "Each letter {charge(interest)} of interest, except that {listed(exceptions, "and")}."
+}
+
+fn charge(pounds: Int) -> Text {
+  if pounds == 0 { return "adds nothing" }
+  if pounds > 0 { "adds £{pounds}" } else { "takes £{pounds.abs()} off" }
+}
+
+pub fn binding(pledge: Pledge) -> Text {
+  made_by = any_of(Meaning.all.filter(meaning => promises.pledge_made_by(meaning) == pledge))
+  "You're bound {pledge.label} by {made_by}. That's kept by {earning(pledge, :kept)}, strained by "
+    + "{earning(pledge, :strained)}, and broken by {earning(pledge, :broken)}."
+}
+
+fn earning(pledge: Pledge, verdict: Verdict) -> Text {
+  any_of(Meaning.all.filter(meaning => promises.verdict(pledge, meaning) == verdict))
+}
+
+fn any_of(meanings: [Meaning]) -> Text {
+  listed(meanings.map(meaning => Text(meaning.label)), "or")
+}
+
+fn listed(items: [Text], last_joint: Str) -> Text {
+  match items {
+    [] => "nothing"
+    [only] => only
+    [.., last] => "{items[..items.size - 1].join(", ")} {last_joint} {last}"
+  }
+}
+
+expect listed([], "or") == "nothing"

@@ -1,7 +1,7 @@
 // What the clerk does with one letter.
 import ./bill { Bill, Meaning }
 import ./promises { Promise, Weighing }
-import ./sheet { Fold }
+import ./sheet { Fold, Line }
 import ./standing { Effect, Standing }
 
 pub const interest = 1
@@ -39,9 +39,18 @@ claim every meaning: Meaning {
     and (effect(meaning).trust < 0 or effect(meaning).fondness < 0) == (meaning == :insult)
 }
 
+// What a letter does to one figure: by its meaning, by each verdict, and by the pencil on the back
+// if that was seen.
+pub spec fn Exchange.change(self, bill: Bill, figure: fn(Effect) -> Int) -> Int {
+  figure(effect(@meaning))
+    + @weighings.sum(weighing => figure(promises.effect(weighing.promise.pledge, weighing.verdict)))
+    + if @unfolding is none { 0 } else { figure(bill.back.effect) }
+}
+
 // Returns none if the clerk can make nothing of the letter.
 pub fn Account.receive(self, letter: Int, bill: Bill, fold: Fold) -> Exchange? {
   claim (result is none) == (bill.reading(fold) is none)
+  claim if result is some(exchange) { exchange.letter == letter and exchange.fold == fold }
   claim if result is some(exchange) {
     exchange.message == bill.sheet.message(fold) and any known in bill.readings {
       known.sentences.has(exchange.message)
@@ -65,6 +74,25 @@ pub fn Account.receive(self, letter: Int, bill: Bill, fold: Fold) -> Exchange? {
         and every weighing in exchange.weighings { weighing.verdict is :kept | :standing })
   }
 
+  claim if result is some(exchange) {
+    (exchange.unfolding == :sprang_open) == (bill.sheet.creases(fold).size > bill.holds_pleats)
+  }
+
+  // The ledger moves by just what the letter earned, within its limits.
+  claim if result is some(exchange) {
+    now = exchange.after.standing
+    now.debt == max(0, @standing.debt + exchange.change(bill, entry => entry.debt))
+      and now.trust
+        == min(10, max(0, @standing.trust + exchange.change(bill, entry => entry.trust)))
+      and now.fondness
+        == min(10, max(0, @standing.fondness + exchange.change(bill, entry => entry.fondness)))
+  }
+
+  claim if result is some(exchange) {
+    exchange.after.promises
+      == promises.still_open(@promises, exchange.meaning, letter, exchange.message)
+  }
+
   reading = try bill.reading(fold)
   message = bill.sheet.message(fold)
   meaning = reading.meaning
@@ -82,6 +110,27 @@ pub fn Account.receive(self, letter: Int, bill: Bill, fold: Fold) -> Exchange? {
   }
 
   Exchange { letter, fold, message, meaning, answer: reading.answer, weighings, unfolding, after }
+}
+
+// Two folds that look the same get the same reply, however their pleats were written down.
+pub proof fn only_the_paper_is_judged(
+  account: Account,
+  letter: Int,
+  bill: Bill,
+  one: Fold,
+  other: Fold,
+) {
+  require every line: Line {
+    if bill.sheet.has_line(line) { one.hides(line) == other.hides(line) }
+  }
+
+  claim if account.receive(letter, bill, one) returns some(exchange) {
+    if account.receive(letter, bill, other) returns again {
+      again == Exchange { ..exchange, fold: other }
+    }
+  }
+
+  sheet.only_creases_matter(bill.sheet, one, other)
 }
 
 fn reason_to_unfold(bill: Bill, fold: Fold, weighings: [Weighing]) -> Unfolding? {

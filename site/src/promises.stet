@@ -117,6 +117,11 @@ pub fn still_open(open: [Promise], meaning: Meaning, letter: Int, words: Str) ->
     any promise in result { promise.pledge == made }
   }
 
+  // A pledge isn't held twice, so one letter is never rewarded or punished twice for it.
+  claim if open.all_distinct(promise => promise.pledge) {
+    result.all_distinct(promise => promise.pledge)
+  }
+
   var left = open.filter(promise => verdict(promise.pledge, meaning) is :standing | :strained)
   if pledge_made_by(meaning) is some(pledge) and not left.any(promise => promise.pledge == pledge) {
     left.push(Promise { pledge, letter, words })

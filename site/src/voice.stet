@@ -52,6 +52,15 @@ fn weighed(weighing: Weighing) -> Paragraph? {
 }
 
 pub fn reply_to(exchange: Exchange) -> Letter {
+  // The entries in the margin add up to what the letter earned.
+  claim if bills.all.get(exchange.letter) is some(bill) {
+    written = result.paragraphs
+    written.sum(part => part.effect.debt) == exchange.change(bill, entry => entry.debt)
+      and written.sum(part => part.effect.trust) == exchange.change(bill, entry => entry.trust)
+      and written.sum(part => part.effect.fondness)
+        == exchange.change(bill, entry => entry.fondness)
+  }
+
   var paragraphs: List<Paragraph> = [
     Paragraph { words: exchange.answer, effect: clerk.effect(exchange.meaning) },
   ]

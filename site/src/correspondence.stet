@@ -2,7 +2,9 @@
 import ./bills
 import ./clerk { Account, Exchange }
 import ./ending { Ending }
+import ./promises
 import ./sheet { Fold }
+import ./standing { Standing }
 
 // No other file can write `folds`, so no handler can get round these claims.
 pub type Correspondence { pub readonly folds: List<Fold> }
@@ -36,6 +38,12 @@ pub fn restore(folds: [Fold]) -> Correspondence {
   sent
 }
 
+// The account that a letter arrives at: a new one, or else what the letter before it left.
+spec fn account_before(exchanges: [Exchange], letter: Int) -> Account {
+  if exchanges.get(letter - 1) is some(previous) { return previous.after }
+  Account { standing: Standing { debt: 12, trust: 3, fondness: 0 }, promises: [] }
+}
+
 pub fn Correspondence.exchanges(self) -> List<Exchange> {
   claim result.size == @folds.size
   claim every letter, exchange in result {
@@ -44,6 +52,24 @@ pub fn Correspondence.exchanges(self) -> List<Exchange> {
 
   claim every letter, exchange in result {
     any reading in bills.all[letter].readings { reading.sentences.has(exchange.message) }
+  }
+
+  // So all that `receive` claims holds from the first letter to the last.
+  claim every letter, exchange in result {
+    account_before(result, letter).receive(letter, bills.all[letter], @folds[letter]) == exchange
+  }
+
+  // The player is held only to what they really wrote, and to no pledge twice over.
+  claim every letter, exchange in result {
+    every promise in exchange.after.promises {
+      0 <= promise.letter <= letter
+        and promise.words == result[promise.letter].message
+        and promises.pledge_made_by(result[promise.letter].meaning) == promise.pledge
+    }
+  }
+
+  claim every exchange in result {
+    exchange.after.promises.all_distinct(promise => promise.pledge)
   }
 
   var exchanges = List<Exchange>()
@@ -58,6 +84,12 @@ pub fn Correspondence.exchanges(self) -> List<Exchange> {
 
 pub fn Correspondence.ending(self) -> Ending? {
   claim (result is not none) == (@folds.size == 10)
+
+  // It's the one that the tenth letter's meaning, and the figures after it, have earned.
+  claim if result is some(reached) {
+    tenth = @exchanges()[9]
+    reached == ending.decide(tenth.after.standing, tenth.meaning)
+  }
 
   if @folds.size < bills.all.size { return none }
   exchanges = @exchanges()

@@ -48,3 +48,11 @@ test "a saved game is restored up to the first letter that couldn't have been ma
   expect restore(sent.folds) == sent
   expect restore([sent.folds[0], Fold {}, sent.folds[2]]).folds == [sent.folds[0]]
 }
+
+test "the last letter decides between romance and forgiveness" {
+  (last, earned) =
+    each(("run away with me", Ending.romance), ("forgive the debt", Ending.forgiveness))
+  var letters = copy helpers.loving_letters
+  letters[9] = last
+  expect played(letters).ending() == earned
+}

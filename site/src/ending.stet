@@ -25,3 +25,11 @@ pub fn would_elope(now: Standing) -> Bool {
 }
 
 pub fn would_forgive(now: Standing) -> Bool { now.debt <= now.vouched_for() }
+
+// Owing less, or standing higher with him, never makes the ending worse.
+pub proof fn doing_better_never_hurts(worse: Standing, better: Standing, last_meaning: Meaning) {
+  require better.debt <= worse.debt, better.trust >= worse.trust, better.fondness >= worse.fondness
+
+  claim if decide(worse, last_meaning) == :romance { decide(better, last_meaning) == :romance }
+  claim if decide(better, last_meaning) == :ruin { decide(worse, last_meaning) == :ruin }
+}

@@ -11,6 +11,7 @@ import ./sheet { Fold }
 import ./small_print { SmallPrint }
 
 claim before game.start_over() { dialog.confirm returned true }
+claim never uses Storage.set except [game.mail, game.put_reply_away, game.start_over]
 
 view Page() {
   live letter = game.exchanges.size

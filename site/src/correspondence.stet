@@ -13,7 +13,12 @@ pub type Correspondence { pub readonly folds: List<Fold> }
 
 pub fn Correspondence.new() -> Correspondence { Correspondence { folds: [] } }
 
-fn is_understood(letter: Int, fold: Fold) -> Bool {
+pub fn is_understood(letter: Int, fold: Fold) -> Bool {
+  claim result
+    == (0 <= letter < 10 and any reading in bills.all[letter].readings {
+      reading.sentences.has(bills.all[letter].sheet.message(fold))
+    })
+
   bills.all.get(letter) is some(bill) and bill.reading(fold) is not none
 }
 
@@ -30,12 +35,21 @@ pub fn Correspondence.mail(edit self, letter: Int, fold: Fold) -> Bool {
 
 // A saved game may have been edited, so its letters are mailed again, as far as they make sense.
 pub fn restore(folds: [Fold]) -> Correspondence {
+  // Letters are kept as they were, up to the first that couldn't have been mailed.
+  spec kept = result.folds.size
+  claim kept <= folds.size and result.folds == folds[..kept]
+  claim if kept < folds.size { not is_understood(kept, folds[kept]) }
+
   var sent = Correspondence()
   for letter, fold in folds {
     if not sent.mail(letter, fold) { break }
   }
 
   sent
+}
+
+pub proof fn restoring_loses_no_letter(sent: Correspondence) {
+  claim if restore(sent.folds) returns restored { restored == sent }
 }
 
 // The account that a letter arrives at: a new one, or else what the letter before it left.

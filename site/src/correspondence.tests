@@ -56,3 +56,9 @@ test "the last letter decides between romance and forgiveness" {
   letters[9] = last
   expect played(letters).ending() == earned
 }
+
+test "an empty save is a new game, and one with eleven letters keeps ten" {
+  expect restore([]) == Correspondence()
+  sent = played(helpers.honest_letters)
+  expect restore(sent.folds + [sent.folds[9]]) == sent
+}

@@ -8,6 +8,19 @@ import ./sheet { Fold }
 data Saved { folds: List<Fold> = [], replies_read: Int = 0 }
 Saved is Json
 
+fn Saved.mail(edit self, letter: Int, fold: Fold) {
+  // The letter goes after those that were mailed, and its reply is left unread.
+  spec mailed = correspondence.restore(old @folds).folds
+  claim if letter == mailed.size and correspondence.is_understood(letter, fold) {
+    @folds == mailed + [fold] and @replies_read < @folds.size
+  } else {
+    identical(self, old self)
+  }
+
+  var latest = correspondence.restore(@folds)
+  if latest.mail(letter, fold) { self = Saved { folds: latest.folds, replies_read: letter } }
+}
+
 live saved = storage.slot("correspondence", Saved {})
 live sent = correspondence.restore(@saved.value.folds)
 
@@ -18,12 +31,7 @@ pub live unread = if @saved.value.replies_read < @exchanges.size { @exchanges.la
 // The ending is held back until the last reply has been read.
 pub live outcome = if @unread is none { @sent.ending() } else { none }
 
-pub fn mail(letter: Int, fold: Fold) {
-  @saved.change(it => {
-    var latest = correspondence.restore(it.folds)
-    if latest.mail(letter, fold) { it = Saved { folds: latest.folds, replies_read: letter } }
-  })
-}
+pub fn mail(letter: Int, fold: Fold) { @saved.change(it => it.mail(letter, fold)) }
 
 pub fn put_reply_away(letter: Int) {
   @saved.change(it => it.replies_read = max(it.replies_read, letter + 1))

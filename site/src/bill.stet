@@ -93,6 +93,9 @@ pub fn Bill.foldable_meanings(self) -> List<Meaning> {
     any fold: Fold { @reading(fold)?.meaning == meaning }
   }
 
+  // None is counted twice.
+  claim result.all_distinct(meaning => meaning)
+
   solutions = @solutions()
   Meaning.all.filter(meaning => solutions.any(solution => solution.meaning == meaning))
 }

@@ -14,6 +14,11 @@ test "a bill lists each meaning that it allows once, and there are at least thre
   expect bill.readings.size >= 3
 }
 
+test "no phrase is blank" {
+  bill = all[each(0..all.size)]
+  expect bill.sheet.rows.all(row => row.all(words => not words.is_blank()))
+}
+
 test "a bill is a rectangle, and is no reply until it's folded" {
   bill = all[each(0..all.size)]
   expect bill.sheet.rows.all(row => row.size == bill.sheet.width())

@@ -154,10 +154,19 @@ test "a bill can be answered from the keyboard" {
   expect tab.texts(css(".sent-words")) == ["I will not pay"]
 }
 
-test "clicking at random in the middle of a game breaks nothing" {
+test "clicking at random in the middle of a game keeps the page true to the saved letters" {
   set_time_limit(2m)
   tab = open_tab("/")
   play(tab, helpers.loving_letters[..3])
-  tab.run_random_steps(80)
+  for _ in 0..20 {
+    before = helpers.saved_folds(tab)
+    tab.run_random_steps(4)
+    after = helpers.saved_folds(tab)
+    helpers.expect_page_shows(tab, after)
+
+    // Four steps are enough to start over, but too few to mail a letter afterward.
+    expect after.is_empty() or (after.size >= before.size and after[..before.size] == before)
+  }
+
   expect tab.count(css(".flock li")) == 10
 }

@@ -1,5 +1,8 @@
-import test_tabs { BrowserTab, wait }
+import json { Json }
+import test_tabs { BrowserTab, css, wait }
 import ./bills
+import ./clerk { Account }
+import ./correspondence
 import ./sheet { Fold }
 
 // The lightest fold that makes a bill say this sentence.
@@ -34,6 +37,53 @@ pub fn play(tab: BrowserTab, sentences: List<Text>) {
     send(tab, letter, sentence)
     read_on(tab, button: if letter < 9 { "Open the next bill" } else { "Wait for the knock" })
   }
+}
+
+data Save { folds: List<Fold> }
+Save is Json
+
+pub fn saved_folds(tab: BrowserTab) -> List<Fold> {
+  text = tab.stored(:local, "correspondence") else return []
+  json.decode<Save>(text).folds
+}
+
+// Reads the river, the ledger and the desk, and compares them with what these letters should give.
+pub fn expect_page_shows(tab: BrowserTab, folds: [Fold]) {
+  exchanges = correspondence.restore(folds).exchanges()
+  expect exchanges.size == folds.size
+  expect tab.count(css(".pair")) == folds.size and tab.count(css(".unsent")) == 10 - folds.size
+  for letter, exchange in exchanges {
+    swan = css(".flock li:nth-child({letter + 1}) .as-{exchange.meaning.name}")
+    expect tab.attribute(swan, "aria-label") == "Letter {letter + 1}: {exchange.message}"
+  }
+
+  account = exchanges.last()?.after else Account {}
+  now = account.standing
+  expect tab.texts(css(".debt, .vouched")) == ["£{now.debt}", "£{now.trust * 2}"]
+  expect tab.count(css("[aria-label^='Trust'] .earned")) == now.trust
+  expect tab.count(css("[aria-label^='Fondness'] .earned")) == now.fondness
+  expect tab.texts(css(".promises strong"))
+    == account.promises.map(promise => Text(promise.pledge.label))
+
+  expect tab.count(css("main .paper, main .reply, main .finale")) == 1
+  if tab.count(css(".paper")) == 1 {
+    expect tab.has_text(css("#heading"), "Bill {folds.size + 1} of 10")
+    showing = words_on_paper(tab)
+    expect capitalized(tab.texts(css(".message")).join("")) == capitalized(showing)
+    is_known = bills.all[folds.size].readings.any(reading => reading.sentences.has(showing))
+    expect tab.count(css("main .primary:not([disabled])")) == if is_known { 1 } else { 0 }
+  }
+}
+
+// The style sheet gives the message a capital, which only Chromium reports.
+fn capitalized(words: Str) -> Text {
+  first = words.first_bytes(1)
+  first.upper_ascii() + words[first.size..]
+}
+
+pub fn words_on_paper(tab: BrowserTab) -> Text {
+  wait(1s)  // A pleat takes a moment to close.
+  tab.texts(css(".phrase span")).join(" ")
 }
 
 pub const honest_letters: List<Text> = [

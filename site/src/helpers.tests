@@ -13,7 +13,11 @@ pub fn fold_for(letter: Int, sentence: Str) -> Fold {
 }
 
 pub fn fold_to(tab: BrowserTab, letter: Int, sentence: Str) {
-  for line in fold_for(letter, sentence).pleats {
+  make_fold(tab, fold_for(letter, sentence))
+}
+
+pub fn make_fold(tab: BrowserTab, fold: Fold) {
+  for line in fold.pleats {
     match line {
       :row(row) => tab.click("Pleat row {row + 1}")
       :column(column) => tab.click("Pleat column {column + 1}")

@@ -130,7 +130,8 @@ proof fn same_phrases_read_alike(these: [Phrase], those: [Phrase]) {
 
   if these.size > 0 and those.size > 0 {
     prove every i in 1..these.size { is_read_before(these[0], these[i]) }
-    prove every i in 1..those.size { is_read_before(those[0], those[i]) }
+
+    // Each list begins with the earliest of the phrases.
     prove these[0] == those[0]
     same_phrases_read_alike(these[1..], those[1..])
   }

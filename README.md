@@ -21,14 +21,21 @@ It's written in Stet, whose pages are experimental. It has been tried only in Ch
 ## The rules, and what's proved
 | Rule | Proved | Only tested |
 |-|-|-|
-| The message is exactly the visible phrases, in reading order. | A letter's message is every phrase outside the pleats, and no other, row by row from the left. The letterhead isn't a phrase. | That the paper on the screen shows those same phrases. |
-| Only a sentence that the clerk understands can be mailed. | A fold is accepted just when it's for the bill that's due, and its message is one of that bill's sentences. No game holds any other letter, even one restored from an edited save. | The Mail button, saving, and two tabs at once. |
-| Every bill allows at least three meanings. | Each bill has folds for three or more. The build finds them by trying every fold. | That every listed sentence can be folded, and has one meaning. |
-| Replies weigh the meaning against earlier promises. | Each open promise gets a verdict from the letter's meaning. The list of open promises loses one only when it's kept or broken, and gains only what the letter promised. A kept promise's entry is a gain, and a strained or broken one's is a loss. | Which verdict each meaning earns, carrying that list from one letter to the next, adding up the ledger, and that the reply quotes the promise. |
-| The clerk sometimes unfolds a letter. | He does so just when it has more pleats than its paper holds, or it strains or breaks a promise. | What he makes of the pencil on the back. |
-| Ten exchanges lead to one of three endings. | There's an ending just when ten letters have been sent. Given the final figures, romance takes fondness 8, trust 5 and a loving last letter. Otherwise you're forgiven if you owe at most £2 for each mark of trust, and ruined if you owe more. | Those figures, that all three endings can be reached, and that a promise to pay can always be kept with the next letter. |
+| The message is exactly the visible phrases, in reading order. | A letter's message is every phrase outside the pleats, and no other, row by row from the left. The letterhead isn't a phrase. | That the paper on the screen shows those same phrases, and the spaces between them. |
+| Only a sentence that the clerk understands can be mailed. | A fold is accepted just when it's for the bill that's due, and its message is one of that bill's sentences. No game holds any other letter, even one restored from an edited save. | The Mail button, and two tabs at once. |
+| Every bill allows at least three meanings. | Each bill has folds for three or more different meanings. The build finds them by trying every fold. | That every listed sentence can be folded, and has one meaning. |
+| Replies weigh the meaning against earlier promises. | The first letter meets a new account, and each later one meets the account that the letter before it left. Every open promise gets a verdict, and the claims say which one each meaning earns. A promise is dropped just when it's kept or broken. You're held only to words that you sent, and to no pledge twice over. | Which pledge each meaning makes, and that the reply quotes the promise. |
+| The ledger follows the letters. | It opens at £12, trust 3 and fondness 0. A letter moves it by the entries for its meaning, its verdicts and the pencil if that was seen, and by nothing else. The debt stops at nothing, and marks at 0 and 10. The reply's margin adds up to those entries. A kept promise's entry is a gain, and a strained or broken one's is a loss. | The size of every entry, and which entries count as a gain or a loss. |
+| The clerk sometimes unfolds a letter. | He does so just when it has more pleats than its paper holds, or it strains or breaks a promise. A pleat that a save lists twice, or for a line that the bill hasn't got, changes nothing in how he takes it. | What he makes of the pencil on the back, and the warning before you mail. |
+| Ten exchanges lead to one of three endings. | There's an ending just when ten letters have been sent, and it's decided by the tenth letter and the figures after it. Romance takes fondness 8, trust 5 and a loving last letter. Otherwise you're forgiven if you owe at most £2 for each mark of trust, and ruined if you owe more. Better figures never give a worse ending. | That all three endings can be reached, and that a promise to pay can always be kept with the next letter. |
+| The desk's advice is true. | If it says that Mr. Pell would find no reply, no further pleats make one. If it says to keep folding, one can be made without letting a pleat out. | The hints, the forecast of what a letter will do, and which words go with each piece of advice. |
+| A mailed letter stays mailed. | A save is restored up to the first letter that couldn't have been mailed, so a sound one is restored whole. Mailing adds one letter after those, or else leaves the save as it was. Only mailing, putting a reply away and starting over write to the save, and the page starts over only after asking. | Writing and reading the browser's storage, and that putting a reply away keeps the letters. |
+| The small print gives the rules. | Nothing. Its charges, promises and numbers are written from the rules' own tables and constants. | Its words about those. The ones about unfolding, and about which letters are loving, are written by hand. |
 
-It's also proved that the page starts a game over only after asking.
+The proofs stop at the values that the page is given. How game.stet passes them to the views, and what
+the views draw, is tested by clicking at random and by playing whole games in two tabs. A proof says
+nothing about a call that panics, as on an overflow, which is checked at run time. That a bill is a
+rectangle is checked as it's built.
 
 The clerk has no grammar. He knows a hand-written list of sentences for each bill, so you may fold
 something that's nearly English and find that he won't take it.
@@ -39,7 +46,7 @@ It's all in site/src.
 | | |
 |-|-|
 | Rules, with no vars or views | sheet, bill, standing, promises, clerk, ending, correspondence, pinch |
-| Words | early_bills and late_bills, listed in bills; voice for the replies; advice for the desk |
+| Words | early_bills and late_bills, listed in bills; voice for the replies; advice for the desk; terms for the small print |
 | State | game, which saves the folds that were mailed and works out the rest |
 | Views | app, desk, paper, finds, reply, ledger, river, scenery, swan, finale, small_print |
 

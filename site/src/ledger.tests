@@ -32,3 +32,28 @@ test "the outlook is romance once he's fond and trusting enough" {
   play(tab, helpers.loving_letters[..6])
   expect tab.has_text(css(".outlook"), "romance")
 }
+
+test "the outlook isn't romance when a loving word would strain a promise and end in ruin" {
+  set_time_limit(2m)
+  tab = open_tab("/")
+  play(tab, [
+    "I am so sorry",
+    "please accept two pounds enclosed",
+    "I regret this delay",
+    "take the spoons and the kettle",
+    "I beg your pardon for everything",
+    "here is two pounds",
+    "two pounds a week",
+    "come after dark and stay to supper",
+    "you are the one thing I hope for",
+  ])
+  expect tab.is_visible(css("[aria-label='Trust: 5 of 10']"))
+  expect tab.is_visible(css("[aria-label='Fondness: 8 of 10']"))
+  expect tab.texts(css(".promises strong")) == ["to pay"]
+  outlook = tab.texts(css(".outlook"))
+
+  helpers.send(tab, 9, "I love you")
+  helpers.read_on(tab, button: "Wait for the knock")
+  expect tab.texts(css("#heading")) == ["Ruin"]
+  expect outlook == ["This is drifting toward ruin. Owe less, or win him over."]
+}

@@ -1,6 +1,8 @@
-// What the desk tells the player about a fold before it's mailed.
+// What the desk and the ledger tell the player before a letter is mailed.
 import ./bill { Bill, Meaning, Solution }
-import ./clerk { Exchange, Unfolding }
+import ./bills
+import ./clerk { Account, Exchange, Unfolding }
+import ./ending { Ending }
 import ./promises { Verdict }
 import ./sheet { Fold, Phrase }
 
@@ -78,6 +80,32 @@ table verb(verdict: Verdict) -> Str? {
 table warning(unfolding: Unfolding) -> Str {
   :sprang_open => "It's too thick to stay shut, so he'll see the back."
   :suspected   => "He'll be suspicious, and look at the back."
+}
+
+// The ending that the ledger says an account is drifting toward.
+pub fn outlook(account: Account) -> Ending {
+  // With the last bill in hand, a player who trusts the ledger gets the ending that it held out.
+  claim every fold: Fold {
+    if account.receive(9, bills.all[9], fold) returns some(last) {
+      reached = ending.decide(last.after.standing, last.meaning)
+      match last.meaning {
+        :invitation | :endearment => result != :romance or reached == :romance
+        :payment | :plea => result != :forgiveness or reached == :forgiveness
+        else => true
+      }
+    }
+  }
+
+  // It's no gloomier than the figures, unless there's a promise to pay in the way of romance.
+  spec now = account.standing
+  claim if now.fondness >= 8 and now.trust >= 5 and result != :romance {
+    any promise in account.promises { promise.pledge == :money }
+  }
+
+  claim if result == :ruin { now.debt > now.trust * 2 }
+
+  if ending.would_elope(account.standing) { return :romance }
+  if ending.would_forgive(account.standing) { :forgiveness } else { :ruin }
 }
 
 // The first few phrases of a sentence.

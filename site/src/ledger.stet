@@ -1,8 +1,9 @@
 // The player's page in the firm's ledger.
+import ./advice
 import ./bills
 import ./clerk { Account }
-import ./ending
-import ./standing { Standing, most_marks }
+import ./ending { Ending }
+import ./standing { most_marks }
 
 pub view Ledger(account: Account, is_closed: Bool) {
   now = account.standing
@@ -17,7 +18,11 @@ pub view Ledger(account: Account, is_closed: Bool) {
         <dt>"Fondness"</dt><dd><Tally name="Fondness" marks={now.fondness}/></dd>
       </div>
     </dl>
-    if is_closed { <p class="stamp">"Closed"</p> } else { <p class="outlook">{outlook(now)}</p> }
+    if is_closed {
+      <p class="stamp">"Closed"</p>
+    } else {
+      <p class="outlook">{prospect(advice.outlook(account))}</p>
+    }
     <h3 class="caption">"You have promised"</h3>
     if account.promises.is_empty() { <p class="nothing">"Nothing that he's still waiting on."</p> }
     <ul class="promises">
@@ -31,13 +36,10 @@ pub view Ledger(account: Account, is_closed: Bool) {
   </section>
 }
 
-fn outlook(now: Standing) -> Str {
-  if ending.would_elope(now) {
-    return "This is drifting toward romance, if you end on a loving word."
-  }
-
-  if ending.would_forgive(now) { return "This is drifting toward forgiveness." }
-  "This is drifting toward ruin. Owe less, or win him over."
+table prospect(outlook: Ending) -> Str {
+  :romance     => "This is drifting toward romance, if you end on a loving word."
+  :forgiveness => "This is drifting toward forgiveness."
+  :ruin        => "This is drifting toward ruin. Owe less, or win him over."
 }
 
 view Tally(name: Str, marks: Int) {

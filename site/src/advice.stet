@@ -104,7 +104,9 @@ pub fn outlook(account: Account) -> Ending {
 
   claim if result == :ruin { now.debt > now.trust * 2 }
 
-  if ending.would_elope(account.standing) { return :romance }
+  // The loving word is itself weighed against the promises, and may cost the trust that it needs.
+  after_loving = account.standing.after(account.effects_of(:endearment))
+  if ending.would_elope(account.standing) and ending.would_elope(after_loving) { return :romance }
   if ending.would_forgive(account.standing) { :forgiveness } else { :ruin }
 }
 

@@ -1,5 +1,7 @@
 import ./bills
+import ./promises { Pledge, Promise }
 import ./sheet { Line }
+import ./standing { Marks, Standing }
 
 fn on_first_bill(pleats: List<Line>) -> WayForward {
   way_forward(bills.all[0], Fold { pleats }, bills.all[0].solutions())
@@ -31,4 +33,21 @@ test "hints spell out a sentence with the meaning that was asked for, a phrase a
     expect bill.reading(fold)?.meaning == reading.meaning
     expect hint.text() == "Try: {bill.sheet.message(fold)}"
   }
+}
+
+fn when_fond(trust: Marks, pledges: List<Pledge>) -> Ending {
+  outlook(Account {
+    standing: Standing { debt: 12, trust, fondness: 8 },
+    promises: pledges.map(pledge => Promise { pledge, letter: 0, words: "I will" }),
+  })
+}
+
+test when_fond {
+  4, []                 => :ruin
+  5, []                 => :romance
+  5, [:manners]         => :romance
+  5, [:money]           => :ruin
+  6, [:money]           => :forgiveness
+  6, [:money, :company] => :romance
+  7, [:money]           => :romance
 }

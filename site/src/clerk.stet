@@ -47,6 +47,13 @@ pub spec fn Exchange.change(self, bill: Bill, figure: fn(Effect) -> Int) -> Int 
     + if @unfolding is none { 0 } else { figure(bill.back.effect) }
 }
 
+// What a letter would earn by its meaning and its verdicts, leaving aside the pencil on the back.
+pub fn Account.effects_of(self, meaning: Meaning) -> List<Effect> {
+  weighings = promises.weigh(@promises, meaning)
+  weighings.map(weighing => promises.effect(weighing.promise.pledge, weighing.verdict))
+    + [effect(meaning)]
+}
+
 // Returns none if the clerk can make nothing of the letter.
 pub fn Account.receive(self, letter: Int, bill: Bill, fold: Fold) -> Exchange? {
   claim (result is none) == (bill.reading(fold) is none)
@@ -99,9 +106,7 @@ pub fn Account.receive(self, letter: Int, bill: Bill, fold: Fold) -> Exchange? {
   weighings = promises.weigh(@promises, meaning)
   unfolding = reason_to_unfold(bill, fold, weighings)
 
-  var effects =
-    weighings.map(weighing => promises.effect(weighing.promise.pledge, weighing.verdict))
-  effects.push(effect(meaning))
+  var effects = @effects_of(meaning)
   if unfolding is not none { effects.push(bill.back.effect) }
 
   after = Account {

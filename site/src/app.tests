@@ -71,6 +71,34 @@ test "a tab that hasn't heard of another's letter doesn't mail its fold on the n
   expect tab.has_text(css("#heading"), "Bill 2 of 10") and tab.is_disabled("Smooth it flat")
 }
 
+test "a tab that hasn't heard of a new game doesn't mail into it on the old one's forecast" {
+  other = open_tab("/", browser: "other")
+  play(other, ["I will pay"])
+  tab = open_tab("/")
+  play(tab, ["I will not pay"])
+  fold_to(tab, 1, "your letter is a lovely thing")
+  tab.store(:local, "correspondence", other.stored(:local, "correspondence"), is_heard: false)
+  expect tab.texts(css(".advice")) == ["Mr. Pell will take this as an endearment."]
+  tab.click("Mail it")
+  expect helpers.saved_folds(tab) == helpers.saved_folds(other)
+  expect tab.has_text(css(".advice"), "It strains your promise to pay.")
+
+  // Now the player has been warned, and may mail it after all.
+  wait(1s)
+  tab.click("Mail it")
+  expect tab.texts(css(".sent-words")) == ["your letter is a lovely thing"]
+}
+
+test "a tab that hasn't heard of a new game doesn't put that game's reply away unread" {
+  other = open_tab("/", browser: "other")
+  send(other, 0, "I am so sorry")
+  tab = open_tab("/")
+  send(tab, 0, "I will pay")
+  tab.store(:local, "correspondence", other.stored(:local, "correspondence"), is_heard: false)
+  helpers.read_on(tab)
+  expect tab.texts(css(".sent-words")) == ["I am so sorry"]
+}
+
 test "a damaged save starts a new game" {
   tab = open_tab("/")
   tab.store(:local, "correspondence", each("\{", `{"folds":[{"pleats":[]}],"replies_read":7}`))

@@ -2,16 +2,20 @@
 import json { Json }
 import storage
 import ./clerk { Account }
-import ./correspondence
+import ./correspondence { Correspondence }
 import ./sheet { Fold }
 
 data Saved { folds: List<Fold> = [], replies_read: Int = 0 }
 Saved is Json
 
-fn Saved.mail(edit self, letter: Int, fold: Fold) {
+// A tab that was asleep may have missed other tabs' saves, and even a new game. So both of these
+// are told the letters that the player has `seen`, and change no game but that one.
+fn Saved.mail(edit self, seen: Correspondence, letter: Int, fold: Fold) {
   // The letter goes after those that were mailed, and its reply is left unread.
   spec mailed = correspondence.restore(old @folds).folds
-  claim if letter == mailed.size and correspondence.is_understood(letter, fold) {
+  claim if mailed == seen.folds
+      and letter == mailed.size
+      and correspondence.is_understood(letter, fold) {
     @folds == mailed + [fold] and @replies_read < @folds.size
   } else {
     identical(self, old self)
@@ -19,6 +23,17 @@ fn Saved.mail(edit self, letter: Int, fold: Fold) {
 
   var latest = correspondence.restore(@folds)
   if latest.mail(letter, fold) { self = Saved { folds: latest.folds, replies_read: letter } }
+}
+
+fn Saved.put_reply_away(edit self, seen: Correspondence, letter: Int) {
+  claim @folds == old @folds
+  claim if correspondence.restore(old @folds).folds == seen.folds {
+    @replies_read == max(old @replies_read, letter + 1)
+  } else {
+    identical(self, old self)
+  }
+
+  @replies_read = max(@replies_read, letter + 1)
 }
 
 live saved = storage.slot("correspondence", Saved {})
@@ -31,10 +46,14 @@ pub live unread = if @saved.value.replies_read < @exchanges.size { @exchanges.la
 // The ending is held back until the last reply has been read.
 pub live outcome = if @unread is none { @sent.ending() } else { none }
 
-pub fn mail(letter: Int, fold: Fold) { @saved.change(it => it.mail(letter, fold)) }
+pub fn mail(letter: Int, fold: Fold) {
+  seen = @sent
+  @saved.change(it => it.mail(seen, letter, fold))
+}
 
 pub fn put_reply_away(letter: Int) {
-  @saved.change(it => it.replies_read = max(it.replies_read, letter + 1))
+  seen = @sent
+  @saved.change(it => it.put_reply_away(seen, letter))
 }
 
 pub fn start_over() { @saved.set(Saved {}) }

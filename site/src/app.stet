@@ -1,4 +1,5 @@
 import widgets/dialog
+import widgets/toasts
 import ./bills
 import ./clerk { Exchange }
 import ./desk { Desk }
@@ -40,6 +41,7 @@ view Page() {
       </button>
     </footer>
     <dialog.ConfirmDialog/>
+    <toasts.ToastList/>
   </div>
 }
 
@@ -72,7 +74,7 @@ view Delivery(exchange: Exchange) {
 }
 
 fn mail(letter: Int, fold: Fold) {
-  game.mail(letter, fold)
+  if not game.mail(letter, fold) { warn_of_other_tab("That wasn't mailed") }
   turn_page()
 }
 
@@ -92,9 +94,13 @@ action ask_to_start_over() {
     is_destructive: true,
   )
   if is_sure {
-    game.start_over()
+    if not game.start_over() { warn_of_other_tab("Nothing was erased") }
     turn_page()
   }
+}
+
+fn warn_of_other_tab(what_happened: Str) {
+  toasts.show("{what_happened}, because the game has moved on in another tab.", kind: :warning)
 }
 
 // The button that was pressed has gone, so reading starts again from the top of the page.

@@ -82,11 +82,13 @@ test "a tab that hasn't heard of a new game doesn't mail into it on the old one'
   tab.click("Mail it")
   expect helpers.saved_folds(tab) == helpers.saved_folds(other)
   expect tab.has_text(css(".advice"), "It strains your promise to pay.")
+  expect tab.has_text(css("body"), "That wasn't mailed")
 
   // Now the player has been warned, and may mail it after all.
-  wait(1s)
+  wait(10s)
   tab.click("Mail it")
   expect tab.texts(css(".sent-words")) == ["your letter is a lovely thing"]
+  expect not tab.has_text(css("body"), "That wasn't mailed")
 }
 
 test "a tab that hasn't heard of a new game doesn't put that game's reply away unread" {
@@ -97,6 +99,32 @@ test "a tab that hasn't heard of a new game doesn't put that game's reply away u
   tab.store(:local, "correspondence", other.stored(:local, "correspondence"), is_heard: false)
   helpers.read_on(tab)
   expect tab.texts(css(".sent-words")) == ["I am so sorry"]
+}
+
+test "a tab that hasn't heard of a new game doesn't erase it in place of the old one" {
+  other = open_tab("/", browser: "other")
+  play(other, ["I am so sorry", "please"])
+  tab = open_tab("/")
+  send(tab, 0, "I will pay")
+  tab.store(:local, "correspondence", other.stored(:local, "correspondence"), is_heard: false)
+  tab.click("Start over")
+  tab.click("Let them go")
+  expect helpers.saved_folds(tab) == helpers.saved_folds(other)
+  expect tab.count(css(".pair")) == 2 and tab.has_text(css("body"), "Nothing was erased")
+}
+
+test "play goes on while the browser's storage is full, and is saved once there's room" {
+  tab = open_tab("/")
+  play(tab, ["I will pay"])
+  tab.set_storage_full(true)
+  send(tab, 1, "two pounds")
+  helpers.read_on(tab)
+  send(tab, 2, "I regret")
+  expect tab.has_text(css("body"), "couldn't be saved") and helpers.saved_folds(tab).size == 1
+  tab.set_storage_full(false)
+  helpers.read_on(tab)
+  tab.reload()
+  expect tab.has_text(css("#heading"), "Bill 4 of 10")
 }
 
 test "a damaged save starts a new game" {

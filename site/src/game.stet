@@ -8,21 +8,25 @@ import ./sheet { Fold }
 data Saved { folds: List<Fold> = [], replies_read: Int = 0 }
 Saved is Json
 
-// A tab that was asleep may have missed other tabs' saves, and even a new game. So both of these
-// are told the letters that the player has `seen`, and change no game but that one.
-fn Saved.mail(edit self, seen: Correspondence, letter: Int, fold: Fold) {
+// A tab that was asleep may have missed other tabs' saves, and even a new game. So each change is
+// told the letters that the player has `seen`, and touches no game but that one.
+fn Saved.mail(edit self, seen: Correspondence, letter: Int, fold: Fold) -> Bool {
   // The letter goes after those that were mailed, and its reply is left unread.
   spec mailed = correspondence.restore(old @folds).folds
-  claim if mailed == seen.folds
+  claim result
+    == (mailed == seen.folds
       and letter == mailed.size
-      and correspondence.is_understood(letter, fold) {
+      and correspondence.is_understood(letter, fold))
+  claim if result {
     @folds == mailed + [fold] and @replies_read < @folds.size
   } else {
     identical(self, old self)
   }
 
   var latest = correspondence.restore(@folds)
-  if latest.mail(letter, fold) { self = Saved { folds: latest.folds, replies_read: letter } }
+  if latest != seen or not latest.mail(letter, fold) { return false }
+  self = Saved { folds: latest.folds, replies_read: letter }
+  true
 }
 
 fn Saved.put_reply_away(edit self, seen: Correspondence, letter: Int) {
@@ -33,7 +37,16 @@ fn Saved.put_reply_away(edit self, seen: Correspondence, letter: Int) {
     identical(self, old self)
   }
 
-  @replies_read = max(@replies_read, letter + 1)
+  if correspondence.restore(@folds) == seen { @replies_read = max(@replies_read, letter + 1) }
+}
+
+fn Saved.start_over(edit self, seen: Correspondence) -> Bool {
+  claim result == (correspondence.restore(old @folds).folds == seen.folds)
+  claim if result { @folds.is_empty() } else { identical(self, old self) }
+
+  if correspondence.restore(@folds) != seen { return false }
+  self = Saved {}
+  true
 }
 
 live saved = storage.slot("correspondence", Saved {})
@@ -46,7 +59,8 @@ pub live unread = if @saved.value.replies_read < @exchanges.size { @exchanges.la
 // The ending is held back until the last reply has been read.
 pub live outcome = if @unread is none { @sent.ending() } else { none }
 
-pub fn mail(letter: Int, fold: Fold) {
+// Returns false if the game has moved on in another tab, and this one has only now caught up.
+pub fn mail(letter: Int, fold: Fold) -> Bool {
   seen = @sent
   @saved.change(it => it.mail(seen, letter, fold))
 }
@@ -56,4 +70,8 @@ pub fn put_reply_away(letter: Int) {
   @saved.change(it => it.put_reply_away(seen, letter))
 }
 
-pub fn start_over() { @saved.set(Saved {}) }
+// Returns false just as `mail` does.
+pub fn start_over() -> Bool {
+  seen = @sent
+  @saved.change(it => it.start_over(seen))
+}

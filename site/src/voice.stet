@@ -52,6 +52,9 @@ fn weighed(weighing: Weighing) -> Paragraph? {
 }
 
 pub fn reply_to(exchange: Exchange) -> Letter {
+  // He begins by answering the message that he was sent.
+  claim result.paragraphs.first()?.words == exchange.answer
+
   // The entries in the margin add up to what the letter earned.
   claim if bills.all.get(exchange.letter) is some(bill) {
     written = result.paragraphs

@@ -10,6 +10,24 @@ mail it as a swan. Mr. Pell, the clerk, writes back. Ten exchanges end in ruin, 
 
 It's written in Stet, whose pages are experimental. It has been tried only in Chromium.
 
+## Open questions for the owner
+The spec settles none of these. Each says what the page does today, and then what it could do.
+1. **Should the player be told of a damaged save?** One that can't be read starts a new game without a
+   word. One with a letter that the clerk doesn't understand goes back to that bill, and the next
+   letter overwrites all the later ones. Rewording a bill would do that to games in progress. The page
+   could say so, and keep a copy.
+2. **Should a half-folded bill be saved?** A reload loses its pleats, its hints and the sentences found
+   so far. They could be kept for each tab.
+3. **Should a promise that's still open at the end cost anything?** It doesn't, so swearing to pay on
+   the ninth bill and only pleading on the tenth can turn ruin into forgiveness. It could count as
+   broken.
+4. **Should the clerk know more sentences?** He has no grammar, only a list for each bill. He takes "have
+   dinner with me", but not "have dinner" or "settle up with me". The lists could grow.
+5. **Should he answer each sentence differently?** He has one answer for each meaning of a bill, so he
+   may mention words that were folded away. "You will have every penny" gets "I have ringed Easter".
+6. **Should a finger be able to drag a row shut?** Dragging up or down scrolls the page, so rows need
+   their arrows. If it pleated, a phone could be scrolled only from outside the bill.
+
 ## Playing
 - Press a red arrow to pleat its row or column, and press the pleat to let it out. You can also drag a
   phrase sideways, or up and down. On a touch screen, dragging up and down scrolls the page instead.
@@ -17,6 +35,10 @@ It's written in Stet, whose pages are experimental. It has been tried only in Ch
 - Press a swan on the river to read that exchange again.
 - "The small print" explains promises, unfolding and the endings.
 - Mailed letters are saved in the browser. A bill that's half folded isn't.
+- The ledger says which ending you're drifting toward. It holds out romance only if you'd still have the
+  trust for it once a loving word had been weighed against your promises.
+- Tabs share one game. If a tab has fallen behind, pressing Mail, opening the next bill or starting over
+  only brings it up to date.
 
 ## The rules, and what's proved
 | Rule | Proved | Only tested |
@@ -24,12 +46,13 @@ It's written in Stet, whose pages are experimental. It has been tried only in Ch
 | The message is exactly the visible phrases, in reading order. | A letter's message is every phrase outside the pleats, and no other, row by row from the left. The letterhead isn't a phrase. | That the paper on the screen shows those same phrases, and the spaces between them. |
 | Only a sentence that the clerk understands can be mailed. | A fold is accepted just when it's for the bill that's due, and its message is one of that bill's sentences. No game holds any other letter, even one restored from an edited save. | The Mail button, and two tabs at once. |
 | Every bill allows at least three meanings. | Each bill has folds for three or more different meanings. The build finds them by trying every fold. | That every listed sentence can be folded, and has one meaning. |
-| Replies weigh the meaning against earlier promises. | The first letter meets a new account, and each later one meets the account that the letter before it left. Every open promise gets a verdict, and the claims say which one each meaning earns. A promise is dropped just when it's kept or broken. You're held only to words that you sent, and to no pledge twice over. | Which pledge each meaning makes, and that the reply quotes the promise. |
+| Replies weigh the meaning against earlier promises. | A reply begins with the answer that the bill lists for your message. The first letter meets a new account, and each later one meets the account that the letter before it left. Every open promise gets a verdict, and the claims say which one each meaning earns. A promise is dropped just when it's kept or broken. You're held only to words that you sent, and to no pledge twice over. | Which pledge each meaning makes, and that the reply quotes the promise. |
 | The ledger follows the letters. | It opens at £12, trust 3 and fondness 0. A letter moves it by the entries for its meaning, its verdicts and the pencil if that was seen, and by nothing else. The debt stops at nothing, and marks at 0 and 10. The reply's margin adds up to those entries. A kept promise's entry is a gain, and a strained or broken one's is a loss. | The size of every entry, and which entries count as a gain or a loss. |
 | The clerk sometimes unfolds a letter. | He does so just when it has more pleats than its paper holds, or it strains or breaks a promise. A pleat that a save lists twice, or for a line that the bill hasn't got, changes nothing in how he takes it. | What he makes of the pencil on the back, and the warning before you mail. |
 | Ten exchanges lead to one of three endings. | There's an ending just when ten letters have been sent, and it's decided by the tenth letter and the figures after it. Romance takes fondness 8, trust 5 and a loving last letter. Otherwise you're forgiven if you owe at most £2 for each mark of trust, and ruined if you owe more. Better figures never give a worse ending. | That all three endings can be reached, and that a promise to pay can always be kept with the next letter. |
 | The desk's advice is true. | If it says that Mr. Pell would find no reply, no further pleats make one. If it says to keep folding, one can be made without letting a pleat out. | The hints, the forecast of what a letter will do, and which words go with each piece of advice. |
-| A mailed letter stays mailed. | A save is restored up to the first letter that couldn't have been mailed, so a sound one is restored whole. Mailing adds one letter after those, or else leaves the save as it was. Only mailing, putting a reply away and starting over write to the save, and the page starts over only after asking. | Writing and reading the browser's storage, and that putting a reply away keeps the letters. |
+| The ledger's outlook can be trusted. | On the last bill, if it says romance then any loving letter brings it, and if it says forgiveness then any payment or plea does. It says ruin only if you owe more than he'd vouch for. It withholds romance from fondness 8 and trust 5 only if you have a promise to pay. On earlier bills it's just a guide. | Which words go with each outlook. |
+| A mailed letter stays mailed. | A save is restored up to the first letter that couldn't have been mailed, so a sound one is restored whole. Mailing adds one letter after those, or else leaves the save as it was. Putting a reply away keeps the letters. A save is changed only if its letters are the ones that the tab has seen. Only mailing, putting a reply away and starting over write to the save, and the page starts over only after asking. | Writing and reading the browser's storage, and which letters a tab says that it has seen. |
 | The small print gives the rules. | Nothing. Its charges, promises and numbers are written from the rules' own tables and constants. | Its words about those. The ones about unfolding, and about which letters are loving, are written by hand. |
 
 The proofs stop at the values that the page is given. How game.stet passes them to the views, and what
@@ -37,19 +60,16 @@ the views draw, is tested by clicking at random and by playing whole games in tw
 nothing about a call that panics, as on an overflow, which is checked at run time. That a bill is a
 rectangle is checked as it's built.
 
-The clerk has no grammar. He knows a hand-written list of sentences for each bill, so you may fold
-something that's nearly English and find that he won't take it.
-
 ## The code
 It's all in site/src.
 
 | | |
 |-|-|
 | Rules, with no vars or views | sheet, bill, standing, promises, clerk, ending, correspondence, pinch |
-| Words | early_bills and late_bills, listed in bills; voice for the replies; advice for the desk; terms for the small print |
+| Words | early_bills and late_bills, listed in bills; voice for the replies; advice for the desk and the ledger; terms for the small print |
 | State | game, which saves the folds that were mailed and works out the rest |
 | Views | app, desk, paper, finds, reply, ledger, river, scenery, swan, finale, small_print |
 
-The page uses Stet's look, dialogs, tooltips and icons. It leaves extra/data_table, since the bill is a
+The page uses Stet's look, dialogs, tooltips, toasts and icons. It leaves extra/data_table, since the bill is a
 picture of paper and has no records to sort or filter. It leaves extra/undo, since a pleat is undone
 by pressing it, and a mailed letter is meant to stay mailed.

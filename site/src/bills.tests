@@ -1,4 +1,4 @@
-import ./sheet { Fold }
+import ./sheet { Fold, Line }
 
 test "every sentence that the clerk knows can be folded, and has just one meaning" {
   bill = all[each(0..all.size)]
@@ -52,5 +52,24 @@ test "a promise to pay can always be kept with the very next letter" {
   letter = each(0..all.size)
   if all[letter].foldable_meanings().has(:promise) {
     expect all[letter + 1].foldable_meanings().has(:payment)
+  }
+}
+
+// Each line has a bill's number, a meaning, the pleated rows and columns, and the message. Players'
+// saves hold these folds, so lines may be added but never changed.
+const released_letters: Str = embed "golden/released_letters.txt"
+
+fn pleat_named(name: Str) -> Line {
+  number = name[1..].to_int() else panic("that's no pleat")
+  if name.starts_with("r") { :row(number - 1) } else { :column(number - 1) }
+}
+
+test "every letter that could ever be mailed still can, with the same words and meaning" {
+  for line in released_letters.lines() {
+    [number, meaning, pleats, message] = line.split('|').list() else panic("a column is missing")
+    bill = all[(number.trim().to_int() else panic("that's no bill")) - 1]
+    fold = Fold { pleats: pleats.words().list().map(pleat_named) }
+    expect bill.sheet.message(fold) == message.trim()
+    expect bill.reading(fold)?.meaning.name == meaning.trim()
   }
 }

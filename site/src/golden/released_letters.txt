@@ -1,0 +1,203 @@
+ 1 | apology    | r2 r3 r4 c3             | I am so sorry
+ 1 | apology    | r2 r3 r4 c1 c3          | am sorry
+ 1 | apology    | r1 r2 r3 r4 c3          | so sorry
+ 1 | apology    | r1 r2 r3 r4             | so sorry to trouble you
+ 1 | apology    | r1 r2 r3 r4 c1 c3       | sorry
+ 1 | apology    | r1 r2 r3 r4 c1          | sorry to trouble you
+ 1 | insult     | r4 r5 c2 c3             | I will not
+ 1 | insult     | r5 c2 c3                | I will not pay
+ 1 | insult     | r1 r2 r4 r5 c3          | not one penny
+ 1 | insult     | r1 r2 r4 c3             | not one penny so sorry
+ 1 | insult     | r1 r4 r5 c2 c3          | will not
+ 1 | insult     | r1 r5 c2 c3             | will not pay
+ 1 | insult     | r1 r3 r5 c3             | will you kindly pay twelve pounds
+ 1 | promise    | r2 r3 r5 c2 c3          | I pay
+ 1 | promise    | r3 r4 r5 c2 c3          | I will
+ 1 | promise    | r3 r5 c2 c3             | I will pay
+ 1 | promise    | r1 r3 r5 c2 c3          | will pay
+ 1 | promise    | r1 r3 r4 r5 c2          | will settle it
+ 2 | endearment | r1 c1 c3                | your enclosed letter is a lovely thing
+ 2 | endearment | r1 r3 c1 c3             | your letter is a lovely thing
+ 2 | insult     | r1 r4 r5 c2 c3          | give me two pounds
+ 2 | insult     | r4 r5 c2 c3             | please give me two pounds
+ 2 | insult     | r2 r3 r5 c1 c2          | this second notice will be ignored
+ 2 | payment    | r2 r4 r5 c1 c3          | accept enclosed
+ 2 | payment    | r1 r2 r4 r5 c1          | enclosed would be a start
+ 2 | payment    | r2 r4 r5 c3             | please accept two pounds enclosed
+ 2 | payment    | r1 r2 r4 r5 c2 c3       | two pounds
+ 2 | payment    | r1 r2 r4 r5 c3          | two pounds enclosed
+ 2 | payment    | r1 r2 r4 r5 c2          | two pounds would be a start
+ 2 | plea       | r1 r3 c2 c3             | give me one more chance
+ 2 | plea       | r1 r2 r3 c2 c3          | one more chance
+ 2 | plea       | r2 r3 r4 r5 c2 c3       | please
+ 2 | plea       | r3 r4 c2 c3             | please give me chance
+ 2 | plea       | r3 r5 c2 c3             | please give me one more
+ 2 | plea       | r3 c2 c3                | please give me one more chance
+ 2 | plea       | r2 r3 c2 c3             | please one more chance
+ 3 | apology    | r2 r3 r4 r5 c2 c3 c4    | I regret
+ 3 | apology    | r2 r4 r5 c2 c3 c4       | I regret this delay
+ 3 | insult     | r3 r4 r5 c2 c3 c4       | I regret nothing
+ 3 | insult     | r1 r3 r4 r5 c2 c3 c4    | nothing
+ 3 | invitation | r1 r2 r3 r4 c2 c4       | a walk on Sunday
+ 3 | invitation | r1 r2 r3 r5 c2 c3 c4    | come
+ 3 | invitation | r1 r2 r3 c2 c4          | come for a walk on Sunday
+ 3 | promise    | r1 r2 r4 r5 c1 c2       | by Easter
+ 3 | promise    | r1 r3 r4 r5 c1 c2       | every penny
+ 3 | promise    | r1 r4 r5 c1 c2          | every penny by Easter
+ 3 | promise    | r3 r4 r5 c1 c2          | you will have every penny
+ 3 | promise    | r4 r5 c1 c2             | you will have every penny by Easter
+ 4 | endearment | r4 r5 c2 c3 c4          | I have one chair and you
+ 4 | endearment | r4 c2 c3 c4             | I have one chair left and you
+ 4 | endearment | r3 r5 r6 c2 c3 c4       | I have you
+ 4 | endearment | r3 r6 c2 c3 c4          | I have you left
+ 4 | endearment | r2 r3 r5 r6 c2 c4       | I think of you often
+ 4 | insult     | r1 r3 r4 r5 c1 c3 c4    | Mr. Gall can whistle
+ 4 | insult     | r1 r2 r3 r4 r5 c3 c4    | and you can whistle
+ 4 | insult     | r1 r2 r3 r4 r5          | and you can whistle for your tea
+ 4 | insult     | r1 r2 r3 r5 r6 c1 c2 c3 | enough
+ 4 | insult     | r1 r2 r3 r5 r6 c3 c4    | you were warned
+ 4 | payment    | r1 r3 r4 r5 r6 c1       | Mr. Gall take the spoons
+ 4 | payment    | r1 r4 r5 r6 c1          | Mr. Gall take the spoons the clock and the kettle
+ 4 | payment    | r1 r3 r4 r5 r6          | have Mr. Gall take the spoons
+ 4 | payment    | r1 r3 r4 r5 r6 c2 c3    | have the spoons
+ 4 | payment    | r1 r3 r4 r5 r6 c1 c2    | take the spoons
+ 4 | payment    | r1 r4 r5 r6 c1 c2       | take the spoons and the kettle
+ 4 | payment    | r1 r4 r5 c1 c2          | take the spoons and the kettle for your tea
+ 4 | payment    | r1 r3 r4 r5 c1 c2       | take the spoons for your tea
+ 4 | plea       | r4 r5 r6 c2 c3 c4       | I have one chair
+ 4 | plea       | r4 r6 c2 c3 c4          | I have one chair left
+ 4 | plea       | r1 r4 r6 c2 c3 c4       | have one chair left
+ 4 | plea       | r1 r2 r4 r6 c2 c3 c4    | one chair left
+ 5 | apology    | r2 r3 r4 r6 c2 c4       | I beg your pardon
+ 5 | apology    | r2 r3 r4 c2 c4          | I beg your pardon for everything
+ 5 | apology    | r2 r3 r4 r6 c1 c2 c4    | beg pardon
+ 5 | apology    | r1 r2 r3 r4 r6 c1 c2 c4 | pardon
+ 5 | apology    | r1 r2 r3 r4 c1 c2 c4    | pardon everything
+ 5 | apology    | r1 r2 r3 r4 r6 c2 c4    | your pardon
+ 5 | apology    | r1 r2 r3 r4 c2 c4       | your pardon for everything
+ 5 | insult     | r1 r2 r3 r4 r5 c1       | I am sick of everything you send
+ 5 | insult     | r1 r2 r3 r4 r6 c4       | your conduct is past pardon
+ 5 | insult     | r1 r2 r3 r4 r6          | your conduct is past pardon or excuse
+ 5 | invitation | r1 r3 r4 r5 r6 c1 c2 c3 | dinner
+ 5 | invitation | r1 r3 r5 r6 c1 c2 c3    | dinner at eight
+ 5 | invitation | r1 r3 r5 r6 c1 c3       | have dinner on Monday at eight
+ 5 | invitation | r1 r4 r5 r6 c1 c3       | have dinner with me
+ 5 | invitation | r1 r5 r6 c1 c3          | have dinner with me on Monday at eight
+ 5 | invitation | r1 r2 r3 r5 r6 c1 c3    | on Monday at eight
+ 5 | invitation | r3 r4 r5 r6 c1 c3       | will you have dinner
+ 5 | invitation | r3 r5 r6 c1 c3          | will you have dinner on Monday at eight
+ 5 | invitation | r4 r5 r6 c1 c3          | will you have dinner with me
+ 5 | invitation | r5 r6 c1 c3             | will you have dinner with me on Monday at eight
+ 5 | plea       | r1 r2 r3 r4 r5 c1 c4    | I am sick of everything
+ 5 | plea       | r2 r3 r4 r5 r6 c2 c4    | I beg
+ 5 | plea       | r2 r3 r4 r5 r6 c2       | I beg you
+ 5 | promise    | r2 r4 r5 r6 c2 c3 c4    | I settle up
+ 5 | promise    | r2 r3 r4 r5 r6 c3 c4    | I will
+ 5 | promise    | r2 r5 r6 c3 c4          | I will settle up with the firm on Monday
+ 5 | promise    | r1 r2 r3 r5 r6 c1 c3 c4 | on Monday
+ 6 | endearment | r1 r4 r5 r6 c2 c3 c4    | keep warm
+ 6 | endearment | r4 r5 r6 c2 c4          | your letters keep me warm all winter
+ 6 | insult     | r2 r3 r4 r5 r6 c1 c2    | letters are no use
+ 6 | insult     | r1 r2 r4 r5 r6 c3       | warm words buy no coal
+ 6 | insult     | r1 r2 r4 r5 r6 c1 c3    | words buy no coal
+ 6 | insult     | r2 r3 r4 r5 r6          | your folded letters are no use
+ 6 | insult     | r2 r3 r4 r5 r6 c2       | your letters are no use
+ 6 | insult     | r5 r6 c2 c4             | your letters keep me warm all winter make good kindling
+ 6 | insult     | r2 r3 r5 r6 c2 c4       | your letters make good kindling
+ 6 | payment    | r1 r2 r3 r4 r6 c1 c3    | here is two pounds
+ 6 | payment    | r1 r2 r3 r4 c1 c3       | here is two pounds have mercy
+ 6 | payment    | r1 r2 r3 r4 r6 c1 c2 c3 | two pounds
+ 6 | plea       | r1 r2 r3 r4 r5 c1 c3    | have mercy
+ 6 | plea       | r1 r3 r4 r5 r6 c4       | keep faith with me
+ 6 | plea       | r1 r4 r5 r6 c2 c4       | keep me warm all winter
+ 6 | plea       | r1 r2 r3 r4 r5 c1 c2 c3 | mercy
+ 7 | apology    | r2 r4 r5 r6 c1 c3 c4    | I was wrong
+ 7 | apology    | r2 r5 r6 c1 c3 c4       | I was wrong again
+ 7 | apology    | r1 r2 r4 r5 r6 c3 c4    | my heart was wrong
+ 7 | apology    | r1 r2 r5 r6 c3 c4       | my heart was wrong never again
+ 7 | apology    | r1 r2 r3 r5 r6 c3 c4    | never again
+ 7 | apology    | r2 r3 r4 c2 c3 c4       | the swans stop for you
+ 7 | apology    | r1 r2 r4 r5 r6 c1 c3 c4 | was wrong
+ 7 | endearment | r1 r2 r4 r5 c2 c3 c4    | my heart for you
+ 7 | endearment | r3 r4 r5 c2 c3 c4       | the swans are for you
+ 7 | endearment | r4 r5 r6 c2 c3 c4       | the swans are my heart
+ 7 | endearment | r4 r5 c2 c3 c4          | the swans are my heart for you
+ 7 | endearment | r2 r3 r4 r5 c2 c3 c4    | the swans for you
+ 7 | insult     | r1 r2 r3 r5 r6 c2 c3 c4 | never
+ 7 | insult     | r1 r2 r3 r4 r6 c2 c3 c4 | stop
+ 7 | insult     | r3 r5 c2 c3 c4          | the swans are never for you
+ 7 | insult     | r2 r3 r6 c2 c3 c4       | the swans never stop
+ 7 | insult     | r2 r3 c2 c3 c4          | the swans never stop for you
+ 7 | invitation | r1 r2 r3 r4 r6 c1 c2    | go dancing
+ 7 | invitation | r1 r2 r3 r4 c1 c2       | go dancing on Saturday
+ 7 | invitation | r1 r2 r3 r5 r6 c1 c2    | shall we
+ 7 | invitation | r1 r2 r3 r6 c1 c2       | shall we go dancing
+ 7 | invitation | r1 r2 r3 c1 c2          | shall we go dancing on Saturday
+ 7 | invitation | r1 r2 r3 r5 c1 c2       | shall we on Saturday
+ 7 | promise    | r2 r3 r4 r5 r6 c1 c4    | I promise you
+ 7 | promise    | r3 r4 r5 r6 c1 c4       | I promise you two pounds a week
+ 7 | promise    | r2 r3 r4 r5 r6 c1 c2 c4 | promise you
+ 7 | promise    | r1 r3 r4 r5 r6 c1 c4    | two pounds a week
+ 8 | insult     | r1 r2 r3 r4 r6 c3 c4    | go hang
+ 8 | insult     | r1 r2 r3 r6 c3 c4       | the bailiffs may go hang
+ 8 | invitation | r1 r2 r3 r5 c1 c2 c3    | after dark stay to supper
+ 8 | invitation | r1 r2 r3 r4 r5 c1 c2    | and stay to supper
+ 8 | invitation | r1 r2 r3 r5 r6 c1 c2    | come after dark
+ 8 | invitation | r1 r2 r3 r5 c1 c2       | come after dark and stay to supper
+ 8 | invitation | r1 r2 r3 r6 c1 c2       | come after dark the key by the door
+ 8 | invitation | r1 r2 r3 c1 c2          | come after dark the key by the door and stay to supper
+ 8 | invitation | r1 r2 r3 r4 r5 c1 c2 c3 | stay to supper
+ 8 | payment    | r2 r3 r4 r5 r6 c3       | I have the money
+ 8 | payment    | r3 r4 r5 r6 c3          | I have the money and it is enclosed
+ 8 | payment    | r1 r3 r4 r5 r6 c3       | and it is enclosed
+ 8 | payment    | r1 r3 r4 r5 r6 c1 c2 c3 | enclosed
+ 8 | payment    | r2 r3 r4 r5 r6 c1 c3    | have the money
+ 8 | payment    | r2 r3 r4 r6 c1 c2 c3    | the money by the door
+ 8 | payment    | r3 r4 r5 r6 c1 c2 c3    | the money enclosed
+ 8 | plea       | r2 r4 r5 r6 c4          | I have not seen a crust in a week
+ 8 | plea       | r2 r3 r4 r5 r6          | I have not seen the money
+ 9 | apology    | r1 r2 r3 r5 r6 c2       | I plead guilty
+ 9 | apology    | r1 r2 r3 r6 c2          | I plead guilty to everything at once
+ 9 | apology    | r1 r2 r3 r6 c2 c4       | I plead to everything
+ 9 | apology    | r1 r2 r3 r5 r6 c1 c2 c3 | guilty
+ 9 | apology    | r1 r2 r3 r5 r6 c1 c2    | plead guilty
+ 9 | endearment | r3 r4 r5 r6 c3 c4       | you are the one thing
+ 9 | endearment | r4 r5 r6 c3 c4          | you are the one thing I hope for
+ 9 | insult     | r1 r2 r3 r4 r5 c1 c2 c3 | an ass
+ 9 | insult     | r1 r2 r3 r4 r5 c3       | the law is an ass
+ 9 | plea       | r1 r2 r4 r5 r6          | I hope for but expect no mercy
+ 9 | plea       | r1 r2 r4 r5 r6 c3       | I hope for mercy
+ 9 | plea       | r1 r2 r3 r5 r6 c2 c4    | I plead
+ 9 | plea       | r1 r2 r4 r5 r6 c1       | hope for but expect no mercy
+ 9 | plea       | r1 r2 r4 r5 r6 c1 c3    | hope for mercy
+ 9 | plea       | r1 r2 r4 r5 r6 c1 c2 c3 | mercy
+ 9 | plea       | r1 r2 r4 r6 c1 c2 c3    | mercy at once
+ 9 | promise    | r2 r3 r4 r5 r6 c1 c2 c4 | I swear
+ 9 | promise    | r3 r4 r5 r6 c1 c2 c4    | I swear to pay
+ 9 | promise    | r3 r4 r6 c1 c2 c4       | I swear to pay everything
+ 9 | promise    | r1 r3 r4 r6 c1 c2 c4    | to pay everything
+10 | endearment | r1 r2 r6 c2 c3 c4       | I love you
+10 | endearment | r1 r2 c2 c3 c4          | I love you still
+10 | endearment | r2 r6 c2 c3 c4          | here I love you
+10 | endearment | r2 c2 c3 c4             | here I love you still
+10 | endearment | r1 r2 r3 r5 r6 c2 c3 c4 | love
+10 | endearment | r1 r2 r3 r6 c2 c3 c4    | love you
+10 | endearment | r1 r2 r3 c2 c3 c4       | love you still
+10 | endearment | r1 r2 r3 r4 r6 c2 c3    | you for ever
+10 | insult     | r1 r2 r4 r5 r6 c2       | I forgive the debt
+10 | insult     | r1 r2 r3 r4 c1 c2 c3    | for ever goodbye
+10 | insult     | r1 r2 r3 r4 r5 c1 c2 c3 | goodbye
+10 | insult     | r2 r3 r4 r5 r6          | here is the end of the matter
+10 | insult     | r3 r4 r5 r6 c1 c2 c3    | the matter is closed
+10 | insult     | r3 r4 r6 c1 c2 c3       | the matter is closed for ever
+10 | insult     | r3 r4 c1 c2 c3          | the matter is closed for ever goodbye
+10 | insult     | r3 r4 r5 c1 c2 c3       | the matter is closed goodbye
+10 | invitation | r1 r2 r3 r4 c1 c2 c4    | away with me
+10 | invitation | r1 r2 r3 r6 c1 c2 c4    | run away
+10 | invitation | r1 r2 r3 c1 c2 c4       | run away with me
+10 | invitation | r1 r2 r3 r5 c1 c2 c4    | run with me
+10 | payment    | r3 r4 r5 r6 c3 c4       | here is all I have
+10 | payment    | r3 r4 r5 c3 c4          | here is all I have still the swans stay
+10 | plea       | r1 r2 r4 r5 r6 c3 c4    | I cannot
+10 | plea       | r1 r2 r4 r5 r6 c1 c2 c4 | forgive
+10 | plea       | r1 r2 r4 r5 r6 c1 c2    | forgive the debt

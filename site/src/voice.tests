@@ -1,5 +1,6 @@
 import ./clerk { Account }
 import ./helpers
+import ./sheet { Fold }
 import ./standing { Standing }
 
 const solutions = bills.all.map(bill => bill.solutions())
@@ -59,3 +60,84 @@ test "a short sentence doesn't get the answer to a longer one" {
 expect answer_to(3, "you will have every penny by Easter")
   == "Every penny is a great many pennies. I have ringed Easter on the office calendar, though "
     + "something on account before then would help my case with Mr. Gall."
+
+// Words that are too common to show where he got them.
+const small_words =
+  "a about all am an and are at be but by cannot do does for gall has have here i "
+    + "in is it may me more mr must my no not now of on once one or our out shall so still that the "
+    + "them they this to too up us was we were will with would you your"
+
+// The telling words of a text, without their endings, so that "dance" matches "dancing".
+fn stems(text: Str) -> List<Text> {
+  var letters = ""
+  for c in text.lower_ascii().bytes {
+    letters.push(if c is 'a'..='z' { c } else { ' ' })
+  }
+
+  small = small_words.words().list()
+  letters.words().list().filter(word => not small.has(word)).map(stem)
+}
+
+fn stem(word: Str) -> Text {
+  singular = word.strip_suffix("s") else word
+  singular.strip_suffix("ing") else (singular.strip_suffix("e") else singular)
+}
+
+// Where he uses a word from a bill on his own account, and not as the player's. Add a phrase only
+// after reading its answer against each sentence that gets it.
+table his_own_words(bill_number: Int) -> List<Text> {
+  2    => ["Two sovereigns", "our notices"]
+  3    => ["the office calendar", "it has come back", "the end of it"]
+  4    => ["a noise like your kettle"]
+  5    => ["the part about dinner", "goes to his sister's", "I could call at eight"]
+  6    => ["The coal will be round", "We had run out"]
+  7    => ["what that promise will cost"]
+  8    => ["I ran after the bailiffs", "The bailiffs have been sent", "bailiffs may not"]
+  9    => ["guilty of anything but being poor", "read out in court"]
+  10   => ["ever being of use"]
+  else => []
+}
+
+test "no answer has a word that was folded away, unless he uses it as his own" {
+  bill_number = each(1..=10)
+  bill = bills.all[bill_number - 1]
+  printed = stems(bill.sheet.message(Fold {}))
+  var borrowed = List<Text>()
+  for solution in solutions[bill_number - 1] {
+    message = bill.sheet.message(solution.fold)
+    var answer = bill.reading(solution.fold)?.answer else panic("not understood")
+    for phrase in his_own_words(bill_number) { answer = answer.replace(phrase, "") }
+    for word in stems(answer) {
+      if printed.has(word) and not stems(message).has(word) { borrowed.push("{message}: {word}") }
+    }
+  }
+
+  expect borrowed == []
+}
+
+// He can also lean on words without repeating them. Each remark here needs the words beside it.
+const allusions: List<(Text, Text)> = [
+  ("How restful that must be", "regret nothing"),
+  ("something to stir with", "spoons"),
+  ("a pie with me", "dinner"),
+  ("We had run out", "mercy"),
+  ("if they are fuel", "kindling"),
+  ("I was told to burn them", "swans"),
+  ("my sandwiches", "crust"),
+  ("slow eater", "supper"),
+  ("I passed on your suggestion", "bailiffs"),
+  ("sworn in my turn", "swear"),
+  ("So do I", "hope"),
+  ("he has heard it before", "the law"),
+  ("one under another", "love you"),
+]
+
+test "an answer alludes only to words that were sent" {
+  (remark, needed) = allusions[each(0..allusions.size)]
+  answered = bills.all
+    .flat_map(bill => bill.readings)
+    .filter(reading => reading.answer.contains(remark))
+    .flat_map(reading => reading.sentences)
+  expect not answered.is_empty()
+  expect answered.filter(sentence => not sentence.contains(needed)) == []
+}

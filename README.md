@@ -23,15 +23,15 @@ The spec settles none of these. Each says what the page does today, and then wha
    broken.
 4. **Should the clerk know more sentences?** He has no grammar, only a list for each bill. He takes "have
    dinner with me", but not "have dinner" or "settle up with me". The lists could grow.
-5. **Should he answer each sentence differently?** He has one answer for each meaning of a bill, so he
-   may mention words that were folded away. "You will have every penny" gets "I have ringed Easter".
-6. **Should a finger be able to drag a row shut?** Dragging up or down scrolls the page, so rows need
+5. **Should a finger be able to drag a row shut?** Dragging up or down scrolls the page, so rows need
    their arrows. If it pleated, a phone could be scrolled only from outside the bill.
 
 ## Playing
 - Press a red arrow to pleat its row or column, and press the pleat to let it out. You can also drag a
   phrase sideways, or up and down. On a touch screen, dragging up and down scrolls the page instead.
 - Each Hint rings one more phrase of a sentence. Hints cost nothing.
+- Mr. Pell answers the words that you sent, even if he unfolds the swan. What a letter earns depends on
+  its meaning, and not on its wording.
 - Press a swan on the river to read that exchange again.
 - "The small print" explains promises, unfolding and the endings.
 - Mailed letters are saved in the browser. A bill that's half folded isn't.
@@ -45,8 +45,9 @@ The spec settles none of these. Each says what the page does today, and then wha
 |-|-|-|
 | The message is exactly the visible phrases, in reading order. | A letter's message is every phrase outside the pleats, and no other, row by row from the left. The letterhead isn't a phrase. | That the paper on the screen shows those same phrases, and the spaces between them. |
 | Only a sentence that the clerk understands can be mailed. | A fold is accepted just when it's for the bill that's due, and its message is one of that bill's sentences. No game holds any other letter, even one restored from an edited save. | The Mail button, and two tabs at once. |
-| Every bill allows at least three meanings. | Each bill has folds for three or more different meanings. The build finds them by trying every fold. | That every listed sentence can be folded, and has one meaning. |
-| Replies weigh the meaning against earlier promises. | A reply begins with the answer that the bill lists for your message. The first letter meets a new account, and each later one meets the account that the letter before it left. Every open promise gets a verdict, and the claims say which one each meaning earns. A promise is dropped just when it's kept or broken. You're held only to words that you sent, and to no pledge twice over. | Which pledge each meaning makes, and that the reply quotes the promise. |
+| Every bill allows at least three meanings. | Each bill has folds for three or more different meanings. The build finds them by trying every fold. | That every listed sentence can be folded, and has one meaning. That each fold in site/src/golden/released_letters.txt keeps its words and its meaning, so that old saves still open. |
+| He answers only the words that were sent. | A reply begins with the answer that the bill lists for your message. | That the answer fits. For every fold, it has no word that was folded away, apart from common ones and some listed phrases that are his own. Whether it makes sense was judged by reading, and the allusions that were noticed are tested. |
+| Replies weigh the meaning against earlier promises. | The first letter meets a new account, and each later one meets the account that the letter before it left. Every open promise gets a verdict, and the claims say which one each meaning earns. A promise is dropped just when it's kept or broken. You're held only to words that you sent, and to no pledge twice over. | Which pledge each meaning makes, and that the reply quotes the promise. |
 | The ledger follows the letters. | It opens at £12, trust 3 and fondness 0. A letter moves it by the entries for its meaning, its verdicts and the pencil if that was seen, and by nothing else. The debt stops at nothing, and marks at 0 and 10. The reply's margin adds up to those entries. A kept promise's entry is a gain, and a strained or broken one's is a loss. | The size of every entry, and which entries count as a gain or a loss. |
 | The clerk sometimes unfolds a letter. | He does so just when it has more pleats than its paper holds, or it strains or breaks a promise. A pleat that a save lists twice, or for a line that the bill hasn't got, changes nothing in how he takes it. | What he makes of the pencil on the back, and the warning before you mail. |
 | Ten exchanges lead to one of three endings. | There's an ending just when ten letters have been sent, and it's decided by the tenth letter and the figures after it. Romance takes fondness 8, trust 5 and a loving last letter. Otherwise you're forgiven if you owe at most £2 for each mark of trust, and ruined if you owe more. Better figures never give a worse ending. | That all three endings can be reached, and that a promise to pay can always be kept with the next letter. |

@@ -18,11 +18,11 @@ test on_first_bill {
 
 test "hints spell out a sentence with the meaning that was asked for, a phrase at a time" {
   bill = bills.all[each(0..bills.all.size)]
-  for reading in bill.readings {
-    var hint = next_hint(bill, reading.meaning, none) else panic("there's no hint")
+  for meaning in bill.meanings() {
+    var hint = next_hint(bill, meaning, none) else panic("there's no hint")
     expect hint.phrases.size == 1
     while not hint.is_whole {
-      next = next_hint(bill, reading.meaning, hint) else panic("the hints ran out")
+      next = next_hint(bill, meaning, hint) else panic("the hints ran out")
       expect next.phrases[..next.phrases.size - 1] == hint.phrases
       hint = next
     }
@@ -30,7 +30,7 @@ test "hints spell out a sentence with the meaning that was asked for, a phrase a
     // The player pleats each line that has no ring in it.
     ringed = hint.phrases.flat_map(phrase => [Line.row(phrase.row), Line.column(phrase.column)])
     fold = Fold { pleats: bill.sheet.lines().filter(line => not ringed.has(line)) }
-    expect bill.reading(fold)?.meaning == reading.meaning
+    expect bill.reading(fold)?.meaning == meaning
     expect hint.text() == "Try: {bill.sheet.message(fold)}"
   }
 }

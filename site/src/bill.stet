@@ -12,7 +12,8 @@ pub table Meaning | label: Str {
   insult          | "an insult"
 }
 
-// The sentences that the clerk takes in one way, with the best first, and what he says to them.
+// Sentences that the clerk takes in one way, and an answer that fits every one of them. A meaning
+// may have several readings, and its best sentence is the first of the first.
 pub data Reading { meaning: Meaning, sentences: List<Text>, answer: Text }
 
 // Having no other paper, the player has pencilled something private on the back of each bill.
@@ -39,6 +40,10 @@ pub fn Bill.reading(self, fold: Fold) -> Reading? {
 
   sentence = @sheet.message(fold)
   @readings.first_where(reading => reading.sentences.has(sentence))
+}
+
+pub fn Bill.meanings(self) -> List<Meaning> {
+  Meaning.all.filter(meaning => @readings.any(reading => reading.meaning == meaning))
 }
 
 pub fn Bill.springs_open(self, fold: Fold) -> Bool { @sheet.creases(fold).size > @holds_pleats }

@@ -10,8 +10,8 @@ test "every sentence that the clerk knows can be folded, and has just one meanin
 
 test "a bill lists each meaning that it allows once, and there are at least three" {
   bill = all[each(0..all.size)]
-  expect bill.readings.map(reading => reading.meaning) == bill.foldable_meanings()
-  expect bill.readings.size >= 3
+  expect bill.meanings() == bill.foldable_meanings()
+  expect bill.meanings().size >= 3
 }
 
 test "no phrase is blank" {

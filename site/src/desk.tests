@@ -47,6 +47,14 @@ test "each hint rings one more phrase, and a hint at another meaning starts agai
   expect tab.texts(css(".ringed")) == ["I"]
 }
 
+test "a meaning that has several answers is offered once, with a hint at its best sentence" {
+  tab = open_tab("/")
+  play(tab, ["sorry", "please"])
+  expect tab.texts(css(".meaning")) == ["an apology", "a promise", "an invitation", "an insult"]
+  for _ in 0..6 { tab.click("Hint at a promise") }
+  expect tab.texts(css(".clue")) == ["Try: you will have every penny by Easter"]
+}
+
 test "a sentence that was found can be folded again, until the next bill comes" {
   tab = open_tab("/")
   fold_to(tab, 0, "I am so sorry")

@@ -88,11 +88,15 @@ pub const second_notice = Bill {
         "please give me chance",
         "please one more chance",
         "one more chance",
-        "please give me one more",
-        "please",
       ],
       answer: "Chances are not strictly in my gift. However, this month's interest has slipped "
         + "down the back of a drawer, and I have not got a long enough ruler.",
+    },
+    Reading {
+      meaning: :plea,
+      sentences: ["please give me one more", "please"],
+      answer: "It is not clear what you want, but you ask very nicely. This month's interest "
+        + "has slipped down the back of a drawer, and I have not got a long enough ruler.",
     },
     Reading {
       meaning: :endearment,
@@ -138,27 +142,47 @@ pub const charges = Bill {
     },
     Reading {
       meaning: :promise,
-      sentences: [
-        "you will have every penny by Easter",
-        "you will have every penny",
-        "every penny by Easter",
-        "every penny",
-        "by Easter",
-      ],
+      sentences: ["you will have every penny by Easter", "every penny by Easter"],
       answer: "Every penny is a great many pennies. I have ringed Easter on the office calendar, "
         + "though something on account before then would help my case with Mr. Gall.",
     },
     Reading {
+      meaning: :promise,
+      sentences: ["you will have every penny", "every penny"],
+      answer: "Every penny is a great many pennies. You do not say when, and I have not liked "
+        + "to ask, though something on account would help my case with Mr. Gall.",
+    },
+    Reading {
+      meaning: :promise,
+      sentences: ["by Easter"],
+      answer: "There is no sum in it, but a date is more than I get from most. I have ringed "
+        + "Easter on the office calendar, though something on account before then would "
+        + "help my case with Mr. Gall.",
+    },
+    Reading {
       meaning: :invitation,
-      sentences: ["come for a walk on Sunday", "a walk on Sunday", "come"],
+      sentences: ["come for a walk on Sunday", "a walk on Sunday"],
       answer: "Clerks are forbidden to walk with debtors. I do feed the ducks below the bridge on "
         + "Sundays at three, and I cannot be blamed for who else is there.",
     },
     Reading {
+      meaning: :invitation,
+      sentences: ["come"],
+      answer: "You do not say where, which is as well, since clerks are forbidden to go there "
+        + "with debtors. I do feed the ducks below the bridge, and I cannot be blamed for "
+        + "who else is there.",
+    },
+    Reading {
       meaning: :insult,
-      sentences: ["I regret nothing", "nothing"],
+      sentences: ["I regret nothing"],
       answer: "How restful that must be. I regret most things, and today I regret having read "
         + "your letter aloud before I got to the end of it.",
+    },
+    Reading {
+      meaning: :insult,
+      sentences: ["nothing"],
+      answer: "Mr. Gall asked what you had written, and I said “nothing”, and we went round in "
+        + "that way for a quarter of an hour. He has charged you for his time.",
     },
   ],
   holds_pleats: 4,
@@ -210,15 +234,21 @@ pub const inventory = Bill {
     },
     Reading {
       meaning: :endearment,
+      sentences: ["I think of you often"],
+      answer: "People do think of us, generally at four in the morning. I had the impression that "
+        + "you meant it differently. I have added the same column three times.",
+    },
+    Reading {
+      meaning: :endearment,
       sentences: [
-        "I think of you often",
         "I have you",
         "I have you left",
         "I have one chair and you",
         "I have one chair left and you",
       ],
-      answer: "People do think of us, generally at four in the morning. I had the impression that "
-        + "you meant it differently. I have added the same column three times.",
+      answer: "I had not known that I was among your effects. I have kept myself off the "
+        + "inventory, so that nobody comes to cart me away. I have added the same "
+        + "column three times.",
     },
     Reading {
       meaning: :insult,
@@ -226,11 +256,22 @@ pub const inventory = Bill {
         "and you can whistle for your tea",
         "Mr. Gall can whistle",
         "and you can whistle",
-        "you were warned",
-        "enough",
       ],
       answer: "Mr. Gall cannot whistle, as it happens, and it is a sore point. He did make a "
         + "noise like your kettle.",
+    },
+    Reading {
+      meaning: :insult,
+      sentences: ["you were warned"],
+      answer: "We do the warning in this office, and Mr. Gall does not care to be at the other "
+        + "end of it. He has had the door bolted, and you are paying for the bolt.",
+    },
+    Reading {
+      meaning: :insult,
+      sentences: ["enough"],
+      answer: "It is for Mr. Gall to say what is enough, and in nine years I have never heard "
+        + "him say it. He has put a little more on your account, to show you the "
+        + "difference.",
     },
   ],
   holds_pleats: 6,
@@ -269,9 +310,15 @@ pub const final_demand = Bill {
     },
     Reading {
       meaning: :promise,
-      sentences: ["I will settle up with the firm on Monday", "I will", "I settle up", "on Monday"],
+      sentences: ["I will settle up with the firm on Monday", "on Monday"],
       answer: "I have told the lawyers that they need not get up on Monday. I said that I had "
         + "your word, and they asked me what it would fetch.",
+    },
+    Reading {
+      meaning: :promise,
+      sentences: ["I will", "I settle up"],
+      answer: "You do not name a day, so I have told the lawyers that they need not get up at "
+        + "all. I said that I had your word, and they asked me what it would fetch.",
     },
     Reading {
       meaning: :plea,
@@ -291,12 +338,18 @@ pub const final_demand = Bill {
         "will you have dinner on Monday at eight",
         "have dinner on Monday at eight",
         "dinner at eight",
-        "on Monday at eight",
         "dinner",
       ],
       answer: "I sent you a final demand, and you have asked me to dinner. There is no form for "
         + "this. I could call at eight to inspect the premises, and I might have a pie with "
         + "me.",
+    },
+    Reading {
+      meaning: :invitation,
+      sentences: ["on Monday at eight"],
+      answer: "I sent you a final demand, and you have sent me an appointment. The business is "
+        + "not stated. I could call on Monday to inspect the premises, and I might be "
+        + "wearing my other waistcoat.",
     },
     Reading {
       meaning: :insult,

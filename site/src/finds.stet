@@ -12,8 +12,7 @@ pub view Finds(
 ) {
   <h2 class="caption">"This bill could become"</h2>
   <ul class="finds" tabindex="-1">
-    for reading in bill.readings key reading.meaning.name {
-      meaning = reading.meaning
+    for meaning in bill.meanings() key meaning.name {
       <li class="as-{meaning.name}" class.found={found.has(meaning)}>
         <span class="meaning">{meaning.label}</span>
         <button

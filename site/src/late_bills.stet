@@ -23,30 +23,61 @@ pub const coal = Bill {
     },
     Reading {
       meaning: :plea,
-      sentences: ["keep faith with me", "have mercy", "mercy", "keep me warm all winter"],
+      sentences: ["keep faith with me"],
+      answer: "That is what we asked of you, and it seems only fair that it should go both "
+        + "ways. A sack may fall off our cart outside your door on Tuesday. The road is "
+        + "very bad there.",
+    },
+    Reading {
+      meaning: :plea,
+      sentences: ["have mercy", "mercy"],
       answer: "We had run out, but I found a little at the back of the cupboard. A sack may fall "
         + "off our cart outside your door on Tuesday. The road is very bad there.",
     },
     Reading {
+      meaning: :plea,
+      sentences: ["keep me warm all winter"],
+      answer: "I cannot answer for the whole winter, but I can answer for Tuesday, when a sack "
+        + "may fall off our cart outside your door. The road is very bad there.",
+    },
+    Reading {
       meaning: :endearment,
-      sentences: ["your letters keep me warm all winter", "keep warm"],
+      sentences: ["your letters keep me warm all winter"],
       answer: "They are the coldest letters in England. I write them in mittens. If you can get "
         + "any warmth out of them, it must be some that you put in yourself, and a little has "
         + "come back with this one.",
     },
     Reading {
+      meaning: :endearment,
+      sentences: ["keep warm"],
+      answer: "I stop your coal, and you tell me to keep warm. Nobody has said that to me since "
+        + "my mother. I have put on a second muffler, and I am being asked about it.",
+    },
+    Reading {
       meaning: :insult,
       sentences: [
         "your letters make good kindling",
-        "your letters are no use",
-        "letters are no use",
-        "your folded letters are no use",
-        "words buy no coal",
-        "warm words buy no coal",
         "your letters keep me warm all winter make good kindling",
       ],
       answer: "I am glad that nine years of penmanship have been good for something. Mr. Gall "
         + "says that if they are fuel, then they are chargeable.",
+    },
+    Reading {
+      meaning: :insult,
+      sentences: [
+        "your letters are no use",
+        "letters are no use",
+        "your folded letters are no use",
+      ],
+      answer: "I have sometimes thought so myself, but I had not expected to be told by return "
+        + "of post. Mr. Gall says that they are of great use for adding fees to, and he has "
+        + "shown me how.",
+    },
+    Reading {
+      meaning: :insult,
+      sentences: ["words buy no coal", "warm words buy no coal"],
+      answer: "That was our remark, and I was not proud of it at the time. It is a great deal "
+        + "colder coming back. Mr. Gall has charged you for the loan of it.",
     },
   ],
   holds_pleats: 6,
@@ -85,14 +116,15 @@ pub const memorandum = Bill {
     },
     Reading {
       meaning: :promise,
-      sentences: [
-        "I promise you two pounds a week",
-        "two pounds a week",
-        "I promise you",
-        "promise you",
-      ],
+      sentences: ["I promise you two pounds a week", "two pounds a week"],
       answer: "I know what you earn, since it is in the file, and I know what that promise will "
         + "cost. I should be satisfied to see the first two pounds of it.",
+    },
+    Reading {
+      meaning: :promise,
+      sentences: ["I promise you", "promise you"],
+      answer: "You have left the rest blank, and I think that wise, since I know what you earn. "
+        + "I have entered it under money, which is the only column that we have.",
     },
     Reading {
       meaning: :invitation,
@@ -101,11 +133,15 @@ pub const memorandum = Bill {
         "shall we go dancing",
         "go dancing on Saturday",
         "go dancing",
-        "shall we",
-        "shall we on Saturday",
       ],
       answer: "I do not dance. I have borrowed a book about it, however, and the junior clerk has "
         + "agreed to be you during the lunch hour.",
+    },
+    Reading {
+      meaning: :invitation,
+      sentences: ["shall we", "shall we on Saturday"],
+      answer: "Shall we what? I have spent the lunch hour on the possibilities, and I find that "
+        + "my answer is the same to all of them. The junior clerk has asked if I am unwell.",
     },
     Reading {
       meaning: :endearment,
@@ -113,11 +149,16 @@ pub const memorandum = Bill {
         "the swans are for you",
         "the swans are my heart",
         "the swans are my heart for you",
-        "my heart for you",
         "the swans for you",
       ],
       answer: "I was told to burn them, and I signed a paper to say that I had. It is the first "
         + "false entry that I have ever made. They are on my washstand, facing the window.",
+    },
+    Reading {
+      meaning: :endearment,
+      sentences: ["my heart for you"],
+      answer: "I may not accept anything of value without giving a receipt. I have begun it "
+        + "four times, and I cannot get past the description of the goods.",
     },
     Reading {
       meaning: :insult,
@@ -168,17 +209,21 @@ pub const bailiffs = Bill {
     },
     Reading {
       meaning: :plea,
-      sentences: ["I have not seen a crust in a week", "I have not seen the money"],
+      sentences: ["I have not seen a crust in a week"],
       answer: "The bailiffs have been sent to the wrong street, by a clerical error. By another, "
         + "my sandwiches have been sent to you. They are fish paste.",
+    },
+    Reading {
+      meaning: :plea,
+      sentences: ["I have not seen the money"],
+      answer: "Nor have we, so that is something that we have in common. The bailiffs have been "
+        + "sent to the wrong street, by a clerical error. It is a very long street.",
     },
     Reading {
       meaning: :invitation,
       sentences: [
         "come after dark and stay to supper",
         "come after dark the key by the door and stay to supper",
-        "come after dark the key by the door",
-        "come after dark",
         "stay to supper",
         "and stay to supper",
         "after dark stay to supper",
@@ -187,10 +232,22 @@ pub const bailiffs = Bill {
         + "eating at it. I have looked it up. I am a very slow eater.",
     },
     Reading {
+      meaning: :invitation,
+      sentences: ["come after dark the key by the door", "come after dark"],
+      answer: "It seems that bailiffs may not enter a house while an officer of the firm is "
+        + "calling there. I have looked it up. I am very slow at finding my hat.",
+    },
+    Reading {
       meaning: :insult,
-      sentences: ["the bailiffs may go hang", "go hang"],
+      sentences: ["the bailiffs may go hang"],
       answer: "I passed on your suggestion. They are large men, and easily hurt, and they have "
         + "put up their price.",
+    },
+    Reading {
+      meaning: :insult,
+      sentences: ["go hang"],
+      answer: "It had no name on it, so I took it round the office, and everybody felt that it "
+        + "was meant for him. Mr. Gall has put a price on his feelings.",
     },
   ],
   holds_pleats: 6,
@@ -228,9 +285,15 @@ pub const summons = Bill {
     },
     Reading {
       meaning: :promise,
-      sentences: ["I swear to pay everything", "I swear to pay", "I swear", "to pay everything"],
+      sentences: ["I swear to pay everything", "I swear to pay", "I swear"],
       answer: "I have sworn in my turn that you mean it, and the hearing is put off. There is one "
         + "letter left between us. Please do not make a perjurer of me.",
+    },
+    Reading {
+      meaning: :promise,
+      sentences: ["to pay everything"],
+      answer: "I have told the judge on oath that you mean it, and the hearing is put off. "
+        + "There is one letter left between us. Please do not make a perjurer of me.",
     },
     Reading {
       meaning: :plea,
@@ -238,13 +301,23 @@ pub const summons = Bill {
         "I hope for but expect no mercy",
         "I hope for mercy",
         "hope for mercy",
-        "mercy",
-        "mercy at once",
         "hope for but expect no mercy",
-        "I plead",
       ],
       answer: "So do I. I have put your case at the bottom of the judge's pile, just before his "
         + "lunch, when he is known to adjourn anything.",
+    },
+    Reading {
+      meaning: :plea,
+      sentences: ["mercy", "mercy at once"],
+      answer: "The judge does not keep it in stock. I have put your case at the bottom of his "
+        + "pile, just before his lunch, when he is known to adjourn anything.",
+    },
+    Reading {
+      meaning: :plea,
+      sentences: ["I plead"],
+      answer: "The judge will ask which way, and I should not hurry to tell him. I have put "
+        + "your case at the bottom of his pile, just before his lunch, when he is known to "
+        + "adjourn anything.",
     },
     Reading {
       meaning: :endearment,
@@ -254,9 +327,16 @@ pub const summons = Bill {
     },
     Reading {
       meaning: :insult,
-      sentences: ["the law is an ass", "an ass"],
+      sentences: ["the law is an ass"],
       answer: "The judge has asked me to say that he has heard it before, and that it has always "
         + "been the same price.",
+    },
+    Reading {
+      meaning: :insult,
+      sentences: ["an ass"],
+      answer: "The animal is not identified. The judge supposed that it was Mr. Gall, and Mr. "
+        + "Gall that it was the judge, until they met on the stairs. They have agreed on a "
+        + "fee.",
     },
   ],
   holds_pleats: 5,
@@ -288,9 +368,15 @@ pub const closing = Bill {
     },
     Reading {
       meaning: :plea,
-      sentences: ["forgive the debt", "forgive", "I cannot"],
+      sentences: ["forgive the debt", "forgive"],
       answer: "Only Mr. Gall can forgive it, and he has never tried. I have put on a clean "
         + "collar, and I am going in to ask him.",
+    },
+    Reading {
+      meaning: :plea,
+      sentences: ["I cannot"],
+      answer: "I know that you cannot. I have known it since October. I have put on a clean "
+        + "collar, and I am going in to tell Mr. Gall.",
     },
     Reading {
       meaning: :invitation,
@@ -307,11 +393,22 @@ pub const closing = Bill {
         "love you still",
         "here I love you",
         "here I love you still",
-        "love",
-        "you for ever",
       ],
       answer: "I put those words down the margin myself, one under another, and told myself that "
         + "it was chance. I must take the book in to Mr. Gall. Then you shall have my answer.",
+    },
+    Reading {
+      meaning: :endearment,
+      sentences: ["love"],
+      answer: "I put that word at the edge of the page myself, where it might easily come "
+        + "loose, and told myself that it was chance. I must take the book in to Mr. Gall. "
+        + "Then you shall have my answer.",
+    },
+    Reading {
+      meaning: :endearment,
+      sentences: ["you for ever"],
+      answer: "I wrote “for ever” about money, and it had not struck me that it could be said "
+        + "of a clerk. I must take the book in to Mr. Gall. Then you shall have my answer.",
     },
     Reading {
       meaning: :insult,

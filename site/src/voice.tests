@@ -87,10 +87,10 @@ fn stem(word: Str) -> Text {
 // after reading its answer against each sentence that gets it.
 table his_own_words(bill_number: Int) -> List<Text> {
   2    => ["Two sovereigns", "our notices"]
-  3    => ["the office calendar", "it has come back", "the end of it"]
+  3    => ["the office calendar", "it has come back", "the end of it", "You do not say"]
   4    => ["a noise like your kettle"]
   5    => ["the part about dinner", "goes to his sister's", "I could call at eight"]
-  6    => ["The coal will be round", "We had run out"]
+  6    => ["The coal will be round", "We had run out", "I stop your coal"]
   7    => ["what that promise will cost"]
   8    => ["I ran after the bailiffs", "The bailiffs have been sent", "bailiffs may not"]
   9    => ["guilty of anything but being poor", "read out in court"]

@@ -1,5 +1,5 @@
 import json { Json }
-import test_tabs { BrowserTab, css, wait }
+import test_tabs { BrowserTab, css, open_tab, wait }
 import ./bills
 import ./clerk { Account }
 import ./correspondence
@@ -43,8 +43,24 @@ pub fn play(tab: BrowserTab, sentences: List<Text>) {
   }
 }
 
-data Save { folds: List<Fold> }
+data Save { folds: List<Fold>, replies_read: Int }
 Save is Json
+
+pub fn folds_for(sentences: [Text]) -> List<Fold> {
+  List.filled_by(sentences.size, letter => fold_for(letter, sentences[letter]))
+}
+
+// A save in which every reply has been read.
+pub fn save_of(folds: [Fold]) -> Text { json.encode(Save { folds, replies_read: folds.size }) }
+
+pub fn open_save(text: Str) -> BrowserTab {
+  tab = open_tab("/")
+  tab.store(:local, "correspondence", text)
+  tab.reload()
+  tab
+}
+
+pub fn open_game(sentences: [Text]) -> BrowserTab { open_save(save_of(folds_for(sentences))) }
 
 pub fn saved_folds(tab: BrowserTab) -> List<Fold> {
   text = tab.stored(:local, "correspondence") else return []

@@ -1,5 +1,5 @@
-import test_tabs { css, open_tab }
-import ./helpers { play }
+import test_tabs { BrowserTab, css, open_tab }
+import ./helpers { open_game, play }
 
 with test_tabs
 
@@ -56,4 +56,51 @@ test "the outlook isn't romance when a loving word would strain a promise and en
   helpers.read_on(tab, button: "Wait for the knock")
   expect tab.texts(css("#heading")) == ["Ruin"]
   expect outlook == ["This is drifting toward ruin. Owe less, or win him over."]
+}
+
+// They leave £13, trust 5, fondness 7 and no promise.
+const eight_letters: List<Text> = [
+  "I will pay",
+  "please accept two pounds enclosed",
+  "you will have every penny by Easter",
+  "I have one chair left",
+  "I will settle up with the firm on Monday",
+  "your letters keep me warm all winter",
+  "the swans are my heart for you",
+  "I have the money and it is enclosed",
+]
+
+// The debt, the trust and the fondness.
+fn figures(tab: BrowserTab) -> (Text, Int, Int) {
+  (
+    tab.texts(css(".debt")).join(""),
+    tab.count(css("[aria-label^='Trust'] .earned")),
+    tab.count(css("[aria-label^='Fondness'] .earned")),
+  )
+}
+
+fn ending_shown(tab: BrowserTab) -> Text {
+  helpers.read_on(tab, button: "Wait for the knock")
+  tab.texts(css("#heading")).join("")
+}
+
+test "swearing to pay on the ninth bill, and only pleading on the tenth, ends in ruin" {
+  tab = open_game(eight_letters + ["I swear to pay everything"])
+  expect figures(tab) == ("£14", 7, 7)
+  outlook = tab.texts(css(".outlook"))
+  helpers.fold_to(tab, 9, "forgive the debt")
+  forecast = tab.texts(css(".advice"))
+  tab.click("Mail it")
+  reply = tab.texts(css(".paragraph p")).join(" ")
+  margin = tab.texts(css(".entries li"))
+  expect ending_shown(tab) == "Ruin" and figures(tab) == ("£14", 5, 9)
+
+  expect outlook == ["This is drifting toward forgiveness, if you keep your promise to pay."]
+  expect forecast == [
+    "Mr. Pell will take this as a plea. It strains your promise to pay. He'll be suspicious, and "
+      + "look at the back.",
+  ]
+  expect reply.contains("you wrote “I swear to pay everything”")
+  expect reply.contains("I have seen the back.")
+  expect margin == ["Fondness +1", "Trust −2", "Fondness +1"]
 }

@@ -18,12 +18,9 @@ The spec settles none of these. Each says what the page does today, and then wha
    could say so, and keep a copy.
 2. **Should a half-folded bill be saved?** A reload loses its pleats, its hints and the sentences found
    so far. They could be kept for each tab.
-3. **Should a promise that's still open at the end cost anything?** It doesn't, so swearing to pay on
-   the ninth bill and only pleading on the tenth can turn ruin into forgiveness. It could count as
-   broken.
-4. **Should the clerk know more sentences?** He has no grammar, only a list for each bill. He takes "have
+3. **Should the clerk know more sentences?** He has no grammar, only a list for each bill. He takes "have
    dinner with me", but not "have dinner" or "settle up with me". The lists could grow.
-5. **Should a finger be able to drag a row shut?** Dragging up or down scrolls the page, so rows need
+4. **Should a finger be able to drag a row shut?** Dragging up or down scrolls the page, so rows need
    their arrows. If it pleated, a phone could be scrolled only from outside the bill.
 
 ## Playing
@@ -36,7 +33,10 @@ The spec settles none of these. Each says what the page does today, and then wha
 - "The small print" explains promises, unfolding and the endings.
 - Mailed letters are saved in the browser. A bill that's half folded isn't.
 - The ledger says which ending you're drifting toward. It holds out romance only if you'd still have the
-  trust for it once a loving word had been weighed against your promises.
+  trust for it once a loving word had been weighed against your promises. On the tenth bill, it
+  says so if forgiveness depends on keeping your promise to pay.
+- On the tenth bill, a plea strains an open promise to pay. The other two promises cost nothing by being
+  open at the end. Saved games are judged by today's rules, even finished ones.
 - Tabs share one game. If a tab has fallen behind, pressing Mail, opening the next bill or starting over
   only brings it up to date.
 
@@ -48,11 +48,12 @@ The spec settles none of these. Each says what the page does today, and then wha
 | Every bill allows at least three meanings. | Each bill has folds for three or more different meanings. The build finds them by trying every fold. | That every listed sentence can be folded, and has one meaning. That each fold in site/src/golden/released_letters.txt keeps its words and its meaning, so that old saves still open. |
 | He answers only the words that were sent. | A reply begins with the answer that the bill lists for your message. | That the answer fits. For every fold, it has no word that was folded away, apart from common ones and some listed phrases that are his own. Whether it makes sense was judged by reading, and the allusions that were noticed are tested. |
 | Replies weigh the meaning against earlier promises. | The first letter meets a new account, and each later one meets the account that the letter before it left. Every open promise gets a verdict, and the claims say which one each meaning earns. A promise is dropped just when it's kept or broken. You're held only to words that you sent, and to no pledge twice over. | Which pledge each meaning makes, and that the reply quotes the promise. |
+| A promise to pay is called in at the end. | If one is open at the last bill, any letter but a payment gets an entry against your trust, and is unfolded. | The desk's warning, and that the reply quotes the promise. |
 | The ledger follows the letters. | It opens at £12, trust 3 and fondness 0. A letter moves it by the entries for its meaning, its verdicts and the pencil if that was seen, and by nothing else. The debt stops at nothing, and marks at 0 and 10. The reply's margin adds up to those entries. A kept promise's entry is a gain, and a strained or broken one's is a loss. | The size of every entry, and which entries count as a gain or a loss. |
 | The clerk sometimes unfolds a letter. | He does so just when it has more pleats than its paper holds, or it strains or breaks a promise. A pleat that a save lists twice, or for a line that the bill hasn't got, changes nothing in how he takes it. | What he makes of the pencil on the back, and the warning before you mail. |
 | Ten exchanges lead to one of three endings. | There's an ending just when ten letters have been sent, and it's decided by the tenth letter and the figures after it. Romance takes fondness 8, trust 5 and a loving last letter. Otherwise you're forgiven if you owe at most £2 for each mark of trust, and ruined if you owe more. Better figures never give a worse ending. | That all three endings can be reached, and that a promise to pay can always be kept with the next letter. |
 | The desk's advice is true. | If it says that Mr. Pell would find no reply, no further pleats make one. If it says to keep folding, one can be made without letting a pleat out. | The hints, the forecast of what a letter will do, and which words go with each piece of advice. |
-| The ledger's outlook can be trusted. | On the last bill, if it says romance then any loving letter brings it, and if it says forgiveness then any payment or plea does. It says ruin only if you owe more than he'd vouch for. It withholds romance from fondness 8 and trust 5 only if you have a promise to pay. On earlier bills it's just a guide. | Which words go with each outlook. |
+| The ledger's outlook can be trusted. | On the last bill, if it says romance then any loving letter brings it, and if it says forgiveness then any payment or plea does. If it says forgiveness "if you keep your promise to pay", then you have that promise, any payment brings forgiveness and any plea brings ruin. It says that on no other bill. It says ruin only if you owe more than he'd vouch for. It withholds romance from fondness 8 and trust 5 only if you have a promise to pay. On earlier bills it's just a guide. | Which words go with each outlook. |
 | A mailed letter stays mailed. | A save is restored up to the first letter that couldn't have been mailed, so a sound one is restored whole. Mailing adds one letter after those, or else leaves the save as it was. Putting a reply away keeps the letters. A save is changed only if its letters are the ones that the tab has seen. Only mailing, putting a reply away and starting over write to the save, and the page starts over only after asking. | Writing and reading the browser's storage, and which letters a tab says that it has seen. |
 | The small print gives the rules. | Nothing. Its charges, promises and numbers are written from the rules' own tables and constants. | Its words about those. The ones about unfolding, and about which letters are loving, are written by hand. |
 

@@ -2,7 +2,7 @@
 import ./bill { Bill, Meaning, Solution }
 import ./bills
 import ./clerk { Account, Exchange, Unfolding }
-import ./ending { Ending }
+import ./ending
 import ./promises { Verdict }
 import ./sheet { Fold, Phrase }
 
@@ -82,32 +82,58 @@ table warning(unfolding: Unfolding) -> Str {
   :suspected   => "He'll be suspicious, and look at the back."
 }
 
-// The ending that the ledger says an account is drifting toward.
-pub fn outlook(account: Account) -> Ending {
+pub type Outlook = ruin | forgiveness_if_paid | forgiveness | romance
+
+// What the ledger says an account is drifting toward, with this letter still to be sent.
+pub fn outlook(account: Account, letter: Int) -> Outlook {
   // With the last bill in hand, a player who trusts the ledger gets the ending that it held out.
   claim every fold: Fold {
-    if account.receive(9, bills.all[9], fold) returns some(last) {
+    if letter == 9 and account.receive(9, bills.all[9], fold) returns some(last) {
       reached = ending.decide(last.after.standing, last.meaning)
       match last.meaning {
         :invitation | :endearment => result != :romance or reached == :romance
-        :payment | :plea => result != :forgiveness or reached == :forgiveness
+        :payment => result is :ruin | :romance or reached == :forgiveness
+        :plea => result != :forgiveness or reached == :forgiveness
         else => true
       }
     }
   }
 
-  // It's no gloomier than the figures, unless there's a promise to pay in the way of romance.
-  spec now = account.standing
-  claim if now.fondness >= 8 and now.trust >= 5 and result != :romance {
-    any promise in account.promises { promise.pledge == :money }
+  // It asks for a payment only where a plea would fail.
+  claim every fold: Fold {
+    if letter == 9 and account.receive(9, bills.all[9], fold) returns some(last) {
+      if result == :forgiveness_if_paid and last.meaning == :plea {
+        ending.decide(last.after.standing, last.meaning) == :ruin
+      }
+    }
   }
 
+  // It's no gloomier than the figures, unless there's a promise to pay in the way.
+  spec now = account.standing
+  spec has_promised_to_pay = any promise in account.promises { promise.pledge == :money }
+  claim if now.fondness >= 8 and now.trust >= 5 and result != :romance { has_promised_to_pay }
+  claim if result == :forgiveness_if_paid { letter == 9 and has_promised_to_pay }
   claim if result == :ruin { now.debt > now.trust * 2 }
 
-  // The loving word is itself weighed against the promises, and may cost the trust that it needs.
-  after_loving = account.standing.after(account.effects_of(:endearment))
+  // The next letter is itself weighed against the promises, and may cost the trust that it needs.
+  after_loving = account.standing.after(account.effects_of(:endearment, letter))
   if ending.would_elope(account.standing) and ending.would_elope(after_loving) { return :romance }
-  if ending.would_forgive(account.standing) { :forgiveness } else { :ruin }
+  if not ending.would_forgive(account.standing) { return :ruin }
+
+  after_pleading = account.standing.after(account.effects_of(:plea, letter))
+
+  // The pencil on the last bill can't win back what a plea loses.
+  prove bills.all[9].back.effect.debt == 0 and bills.all[9].back.effect.trust == 0
+  prove every fold: Fold {
+    if letter == 9 and account.receive(9, bills.all[9], fold) returns some(last) {
+      if last.meaning == :plea {
+        last.after.standing.debt == after_pleading.debt
+          and last.after.standing.trust == after_pleading.trust
+      }
+    }
+  }
+
+  if ending.would_forgive(after_pleading) { :forgiveness } else { :forgiveness_if_paid }
 }
 
 // The first few phrases of a sentence.

@@ -32,7 +32,7 @@ view Page() {
       } else {
         <Desk key={@letter} letter={@letter} account={game.account} on.mail={mail(@letter, value)}/>
       }
-      <Ledger account={game.account} is_closed={@letter == bills.all.size}/>
+      <Ledger account={game.account} letter={@letter}/>
     </main>
     <footer class="colophon">
       <SmallPrint/>
@@ -55,8 +55,6 @@ view Delivery(exchange: Exchange) {
     @has_settled = true
   }
 
-  is_last = exchange.letter + 1 == bills.all.size
-
   <Sent exchange={exchange}/>
   <section class="work">
     <h2 class="caption" id="heading" tabindex="-1">"By return of post"</h2>
@@ -67,7 +65,7 @@ view Delivery(exchange: Exchange) {
         disabled={not @has_settled}
         on.click={put_reply_away(exchange.letter)}
       >
-        if is_last { "Wait for the knock" } else { "Open the next bill" }
+        if bills.is_last(exchange.letter) { "Wait for the knock" } else { "Open the next bill" }
       </button>
     </div>
   </section>

@@ -184,7 +184,8 @@ test "the small print gives the interest, and what keeps, strains and breaks eac
   )
   expect tab.texts(css(".small-print li")) == [
     "You're bound to pay by a promise. That's kept by a payment, strained by a promise, an "
-      + "invitation or an endearment, and broken by an insult.",
+      + "invitation or an endearment, and broken by an insult. On the tenth bill, a plea strains "
+      + "it too, since there's no later letter.",
     "You're bound to mend your ways by an apology. That's kept by a payment, strained by an "
       + "apology, and broken by an insult.",
     "You're bound to keep him company by an invitation. That's kept by an invitation or an "

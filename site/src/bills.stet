@@ -16,6 +16,12 @@ pub const all: List<Bill> = [
   late_bills.closing,
 ]
 
+pub fn is_last(letter: Int) -> Bool {
+  claim result == (letter == 9)
+
+  letter == all.size - 1
+}
+
 // The build works this out by trying every fold of every bill.
 const each_allows_three_meanings: Bool = all.all(bill => bill.foldable_meanings().size >= 3)
 

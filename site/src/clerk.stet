@@ -49,8 +49,8 @@ pub spec fn Exchange.change(self, bill: Bill, figure: fn(Effect) -> Int) -> Int 
 }
 
 // What a letter would earn by its meaning and its verdicts, leaving aside the pencil on the back.
-pub fn Account.effects_of(self, meaning: Meaning) -> List<Effect> {
-  weighings = promises.weigh(@promises, meaning)
+pub fn Account.effects_of(self, meaning: Meaning, letter: Int) -> List<Effect> {
+  weighings = promises.weigh(@promises, meaning, letter)
   weighings.map(weighing => promises.effect(weighing.promise.pledge, weighing.verdict))
     + [effect(meaning)]
 }
@@ -71,7 +71,7 @@ pub fn Account.receive(self, letter: Int, bill: Bill, fold: Fold) -> Exchange? {
   claim if result is some(exchange) {
     exchange.weighings.size == @promises.size and every i, weighing in exchange.weighings {
       weighing.promise == @promises[i]
-        and weighing.verdict == promises.verdict(@promises[i].pledge, exchange.meaning)
+        and weighing.verdict == promises.verdict(@promises[i].pledge, exchange.meaning, letter == 9)
     }
   }
 
@@ -104,10 +104,10 @@ pub fn Account.receive(self, letter: Int, bill: Bill, fold: Fold) -> Exchange? {
   reading = try bill.reading(fold)
   message = bill.sheet.message(fold)
   meaning = reading.meaning
-  weighings = promises.weigh(@promises, meaning)
+  weighings = promises.weigh(@promises, meaning, letter)
   unfolding = reason_to_unfold(bill, fold, weighings)
 
-  var effects = @effects_of(meaning)
+  var effects = @effects_of(meaning, letter)
   if unfolding is not none { effects.push(bill.back.effect) }
 
   after = Account {

@@ -1,11 +1,10 @@
 // The player's page in the firm's ledger.
-import ./advice
+import ./advice { Outlook }
 import ./bills
 import ./clerk { Account }
-import ./ending { Ending }
 import ./standing { most_marks }
 
-pub view Ledger(account: Account, is_closed: Bool) {
+pub view Ledger(account: Account, letter: Int) {
   now = account.standing
 
   <section class="ledger" aria-label="Your account">
@@ -18,10 +17,10 @@ pub view Ledger(account: Account, is_closed: Bool) {
         <dt>"Fondness"</dt><dd><Tally name="Fondness" marks={now.fondness}/></dd>
       </div>
     </dl>
-    if is_closed {
+    if letter == bills.all.size {
       <p class="stamp">"Closed"</p>
     } else {
-      <p class="outlook">{prospect(advice.outlook(account))}</p>
+      <p class="outlook">{prospect(advice.outlook(account, letter))}</p>
     }
     <h3 class="caption">"You have promised"</h3>
     if account.promises.is_empty() { <p class="nothing">"Nothing that he's still waiting on."</p> }
@@ -36,10 +35,11 @@ pub view Ledger(account: Account, is_closed: Bool) {
   </section>
 }
 
-table prospect(outlook: Ending) -> Str {
-  :romance     => "This is drifting toward romance, if you end on a loving word."
-  :forgiveness => "This is drifting toward forgiveness."
-  :ruin        => "This is drifting toward ruin. Owe less, or win him over."
+table prospect(outlook: Outlook) -> Str {
+  :romance             => "This is drifting toward romance, if you end on a loving word."
+  :forgiveness         => "This is drifting toward forgiveness."
+  :forgiveness_if_paid => "This is drifting toward forgiveness, if you keep your promise to pay."
+  :ruin                => "This is drifting toward ruin. Owe less, or win him over."
 }
 
 view Tally(name: Str, marks: Int) {

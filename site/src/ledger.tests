@@ -97,10 +97,48 @@ test "swearing to pay on the ninth bill, and only pleading on the tenth, ends in
 
   expect outlook == ["This is drifting toward forgiveness, if you keep your promise to pay."]
   expect forecast == [
-    "Mr. Pell will take this as a plea. It strains your promise to pay. He'll be suspicious, and "
-      + "look at the back.",
+    "Mr. Pell will take this as a plea. It strains your promise to pay. It's too thick to stay "
+      + "shut, so he'll see the back.",
   ]
   expect reply.contains("you wrote “I swear to pay everything”")
   expect reply.contains("I have seen the back.")
   expect margin == ["Fondness +1", "Trust −2", "Fondness +1"]
+}
+
+test "an oath that's kept on the tenth bill ends in forgiveness" {
+  tab = open_game(eight_letters + ["I swear to pay everything"])
+  helpers.send(tab, 9, "here is all I have")
+  expect tab.has_text(css(".reply"), "“I swear to pay everything”. And here is the money.")
+  expect ending_shown(tab) == "Forgiveness" and figures(tab) == ("£12", 9, 7)
+}
+
+test "a promise to mend your ways costs nothing by being open at the end" {
+  tab = open_game(eight_letters + ["I plead guilty"])
+  helpers.send(tab, 9, "forgive the debt")
+  expect ending_shown(tab) == "Forgiveness" and figures(tab) == ("£14", 7, 10)
+  expect tab.texts(css(".promises strong")) == ["to mend your ways"]
+}
+
+test "the ledger sets no condition if a plea would be forgiven even with the promise strained" {
+  tab = open_game([
+    "I will pay",
+    "please accept two pounds enclosed",
+    "you will have every penny by Easter",
+    "take the spoons and the kettle",
+    "I will settle up with the firm on Monday",
+    "here is two pounds have mercy",
+    "I promise you two pounds a week",
+    "I have the money and it is enclosed",
+    "I swear to pay everything",
+  ])
+  expect figures(tab) == ("£9", 10, 0)
+  expect tab.texts(css(".outlook")) == ["This is drifting toward forgiveness."]
+  helpers.send(tab, 9, "forgive the debt")
+  expect tab.texts(css(".entries li")).has("Trust −2")
+  expect ending_shown(tab) == "Forgiveness" and figures(tab) == ("£9", 8, 2)
+}
+
+test "a finished game is judged again as it's opened" {
+  tab = open_game(eight_letters + ["I swear to pay everything", "forgive the debt"])
+  expect tab.texts(css("#heading")) == ["Ruin"] and figures(tab) == ("£14", 5, 9)
 }

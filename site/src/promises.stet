@@ -1,5 +1,6 @@
 // The promises that letters make, and how the clerk weighs later letters against them.
 import ./bill { Meaning }
+import ./bills
 import ./standing { Effect }
 
 pub table Pledge | label: Str {
@@ -22,42 +23,53 @@ pub table pledge_made_by(meaning: Meaning) -> Pledge? {
   :payment or :plea or :endearment or :insult => none
 }
 
-pub table verdict(pledge: Pledge, meaning: Meaning) -> Verdict {
-  _        | :insult                                => :broken
-  :money   | :payment                               => :kept
-  :money   | :apology or :plea                      => :standing
-  :money   | :promise or :invitation or :endearment => :strained
-  :manners | :payment                               => :kept
-  :manners | :apology                               => :strained
-  :manners | _                                      => :standing
-  :company | :invitation or :endearment             => :kept
-  :company | :plea                                  => :strained
-  :company | _                                      => :standing
+// A plea for time is no use on the last bill, since there's no later letter to pay with.
+pub table verdict(pledge: Pledge, meaning: Meaning, is_last: Bool) -> Verdict {
+  _        | :insult                                | _    => :broken
+  :money   | :payment                               | _    => :kept
+  :money   | :plea                                  | true => :strained
+  :money   | :apology or :plea                      | _    => :standing
+  :money   | :promise or :invitation or :endearment | _    => :strained
+  :manners | :payment                               | _    => :kept
+  :manners | :apology                               | _    => :strained
+  :manners | _                                      | _    => :standing
+  :company | :invitation or :endearment             | _    => :kept
+  :company | :plea                                  | _    => :strained
+  :company | _                                      | _    => :standing
 }
 
 // These three settle every verdict, since a promise that they don't touch is left standing.
 claim every pledge: Pledge {
   every meaning: Meaning {
-    (verdict(pledge, meaning) == :broken) == (meaning == :insult)
+    every is_last: Bool {
+      (verdict(pledge, meaning, is_last) == :broken) == (meaning == :insult)
+    }
   }
 }
 
 claim every meaning: Meaning {
-  (verdict(:money, meaning) == :kept) == (meaning == :payment)
-    and (verdict(:manners, meaning) == :kept) == (meaning == :payment)
-    and (verdict(:company, meaning) == :kept) == (meaning is :invitation | :endearment)
+  every is_last: Bool {
+    (verdict(:money, meaning, is_last) == :kept) == (meaning == :payment)
+      and (verdict(:manners, meaning, is_last) == :kept) == (meaning == :payment)
+      and (verdict(:company, meaning, is_last) == :kept) == (meaning is :invitation | :endearment)
+  }
 }
 
 claim every meaning: Meaning {
-  (verdict(:money, meaning) == :strained) == (meaning is :promise | :invitation | :endearment)
-    and (verdict(:manners, meaning) == :strained) == (meaning == :apology)
-    and (verdict(:company, meaning) == :strained) == (meaning == :plea)
+  every is_last: Bool {
+    (verdict(:money, meaning, is_last) == :strained)
+        == (meaning is :promise | :invitation | :endearment or (is_last and meaning == :plea))
+      and (verdict(:manners, meaning, is_last) == :strained) == (meaning == :apology)
+      and (verdict(:company, meaning, is_last) == :strained) == (meaning == :plea)
+  }
 }
 
 // No promise is a trap: some letter keeps it, and paying is never held against you.
 claim every pledge: Pledge {
-  verdict(pledge, :payment) is :kept | :standing
-    and any meaning: Meaning { verdict(pledge, meaning) == :kept }
+  every is_last: Bool {
+    verdict(pledge, :payment, is_last) is :kept | :standing
+      and any meaning: Meaning { verdict(pledge, meaning, is_last) == :kept }
+  }
 }
 
 pub table effect(pledge: Pledge, outcome: Verdict) -> Effect {
@@ -94,20 +106,21 @@ claim every pledge: Pledge {
 
 pub fn Verdict.is_lapse(self) -> Bool { self is :strained | :broken }
 
-pub fn weigh(open: [Promise], meaning: Meaning) -> List<Weighing> {
-  open.map(promise => Weighing { promise, verdict: verdict(promise.pledge, meaning) })
+pub fn weigh(open: [Promise], meaning: Meaning, letter: Int) -> List<Weighing> {
+  is_last = bills.is_last(letter)
+  open.map(promise => Weighing { promise, verdict: verdict(promise.pledge, meaning, is_last) })
 }
 
 // The promises that are open after a letter. One that's repeated still dates from the first time.
 pub fn still_open(open: [Promise], meaning: Meaning, letter: Int, words: Str) -> List<Promise> {
   // The clerk forgets no promise until it's kept or broken.
   claim every promise in open {
-    verdict(promise.pledge, meaning) is :kept | :broken or result.has(promise)
+    verdict(promise.pledge, meaning, letter == 9) is :kept | :broken or result.has(promise)
   }
 
   // He holds the player to nothing else, apart from what this letter promises.
   claim every promise in result {
-    (open.has(promise) and verdict(promise.pledge, meaning) is :standing | :strained)
+    (open.has(promise) and verdict(promise.pledge, meaning, letter == 9) is :standing | :strained)
       or (pledge_made_by(meaning) == promise.pledge
         and promise.letter == letter
         and promise.words == words)
@@ -122,7 +135,9 @@ pub fn still_open(open: [Promise], meaning: Meaning, letter: Int, words: Str) ->
     result.all_distinct(promise => promise.pledge)
   }
 
-  var left = open.filter(promise => verdict(promise.pledge, meaning) is :standing | :strained)
+  is_last = bills.is_last(letter)
+  var left =
+    open.filter(promise => verdict(promise.pledge, meaning, is_last) is :standing | :strained)
   if pledge_made_by(meaning) is some(pledge) and not left.any(promise => promise.pledge == pledge) {
     left.push(Promise { pledge, letter, words })
   }

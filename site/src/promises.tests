@@ -24,22 +24,28 @@ test effect {
 }
 
 test "one letter can keep one promise and strain another" {
-  weighed = weigh([to_pay, to_walk], :endearment)
+  weighed = weigh([to_pay, to_walk], :endearment, 3)
   expect weighed.map(weighing => weighing.verdict) == [:strained, :kept]
   expect still_open([to_pay, to_walk], :endearment, 3, "I have you") == [to_pay]
 }
 
 test "an insult breaks every promise" {
-  expect weigh([to_pay, to_walk], :insult).all(weighing => weighing.verdict == :broken)
+  expect weigh([to_pay, to_walk], :insult, 3).all(weighing => weighing.verdict == :broken)
   expect still_open([to_pay, to_walk], :insult, 3, "enough") == []
 }
 
 test "a promise that's repeated is strained, and keeps its first words" {
-  expect weigh([to_pay], :promise) == [Weighing { promise: to_pay, verdict: :strained }]
+  expect weigh([to_pay], :promise, 2) == [Weighing { promise: to_pay, verdict: :strained }]
   expect still_open([to_pay], :promise, 2, "by Easter") == [to_pay]
 }
 
 test "a second invitation makes good the first, and takes its place" {
   expect still_open([to_walk], :invitation, 4, "dinner")
     == [Promise { pledge: :company, letter: 4, words: "dinner" }]
+}
+
+test "a plea strains a promise to pay on the tenth bill alone, and leaves it open" {
+  expect weigh([to_pay], :plea, each(0..9))[0].verdict == :standing
+  expect weigh([to_pay], :plea, 9)[0].verdict == :strained
+  expect still_open([to_pay], :plea, 9, "forgive") == [to_pay]
 }

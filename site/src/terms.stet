@@ -19,10 +19,21 @@ pub fn binding(pledge: Pledge) -> Text {
   made_by = any_of(Meaning.all.filter(meaning => promises.pledge_made_by(meaning) == pledge))
   "You're bound {pledge.label} by {made_by}. That's kept by {earning(pledge, :kept)}, strained by "
     + "{earning(pledge, :strained)}, and broken by {earning(pledge, :broken)}."
+    + on_last_bill(pledge)
+}
+
+fn on_last_bill(pledge: Pledge) -> Text {
+  straining = Meaning.all.filter(meaning => {
+    promises.verdict(pledge, meaning, true) == :strained
+      and promises.verdict(pledge, meaning, false) != :strained
+  })
+
+  if straining.is_empty() { return "" }
+  " On the tenth bill, {any_of(straining)} strains it too, since there's no later letter."
 }
 
 fn earning(pledge: Pledge, verdict: Verdict) -> Text {
-  any_of(Meaning.all.filter(meaning => promises.verdict(pledge, meaning) == verdict))
+  any_of(Meaning.all.filter(meaning => promises.verdict(pledge, meaning, false) == verdict))
 }
 
 fn any_of(meanings: [Meaning]) -> Text {

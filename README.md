@@ -30,7 +30,7 @@ The spec settles none of these. Each says what the page does today, and then wha
 - Mr. Pell answers the words that you sent, even if he unfolds the swan. What a letter earns depends on
   its meaning, and not on its wording.
 - Press a swan on the river to read that exchange again.
-- "The small print" explains promises, unfolding and the endings.
+- "The small print" explains what each meaning earns, promises, unfolding and the endings.
 - Mailed letters are saved in the browser. A bill that's half folded isn't.
 - The ledger says which ending you're drifting toward. It holds out romance only if you'd still have the
   trust for it once a loving word had been weighed against your promises. On the tenth bill, it
@@ -55,7 +55,7 @@ The spec settles none of these. Each says what the page does today, and then wha
 | The desk's advice is true. | If it says that Mr. Pell would find no reply, no further pleats make one. If it says to keep folding, one can be made without letting a pleat out. | The hints, the forecast of what a letter will do, and which words go with each piece of advice. |
 | The ledger's outlook can be trusted. | On the last bill, if it says romance then any loving letter brings it, and if it says forgiveness then any payment or plea does. If it says forgiveness "if you keep your promise to pay", then you have that promise, any payment brings forgiveness and any plea brings ruin. It says that on no other bill. It says ruin only if you owe more than he'd vouch for. It withholds romance from fondness 8 and trust 5 only if you have a promise to pay. On earlier bills it's just a guide. | Which words go with each outlook. |
 | A mailed letter stays mailed. | A save is restored up to the first letter that couldn't have been mailed, so a sound one is restored whole. Mailing adds one letter after those, or else leaves the save as it was. Putting a reply away keeps the letters. A save is changed only if its letters are the ones that the tab has seen. Only mailing, putting a reply away and starting over write to the save, and the page starts over only after asking. | Writing and reading the browser's storage, and which letters a tab says that it has seen. |
-| The small print gives the rules. | Nothing. Its charges, promises and numbers are written from the rules' own tables and constants. | Its words about those. The ones about unfolding, and about which letters are loving, are written by hand. |
+| The small print gives the rules. | Nothing. Its charges, marks, promises and numbers are written from the rules' own tables and constants. | Its words about those. The ones about unfolding, and about which letters are loving, are written by hand. |
 
 The proofs stop at the values that the page is given. How game.stet passes them to the views, and what
 the views draw, is tested by clicking at random and by playing whole games in two tabs. A proof says

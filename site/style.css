@@ -44,6 +44,7 @@ p { margin: 0 }
 .colophon > .link { color: var(--faint-chalk); font-size: .9rem }
 
 .room dialog { background: #2b201b; color: var(--chalk) }
+.small-print { width: 42rem }
 .small-print h2 { outline: none }
 .small-print b { color: var(--candle) }
 

@@ -182,14 +182,28 @@ test "the small print gives the interest, and what keeps, strains and breaks eac
     "Each letter adds £1 of interest, except that a payment takes £2 off, a plea adds nothing and "
       + "an insult adds £2.",
   )
-  expect tab.texts(css(".small-print li")) == [
-    "You're bound to pay by a promise. That's kept by a payment, strained by a promise, an "
-      + "invitation or an endearment, and broken by an insult. On the tenth bill, a plea strains "
-      + "it too, since there's no later letter.",
-    "You're bound to mend your ways by an apology. That's kept by a payment, strained by an "
-      + "apology, and broken by an insult.",
-    "You're bound to keep him company by an invitation. That's kept by an invitation or an "
-      + "endearment, strained by a plea, and broken by an insult.",
+  expect tab.texts(css(".bindings li")) == [
+    "A promise binds you to pay. You keep your word with a payment. You strain it with a promise, "
+      + "an invitation or an endearment, and break it with an insult. On the tenth bill, a plea "
+      + "strains it too, since there's no later letter.",
+    "An apology binds you to mend your ways. You keep your word with a payment. You strain it "
+      + "with an apology, and break it with an insult.",
+    "An invitation binds you to keep him company. You keep your word with an invitation or an "
+      + "endearment. You strain it with a plea, and break it with an insult.",
+  ]
+}
+
+test "the small print says what each meaning does to trust and fondness" {
+  tab = open_tab("/")
+  tab.click("The small print")
+  expect tab.texts(css(".regard li")) == [
+    "An apology raises trust by 1 and raises fondness by 1.",
+    "A promise raises trust by 1.",
+    "A payment changes neither trust nor fondness.",
+    "A plea raises fondness by 1.",
+    "An invitation raises fondness by 2.",
+    "An endearment raises fondness by 2.",
+    "An insult lowers trust by 1 and lowers fondness by 1.",
   ]
 }
 

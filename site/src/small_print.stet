@@ -1,5 +1,6 @@
 // The rules, for a player who wants to know just how they're being judged.
 import widgets/dialog
+import ./bill { Meaning }
 import ./ending { fondness_for_romance, trust_for_romance }
 import ./promises { Pledge }
 import ./standing { most_marks, pounds_vouched_per_mark }
@@ -19,10 +20,17 @@ pub view SmallPrint() {
           {terms.charges()}
         </p>
         <p>
+          <b>"Trust and fondness. "</b>
+          "A letter earns these by its meaning, however it's worded."
+        </p>
+        <ul class="regard">
+          for meaning in Meaning.all { <li>{terms.regard(meaning)}</li> }
+        </ul>
+        <p>
           <b>"Promises. "</b>
           "Mr. Pell weighs each letter against what you've promised. You're warned before you mail."
         </p>
-        <ul>
+        <ul class="bindings">
           for pledge in Pledge.all { <li>{terms.binding(pledge)}</li> }
         </ul>
         <p>

@@ -1,5 +1,5 @@
-// The small print about interest and promises. It's written out from the clerk's own tables, so
-// that it changes when they do.
+// The small print about interest, meanings and promises. It's written out from the clerk's own
+// tables, so that it changes when they do.
 import ./bill { Meaning }
 import ./clerk { interest }
 import ./promises { Pledge, Verdict }
@@ -15,11 +15,25 @@ fn charge(pounds: Int) -> Text {
   if pounds > 0 { "adds £{pounds}" } else { "takes £{pounds.abs()} off" }
 }
 
+// What a meaning does to trust and fondness, before any promise is weighed.
+pub fn regard(meaning: Meaning) -> Text {
+  earned = clerk.effect(meaning)
+  changes = [("trust", earned.trust), ("fondness", earned.fondness)]
+    .filter_map(((figure, marks)) => change(figure, marks))
+  does = if changes.is_empty() { "changes neither trust nor fondness" } else { listed(changes, "and") }
+  capitalized("{meaning.label} {does}.")
+}
+
+fn change(figure: Str, marks: Int) -> Text? {
+  if marks == 0 { return none }
+  if marks > 0 { "raises {figure} by {marks}" } else { "lowers {figure} by {marks.abs()}" }
+}
+
 pub fn binding(pledge: Pledge) -> Text {
   made_by = any_of(Meaning.all.filter(meaning => promises.pledge_made_by(meaning) == pledge))
-  "You're bound {pledge.label} by {made_by}. That's kept by {earning(pledge, :kept)}, strained by "
-    + "{earning(pledge, :strained)}, and broken by {earning(pledge, :broken)}."
-    + on_last_bill(pledge)
+  "{capitalized(made_by)} binds you {pledge.label}. You keep your word with "
+    + "{earning(pledge, :kept)}. You strain it with {earning(pledge, :strained)}, and break it "
+    + "with {earning(pledge, :broken)}.{on_last_bill(pledge)}"
 }
 
 fn on_last_bill(pledge: Pledge) -> Text {
@@ -38,6 +52,11 @@ fn earning(pledge: Pledge, verdict: Verdict) -> Text {
 
 fn any_of(meanings: [Meaning]) -> Text {
   listed(meanings.map(meaning => Text(meaning.label)), "or")
+}
+
+fn capitalized(words: Str) -> Text {
+  first = words.first_bytes(1)
+  first.upper_ascii() + words[first.size..]
 }
 
 fn listed(items: [Text], last_joint: Str) -> Text {

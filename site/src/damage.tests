@@ -36,3 +36,23 @@ test "a save that can't be read says so, until the notice is dismissed" {
   expect tab.texts(css(".message")) == ["sorry"]
   expect tab.stored(:local, "correspondence") == "oops"
 }
+
+test "wherever a save is damaged, the player is told just when a letter is lost" {
+  set_time_limit(3m)
+  stray = each("x", "9")
+  sound = save_of(folds_for(honest_letters[..2]))
+  tab = open_tab("/")
+  for at in 0..sound.size {
+    damaged = "{sound[..at]}{stray}{sound[at + 1..]}"
+    tab.store(:local, "correspondence", damaged)
+    tab.reload()
+    truthful: List<Text> = match tab.count(css(".pair")) {
+      0 => [unreadable, "Your saved game was damaged. No letters were kept, so this is a new game."]
+      1 => ["Your saved game was damaged. The first letter was kept."]
+      else => [""]
+    }
+
+    expect truthful.has(notice(tab))
+    expect tab.stored(:local, "correspondence") == damaged
+  }
+}

@@ -12,15 +12,11 @@ It's written in Stet, whose pages are experimental. It has been tried only in Ch
 
 ## Open questions for the owner
 The spec settles none of these. Each says what the page does today, and then what it could do.
-1. **Should the player be told of a damaged save?** One that can't be read starts a new game without a
-   word. One with a letter that the clerk doesn't understand goes back to that bill, and the next
-   letter overwrites all the later ones. Rewording a bill would do that to games in progress. The page
-   could say so, and keep a copy.
-2. **Should a half-folded bill be saved?** A reload loses its pleats, its hints and the sentences found
+1. **Should a half-folded bill be saved?** A reload loses its pleats, its hints and the sentences found
    so far. They could be kept for each tab.
-3. **Should the clerk know more sentences?** He has no grammar, only a list for each bill. He takes "have
+2. **Should the clerk know more sentences?** He has no grammar, only a list for each bill. He takes "have
    dinner with me", but not "have dinner" or "settle up with me". The lists could grow.
-4. **Should a finger be able to drag a row shut?** Dragging up or down scrolls the page, so rows need
+3. **Should a finger be able to drag a row shut?** Dragging up or down scrolls the page, so rows need
    their arrows. If it pleated, a phone could be scrolled only from outside the bill.
 
 ## Playing
@@ -32,6 +28,10 @@ The spec settles none of these. Each says what the page does today, and then wha
 - Press a swan on the river to read that exchange again.
 - "The small print" explains what each meaning earns, promises, unfolding and the endings.
 - Mailed letters are saved in the browser. A bill that's half folded isn't.
+- If the save can't be read, a notice says so, and it's a new game. If only its first letters can be
+  restored, the notice says how many. The save stays as it was until you mail a letter or start over, and
+  no copy is kept. Dismiss hides the notice in that tab until a reload. A tab that's already open when the
+  save becomes unreadable plays on without a notice, and saves its letters again with its next move.
 - The ledger says which ending you're drifting toward. It holds out romance only if you'd still have the
   trust for it once a loving word had been weighed against your promises. On the tenth bill, it
   says so if forgiveness depends on keeping your promise to pay.
@@ -55,6 +55,7 @@ The spec settles none of these. Each says what the page does today, and then wha
 | The desk's advice is true. | If it says that Mr. Pell would find no reply, no further pleats make one. If it says to keep folding, one can be made without letting a pleat out. | The hints, the forecast of what a letter will do, and which words go with each piece of advice. |
 | The ledger's outlook can be trusted. | On the last bill, if it says romance then any loving letter brings it, and if it says forgiveness then any payment or plea does. If it says forgiveness "if you keep your promise to pay", then you have that promise, any payment brings forgiveness and any plea brings ruin. It says that on no other bill. It says ruin only if you owe more than he'd vouch for. It withholds romance from fondness 8 and trust 5 only if you have a promise to pay. On earlier bills it's just a guide. | Which words go with each outlook. |
 | A mailed letter stays mailed. | A save is restored up to the first letter that couldn't have been mailed, so a sound one is restored whole. Mailing adds one letter after those, or else leaves the save as it was. Putting a reply away keeps the letters. A save is changed only if its letters are the ones that the tab has seen. Only mailing, putting a reply away and starting over write to the save, and the page starts over only after asking. | Writing and reading the browser's storage, and which letters a tab says that it has seen. |
+| You're told if a save has lost letters. | For a save that can be read, damage is reported just when a letter isn't restored, with the number that were. A missing save is never reported, and an unreadable one is, unless the tab still has an earlier one. | Which saves can be read, the notice and when it goes, and that no copy is kept. Damage that turns one letter into another that could be mailed, or drops whole letters from the end, can't be seen. |
 | The small print gives the rules. | Nothing. Its charges, marks, promises and numbers are written from the rules' own tables and constants. | Its words about those. The ones about unfolding, and about which letters are loving, are written by hand. |
 
 The proofs stop at the values that the page is given. How game.stet passes them to the views, and what
@@ -70,8 +71,9 @@ It's all in site/src.
 | Rules, with no vars or views | sheet, bill, standing, promises, clerk, ending, correspondence, pinch |
 | Words | early_bills and late_bills, listed in bills; voice for the replies; advice for the desk and the ledger; terms for the small print |
 | State | game, which saves the folds that were mailed and works out the rest |
-| Views | app, desk, paper, finds, reply, ledger, river, scenery, swan, finale, small_print |
+| Views | app, desk, paper, finds, reply, ledger, river, scenery, swan, finale, small_print, damage |
 
 The page uses Stet's look, dialogs, tooltips, toasts and icons. It leaves extra/data_table, since the bill is a
 picture of paper and has no records to sort or filter. It leaves extra/undo, since a pleat is undone
-by pressing it, and a mailed letter is meant to stay mailed.
+by pressing it, and a mailed letter is meant to stay mailed. The notice of a damaged save is the look's
+alert and not a toast, since it may stay for a whole bill, and would cover part of the desk on a phone.

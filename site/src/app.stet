@@ -2,6 +2,7 @@ import widgets/dialog
 import widgets/toasts
 import ./bills
 import ./clerk { Exchange }
+import ./damage { DamageNotice }
 import ./desk { Desk }
 import ./finale { Finale }
 import ./game
@@ -19,6 +20,7 @@ view Page() {
 
   <div class="dark room sky-{game.outcome?.name else "night"}" id="top">
     <River exchanges={game.exchanges}/>
+    if game.damage is some(found) { <DamageNotice key={found} damage={found}/> }
     <main class="tabletop">
       if game.unread is some(exchange) {
         <Delivery key={exchange.letter} exchange={exchange}/>
@@ -36,7 +38,11 @@ view Page() {
     </main>
     <footer class="colophon">
       <SmallPrint/>
-      <button class="link" disabled={@letter == 0} on.click={ask_to_start_over()}>
+      <button
+        class="link"
+        disabled={@letter == 0 and game.damage is none}
+        on.click={ask_to_start_over()}
+      >
         "Start over"
       </button>
     </footer>

@@ -1,10 +1,11 @@
-import test_tabs { BrowserTab, css, open_tab }
+import test_tabs { BrowserTab, css, open_tab, wait }
 import ./helpers { folds_for, honest_letters, open_save, save_of, send }
 import ./sheet { Fold }
 
 with test_tabs
 
 const unreadable = "Your saved game couldn't be read, so this is a new game."
+const none_kept = "Your saved game was damaged. No letters were kept, so this is a new game."
 
 fn notice(tab: BrowserTab) -> Text { tab.texts(css(".damage p")).join("") }
 
@@ -28,7 +29,7 @@ test "a save that loses its third letter says that two were kept, until one is m
 test "a save that can't be read says so, until the notice is dismissed" {
   tab = open_save("oops")
   expect tab.has_text(css("#heading"), "Bill 1 of 10") and notice(tab) == unreadable
-  test_tabs.wait(10m)
+  wait(10m)
   helpers.fold_to(tab, 0, "sorry")
   expect notice(tab) == unreadable
   tab.click("Dismiss the notice")
@@ -47,7 +48,7 @@ test "wherever a save is damaged, the player is told just when a letter is lost"
     tab.store(:local, "correspondence", damaged)
     tab.reload()
     truthful: List<Text> = match tab.count(css(".pair")) {
-      0 => [unreadable, "Your saved game was damaged. No letters were kept, so this is a new game."]
+      0 => [unreadable, none_kept]
       1 => ["Your saved game was damaged. The first letter was kept."]
       else => [""]
     }
@@ -55,4 +56,90 @@ test "wherever a save is damaged, the player is told just when a letter is lost"
     expect truthful.has(notice(tab))
     expect tab.stored(:local, "correspondence") == damaged
   }
+}
+
+test "no save, a sound one and one that was started over bring no notice" {
+  tab = open_tab("/")
+  expect notice(tab) == "" and tab.stored(:local, "correspondence") is none
+  send(tab, 0, "sorry")
+  tab.reload()
+  expect notice(tab) == ""
+  start_over(tab)
+  tab.reload()
+  expect notice(tab) == ""
+}
+
+fn start_over(tab: BrowserTab) {
+  tab.click("Start over")
+  tab.click("Let them go")
+}
+
+test "mailing or starting over ends the notice in every tab, and keeps no copy of the save" {
+  (damaged, expected) = each(
+    ("oops", unreadable),
+    ("", unreadable),
+    ("\{}", unreadable),
+    (`{"folds":[{"pleats":[]}],"replies_read":1}`, none_kept),
+    (`{"folds":[{"plaits":[{"row":1}]}],"replies_read":1}`, none_kept),
+  )
+  (tab, other) = (open_save(damaged), open_tab("/"))
+  expect notice(tab) == expected and notice(other) == expected
+  if each(true, false) { send(tab, 0, "sorry") } else { start_over(tab) }
+  expect notice(tab) == "" and notice(other) == ""
+  tab.reload()
+  expect notice(tab) == ""
+  expect tab.stored(:local, "correspondence.unread") is none
+  expect tab.stored(:local, "correspondence.replaced") is none
+}
+
+test "dismissing the notice hides neither new damage, nor the same after a reload" {
+  tab = open_save("oops")
+  tab.click("Dismiss the notice")
+  tab.reload()
+  expect notice(tab) == unreadable
+  tab.click("Dismiss the notice")
+  tab.store(:local, "correspondence", save_of([Fold {}]))
+  expect notice(tab) == none_kept
+}
+
+test "putting a reply away, or declining to start over, leaves the notice up" {
+  save = save_of(folds_for(["sorry"]) + [Fold {}])
+  tab = open_save(save.replace(`"replies_read":2`, `"replies_read":0`))
+  helpers.read_on(tab)
+  tab.click("Start over")
+  tab.click("Keep them")
+  expect notice(tab) == "Your saved game was damaged. The first letter was kept."
+}
+
+test "a tab that shows the notice doesn't erase a game that it hasn't heard of" {
+  tab = open_save("oops")
+  newer = save_of(folds_for(["sorry"]))
+  tab.store(:local, "correspondence", newer, is_heard: false)
+  start_over(tab)
+  expect tab.stored(:local, "correspondence") == newer and notice(tab) == ""
+}
+
+test "mailing ends the notice even while the browser's storage is full" {
+  tab = open_save("oops")
+  tab.set_storage_full(true)
+  send(tab, 0, "sorry")
+  expect notice(tab) == "" and tab.has_text(css("body"), "couldn't be saved")
+}
+
+test "an unreadable save that's too large to copy doesn't stop the next letter being saved" {
+  tab = open_save("x".repeat(4_000_000))
+
+  // Asking for a layout moves the test to Chromium, whose storage really fills up.
+  expect tab.bounding_box(css(".damage")).height > 0
+  send(tab, 0, "sorry")
+  expect tab.stored(:local, "correspondence")?.size == save_of(folds_for(["sorry"])).size
+}
+
+test "a tab whose save is spoiled while it's open plays on, and saves its letters again" {
+  tab = helpers.open_game(["sorry"])
+  tab.store(:local, "correspondence", "oops")
+  expect tab.has_text(css("#heading"), "Bill 2 of 10") and notice(tab) == ""
+  send(tab, 1, "please")
+  expect helpers.saved_folds(tab) == folds_for(["sorry", "please"])
+  expect tab.stored(:local, "correspondence.unread") is none
 }

@@ -5,8 +5,20 @@ import ./clerk { Account }
 import ./correspondence { Correspondence }
 import ./sheet { Fold }
 
+const slot_name = "correspondence"
+
 data Saved { folds: List<Fold> = [], replies_read: Int = 0 }
 Saved is Json
+
+// Every save lists its folds, even if there are none. One that has lost the list mustn't get the
+// default, and pass for a new game.
+fn read_save(text: Str) -> Saved? {
+  _ = try json.try_decode<WithFolds>(text)
+  json.try_decode<Saved>(text)
+}
+
+data WithFolds { folds: List<Fold> }
+WithFolds is Json
 
 // A tab that was asleep may have missed other tabs' saves, and even a new game. So each change is
 // told the letters that the player has `seen`, and touches no game but that one.
@@ -49,9 +61,30 @@ fn Saved.start_over(edit self, seen: Correspondence) -> Bool {
   true
 }
 
-live saved = storage.slot("correspondence", Saved {})
+pub type Damage = unreadable | cut_short(kept: Int)
+
+// `found` is the last save that this tab could read. If that's spoiled while the tab is open, it
+// plays on from there and loses nothing.
+fn damage_to(found: Saved?, is_unreadable: Bool) -> Damage? {
+  claim (result == :unreadable) == (found is none and is_unreadable)
+
+  // The player is told just when a letter is lost, and truly how many are left.
+  claim if found is some(readable) {
+    restored = correspondence.restore(readable.folds).folds
+    if restored == readable.folds { result is none } else { result == :cut_short(restored.size) }
+  }
+
+  claim if found is none and not is_unreadable { result is none }
+
+  save = found else return if is_unreadable { :unreadable } else { none }
+  kept = correspondence.restore(save.folds).folds.size
+  if kept < save.folds.size { :cut_short(kept) } else { none }
+}
+
+live saved = storage.slot(slot_name, Saved {}, from_text: read_save)
 live sent = correspondence.restore(@saved.value.folds)
 
+pub live damage = damage_to(@saved.found, @saved.is_unreadable)
 pub live exchanges = @sent.exchanges()
 pub live account = @exchanges.last()?.after else Account {}
 pub live unread = if @saved.value.replies_read < @exchanges.size { @exchanges.last() } else { none }
@@ -62,16 +95,34 @@ pub live outcome = if @unread is none { @sent.ending() } else { none }
 // Returns false if the game has moved on in another tab, and this one has only now caught up.
 pub fn mail(letter: Int, fold: Fold) -> Bool {
   seen = @sent
-  @saved.change(it => it.mail(seen, letter, fold))
+  clear_unreadable_save()
+  is_mailed = @saved.change(it => it.mail(seen, letter, fold))
+  discard_copies()
+  is_mailed
 }
 
 pub fn put_reply_away(letter: Int) {
   seen = @sent
   @saved.change(it => it.put_reply_away(seen, letter))
+  discard_copies()
 }
 
 // Returns false just as `mail` does.
 pub fn start_over() -> Bool {
   seen = @sent
-  @saved.change(it => it.start_over(seen))
+  clear_unreadable_save()
+  is_erased = @saved.change(it => it.start_over(seen))
+  discard_copies()
+  is_erased
+}
+
+// A slot won't write over text that it can't read with a new game, or if it has no room for a copy.
+fn clear_unreadable_save() {
+  @saved.read_again()
+  if @damage == :unreadable { _ = Storage.set(:local, slot_name, none) }
+}
+
+// A slot copies a damaged save aside as it writes over it, and no copy is to be kept.
+fn discard_copies() {
+  for suffix in ["unread", "replaced"] { _ = Storage.set(:local, "{slot_name}.{suffix}", none) }
 }

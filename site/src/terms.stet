@@ -18,9 +18,15 @@ fn charge(pounds: Int) -> Text {
 // What a meaning does to trust and fondness, before any promise is weighed.
 pub fn regard(meaning: Meaning) -> Text {
   earned = clerk.effect(meaning)
-  changes = [("trust", earned.trust), ("fondness", earned.fondness)]
-    .filter_map(((figure, marks)) => change(figure, marks))
-  does = if changes.is_empty() { "changes neither trust nor fondness" } else { listed(changes, "and") }
+  changes = [("trust", earned.trust), ("fondness", earned.fondness)].filter_map(
+    ((figure, marks)) => change(figure, marks)
+  )
+  does = if changes.is_empty() {
+    "changes neither trust nor fondness"
+  } else {
+    listed(changes, "and")
+  }
+
   capitalized("{meaning.label} {does}.")
 }
 

@@ -68,3 +68,20 @@ test "a sentence that was found can be folded again, until the next bill comes" 
   helpers.read_on(tab)
   expect tab.count(css(".sentence, .ringed")) == 0
 }
+
+test "these plain sentences can be folded and mailed, and get answers that fit" {
+  (bill_number, sentence, meaning, answer) = each(
+    (2, "one more letter", "a plea", "You shall have one more"),
+    (4, "the clock and the kettle", "a payment", "I have valued the pair at two pounds"),
+    (5, "have dinner", "an invitation", "you have asked me to dinner"),
+    (5, "settle up with me", "an insult", "So it is I who am to pay you."),
+    (8, "come", "an invitation", "an officer of the firm is calling there"),
+    (8, "never come", "an insult", "I have put back my hat"),
+    (10, "all I have", "a payment", "It came to two pounds, a button and a cough sweet."),
+  )
+  tab = helpers.open_game(helpers.honest_letters[..bill_number - 1])
+  fold_to(tab, bill_number - 1, sentence)
+  expect tab.has_text(css(".advice"), "Mr. Pell will take this as {meaning}.")
+  tab.click("Mail it")
+  expect tab.texts(css(".sent-words")) == [sentence] and tab.has_text(css(".reply"), answer)
+}

@@ -99,6 +99,13 @@ pub const second_notice = Bill {
         + "has slipped down the back of a drawer, and I have not got a long enough ruler.",
     },
     Reading {
+      meaning: :plea,
+      sentences: ["one more letter"],
+      answer: "You shall have one more, and I am afraid several after that. Nobody has ever "
+        + "asked for one before. Meanwhile this month's interest has slipped down the back "
+        + "of a drawer.",
+    },
+    Reading {
       meaning: :endearment,
       sentences: ["your letter is a lovely thing", "your enclosed letter is a lovely thing"],
       answer: "It is Form 2B. I only fill in the date. Still, I do take trouble over the "
@@ -222,6 +229,13 @@ pub const inventory = Bill {
         + "imagination. I hope that you kept something to stir with.",
     },
     Reading {
+      meaning: :payment,
+      sentences: ["the clock and the kettle"],
+      answer: "The carter has been, and I have valued the pair at two pounds, which took some "
+        + "imagination. The clock says twenty past four, so in this office it is now always "
+        + "time for the kettle.",
+    },
+    Reading {
       meaning: :plea,
       sentences: [
         "I have one chair left",
@@ -339,6 +353,7 @@ pub const final_demand = Bill {
         "have dinner on Monday at eight",
         "dinner at eight",
         "dinner",
+        "have dinner",
       ],
       answer: "I sent you a final demand, and you have asked me to dinner. There is no form for "
         + "this. I could call at eight to inspect the premises, and I might have a pie with "
@@ -360,6 +375,13 @@ pub const final_demand = Bill {
       ],
       answer: "I copy out sixty of these a day, and yours is the only one that I blot twice. I "
         + "shall not trouble to in future.",
+    },
+    Reading {
+      meaning: :insult,
+      sentences: ["settle up with me"],
+      answer: "So it is I who am to pay you. I have been through the books from both ends, and "
+        + "I cannot find that I owe you a farthing. Mr. Gall has charged you for the "
+        + "search.",
     },
   ],
   holds_pleats: 5,

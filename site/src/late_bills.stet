@@ -233,7 +233,7 @@ pub const bailiffs = Bill {
     },
     Reading {
       meaning: :invitation,
-      sentences: ["come after dark the key by the door", "come after dark"],
+      sentences: ["come after dark the key by the door", "come after dark", "come"],
       answer: "It seems that bailiffs may not enter a house while an officer of the firm is "
         + "calling there. I have looked it up. I am very slow at finding my hat.",
     },
@@ -248,6 +248,12 @@ pub const bailiffs = Bill {
       sentences: ["go hang"],
       answer: "It had no name on it, so I took it round the office, and everybody felt that it "
         + "was meant for him. Mr. Gall has put a price on his feelings.",
+    },
+    Reading {
+      meaning: :insult,
+      sentences: ["never come"],
+      answer: "Whether that is meant for the bailiffs or for me, we have all felt it. They have "
+        + "put up their price, and I have put back my hat.",
     },
   ],
   holds_pleats: 6,
@@ -362,7 +368,7 @@ pub const closing = Bill {
   readings: [
     Reading {
       meaning: :payment,
-      sentences: ["here is all I have", "here is all I have still the swans stay"],
+      sentences: ["here is all I have", "here is all I have still the swans stay", "all I have"],
       answer: "It came to two pounds, a button and a cough sweet. I have entered the two pounds. "
         + "I am taking the book in to Mr. Gall now.",
     },

@@ -29,6 +29,7 @@
  2 | payment    | r1 r2 r4 r5 c2          | two pounds would be a start
  2 | plea       | r1 r3 c2 c3             | give me one more chance
  2 | plea       | r1 r2 r3 c2 c3          | one more chance
+ 2 | plea       | r1 r2 r3 r5 c3          | one more letter
  2 | plea       | r2 r3 r4 r5 c2 c3       | please
  2 | plea       | r3 r4 c2 c3             | please give me chance
  2 | plea       | r3 r5 c2 c3             | please give me one more
@@ -64,6 +65,7 @@
  4 | payment    | r1 r4 r5 r6 c1 c2       | take the spoons and the kettle
  4 | payment    | r1 r4 r5 c1 c2          | take the spoons and the kettle for your tea
  4 | payment    | r1 r3 r4 r5 c1 c2       | take the spoons for your tea
+ 4 | payment    | r1 r2 r4 r5 r6 c1       | the clock and the kettle
  4 | plea       | r4 r5 r6 c2 c3 c4       | I have one chair
  4 | plea       | r4 r6 c2 c3 c4          | I have one chair left
  4 | plea       | r1 r4 r6 c2 c3 c4       | have one chair left
@@ -76,10 +78,12 @@
  5 | apology    | r1 r2 r3 r4 r6 c2 c4    | your pardon
  5 | apology    | r1 r2 r3 r4 c2 c4       | your pardon for everything
  5 | insult     | r1 r2 r3 r4 r5 c1       | I am sick of everything you send
+ 5 | insult     | r1 r2 r4 r5 r6 c3       | settle up with me
  5 | insult     | r1 r2 r3 r4 r6 c4       | your conduct is past pardon
  5 | insult     | r1 r2 r3 r4 r6          | your conduct is past pardon or excuse
  5 | invitation | r1 r3 r4 r5 r6 c1 c2 c3 | dinner
  5 | invitation | r1 r3 r5 r6 c1 c2 c3    | dinner at eight
+ 5 | invitation | r1 r3 r4 r5 r6 c1 c3    | have dinner
  5 | invitation | r1 r3 r5 r6 c1 c3       | have dinner on Monday at eight
  5 | invitation | r1 r4 r5 r6 c1 c3       | have dinner with me
  5 | invitation | r1 r5 r6 c1 c3          | have dinner with me on Monday at eight
@@ -139,9 +143,11 @@
  7 | promise    | r2 r3 r4 r5 r6 c1 c2 c4 | promise you
  7 | promise    | r1 r3 r4 r5 r6 c1 c4    | two pounds a week
  8 | insult     | r1 r2 r3 r4 r6 c3 c4    | go hang
+ 8 | insult     | r1 r3 r5 r6 c1 c2 c4    | never come
  8 | insult     | r1 r2 r3 r6 c3 c4       | the bailiffs may go hang
  8 | invitation | r1 r2 r3 r5 c1 c2 c3    | after dark stay to supper
  8 | invitation | r1 r2 r3 r4 r5 c1 c2    | and stay to supper
+ 8 | invitation | r1 r2 r3 r5 r6 c1 c2 c4 | come
  8 | invitation | r1 r2 r3 r5 r6 c1 c2    | come after dark
  8 | invitation | r1 r2 r3 r5 c1 c2       | come after dark and stay to supper
  8 | invitation | r1 r2 r3 r6 c1 c2       | come after dark the key by the door
@@ -196,6 +202,7 @@
 10 | invitation | r1 r2 r3 r6 c1 c2 c4    | run away
 10 | invitation | r1 r2 r3 c1 c2 c4       | run away with me
 10 | invitation | r1 r2 r3 r5 c1 c2 c4    | run with me
+10 | payment    | r1 r3 r4 r5 r6 c3 c4    | all I have
 10 | payment    | r3 r4 r5 r6 c3 c4       | here is all I have
 10 | payment    | r3 r4 r5 c3 c4          | here is all I have still the swans stay
 10 | plea       | r1 r2 r4 r5 r6 c3 c4    | I cannot

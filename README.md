@@ -10,24 +10,15 @@ mail it as a swan. Mr. Pell, the clerk, writes back. Ten exchanges end in ruin, 
 
 It's written in Stet, whose pages are experimental. It has been tried only in Chromium.
 
-## Open questions for the owner
-The spec settles none of these. Each says what the page does today, and then what it could do.
-1. **Should a half-folded bill be saved?** A reload loses its pleats, its hints and the sentences found
-   so far. They could be kept for each tab.
-2. **Should the clerk know more sentences?** He has no grammar, only a list for each bill. He takes "have
-   dinner with me", but not "have dinner" or "settle up with me". The lists could grow.
-3. **Should a finger be able to drag a row shut?** Dragging up or down scrolls the page, so rows need
-   their arrows. If it pleated, a phone could be scrolled only from outside the bill.
-
 ## Playing
 - Press a red arrow to pleat its row or column, and press the pleat to let it out. You can also drag a
-  phrase sideways, or up and down. On a touch screen, dragging up and down scrolls the page instead.
+  phrase sideways, or up and down.
 - Each Hint rings one more phrase of a sentence. Hints cost nothing.
 - Mr. Pell answers the words that you sent, even if he unfolds the swan. What a letter earns depends on
   its meaning, and not on its wording.
 - Press a swan on the river to read that exchange again.
 - "The small print" explains what each meaning earns, promises, unfolding and the endings.
-- Mailed letters are saved in the browser. A bill that's half folded isn't.
+- Mailed letters are saved in the browser.
 - If the save can't be read, a notice says so, and it's a new game. If only its first letters can be
   restored, the notice says how many. The save stays as it was until you mail a letter or start over, and
   no copy is kept. Dismiss hides the notice in that tab until a reload. A tab that's already open when the
@@ -39,6 +30,11 @@ The spec settles none of these. Each says what the page does today, and then wha
   open at the end. Saved games are judged by today's rules, even finished ones.
 - Tabs share one game. If a tab has fallen behind, pressing Mail, opening the next bill or starting over
   only brings it up to date.
+
+## Limits
+- Mr. Pell has no grammar, only a list of sentences for each bill, so he refuses some plain English.
+- A half-folded bill isn't saved. A reload loses its pleats, its hints and the sentences found so far.
+- A finger dragged up or down scrolls the page, so on a touch screen a row is pleated by its arrow.
 
 ## The rules, and what's proved
 | Rule | Proved | Only tested |
@@ -72,6 +68,9 @@ It's all in site/src.
 | Words | early_bills and late_bills, listed in bills; voice for the replies; advice for the desk and the ledger; terms for the small print |
 | State | game, which saves the folds that were mailed and works out the rest |
 | Views | app, desk, paper, finds, reply, ledger, river, scenery, swan, finale, small_print, damage |
+
+To add a sentence, put it in a reading whose answer fits it, or give it a reading of its own. Then add its
+fold to golden/released_letters.txt.
 
 The page uses Stet's look, dialogs, tooltips, toasts and icons. It leaves extra/data_table, since the bill is a
 picture of paper and has no records to sort or filter. It leaves extra/undo, since a pleat is undone

@@ -205,7 +205,7 @@ pub const bailiffs = Bill {
         "enclosed",
       ],
       answer: "I ran after the bailiffs as far as the gasworks, waving your two pounds. They were "
-        + "sorry to miss you. They had heard so much about the chair.",
+        + "sorry to miss you. They had heard so much about the bed.",
     },
     Reading {
       meaning: :plea,

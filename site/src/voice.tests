@@ -92,7 +92,7 @@ table his_own_words(bill_number: Int) -> List<Text> {
   5    => ["the part about dinner", "goes to his sister's", "I could call at eight"]
   6    => ["The coal will be round", "We had run out", "I stop your coal"]
   7    => ["what that promise will cost"]
-  8    => ["I ran after the bailiffs", "The bailiffs have been sent", "bailiffs may not", "Whether that is meant for the bailiffs"]
+  8    => ["I ran after the bailiffs", "so much about the bed", "The bailiffs have been sent", "bailiffs may not", "Whether that is meant for the bailiffs"]
   9    => ["guilty of anything but being poor", "read out in court"]
   10   => ["ever being of use"]
   else => []
@@ -123,6 +123,7 @@ const allusions: List<(Text, Text)> = [
   ("We had run out", "mercy"),
   ("if they are fuel", "kindling"),
   ("I was told to burn them", "swans"),
+  ("the chair", "one chair"),
   ("my sandwiches", "crust"),
   ("slow eater", "supper"),
   ("I passed on your suggestion", "bailiffs"),

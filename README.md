@@ -20,9 +20,10 @@ It's written in Stet, whose pages are experimental. It has been tried only in Ch
 - "The small print" explains what each meaning earns, promises, unfolding and the endings.
 - Mailed letters are saved in the browser.
 - If the save can't be read, a notice says so, and it's a new game. If only its first letters can be
-  restored, the notice says how many. The save stays as it was until you mail a letter or start over, and
-  no copy is kept. Dismiss hides the notice in that tab until a reload. A tab that's already open when the
-  save becomes unreadable plays on without a notice, and saves its letters again with its next move.
+  restored, the notice says how many. Opening the page leaves the save as it was. Mailing a letter or
+  starting over replaces it, and no copy is kept. Dismiss hides the notice in that tab until a reload.
+- A tab that's already open when its save becomes unreadable plays on without a notice, and saves its
+  letters again with its next move.
 - The ledger says which ending you're drifting toward. It holds out romance only if you'd still have the
   trust for it once a loving word had been weighed against your promises. On the tenth bill, it
   says so if forgiveness depends on keeping your promise to pay.
@@ -35,6 +36,8 @@ It's written in Stet, whose pages are experimental. It has been tried only in Ch
 - Mr. Pell has no grammar, only a list of sentences for each bill, so he refuses some plain English.
 - A half-folded bill isn't saved. A reload loses its pleats, its hints and the sentences found so far.
 - A finger dragged up or down scrolls the page, so on a touch screen a row is pleated by its arrow.
+- Damage that leaves a save sound, as by turning one letter into another that could be mailed, brings no
+  notice.
 
 ## The rules, and what's proved
 | Rule | Proved | Only tested |
@@ -50,8 +53,8 @@ It's written in Stet, whose pages are experimental. It has been tried only in Ch
 | Ten exchanges lead to one of three endings. | There's an ending just when ten letters have been sent, and it's decided by the tenth letter and the figures after it. Romance takes fondness 8, trust 5 and a loving last letter. Otherwise you're forgiven if you owe at most £2 for each mark of trust, and ruined if you owe more. Better figures never give a worse ending. | That all three endings can be reached, and that a promise to pay can always be kept with the next letter. |
 | The desk's advice is true. | If it says that Mr. Pell would find no reply, no further pleats make one. If it says to keep folding, one can be made without letting a pleat out. | The hints, the forecast of what a letter will do, and which words go with each piece of advice. |
 | The ledger's outlook can be trusted. | On the last bill, if it says romance then any loving letter brings it, and if it says forgiveness then any payment or plea does. If it says forgiveness "if you keep your promise to pay", then you have that promise, any payment brings forgiveness and any plea brings ruin. It says that on no other bill. It says ruin only if you owe more than he'd vouch for. It withholds romance from fondness 8 and trust 5 only if you have a promise to pay. On earlier bills it's just a guide. | Which words go with each outlook. |
-| A mailed letter stays mailed. | A save is restored up to the first letter that couldn't have been mailed, so a sound one is restored whole. Mailing adds one letter after those, or else leaves the save as it was. Putting a reply away keeps the letters. A save is changed only if its letters are the ones that the tab has seen. Only mailing, putting a reply away and starting over write to the save, and the page starts over only after asking. | Writing and reading the browser's storage, and which letters a tab says that it has seen. |
-| You're told if a save has lost letters. | For a save that can be read, damage is reported just when a letter isn't restored, with the number that were. A missing save is never reported, and an unreadable one is, unless the tab still has an earlier one. | Which saves can be read, the notice and when it goes, and that no copy is kept. Damage that turns one letter into another that could be mailed, or drops whole letters from the end, can't be seen. |
+| A mailed letter stays mailed. | A save that can be read is restored up to the first letter that couldn't have been mailed, so a sound one is restored whole. Mailing adds one letter after those, or else leaves the save as it was. Putting a reply away keeps the letters. A save is changed only if its letters are the ones that the tab has seen. Only mailing, putting a reply away and starting over write to the save, and the page starts over only after asking. | Writing and reading the browser's storage, clearing a save only if it can't be read, and which letters a tab says that it has seen. |
+| You're told if a save has lost letters. | For a save that can be read, damage is reported just when a letter isn't restored, with the number that were. A missing save is never reported, and an unreadable one is, unless the tab still has an earlier one. | Which saves can be read, the notice and when it goes, and that no copy is kept. |
 | The small print gives the rules. | Nothing. Its charges, marks, promises and numbers are written from the rules' own tables and constants. | Its words about those. The ones about unfolding, and about which letters are loving, are written by hand. |
 
 The proofs stop at the values that the page is given. How game.stet passes them to the views, and what

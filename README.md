@@ -16,8 +16,10 @@ It's written in Stet, whose pages are experimental. It has been tried only in Ch
 - Each Hint rings one more phrase of a sentence. Hints cost nothing.
 - Mr. Pell answers the words that you sent, even if he unfolds the swan. What a letter earns depends on
   its meaning, and not on its wording.
-- Press a swan on the river to read that exchange again.
-- "The small print" explains what each meaning earns, promises, unfolding and the endings.
+- Press a swan on the river to read that exchange again, and to see its bill as you folded it. The
+  collected letters at the end name each one's bill.
+- "The small print" explains what each meaning earns, promises, unfolding, which bill comes and the endings.
+- On a phone, the pleat count is just under the bill. Pressing Hint brings the bill into view.
 - Mailed letters are saved in the browser.
 - If the save can't be read, a notice says so, and it's a new game. If only its first letters can be
   restored, the notice says how many. Opening the page leaves the save as it was. Mailing a letter or
@@ -31,6 +33,25 @@ It's written in Stet, whose pages are experimental. It has been tried only in Ch
   open at the end. Saved games are judged by today's rules, even finished ones.
 - Tabs share one game. If a tab has fallen behind, pressing Mail, opening the next bill or starting over
   only brings it up to date.
+
+## Which bill comes
+There are eighteen bills, and a game has ten. Bills 5, 6, 8 and 9 each come as a *threat*, a *courtesy* or a
+*private note*, with the same date. Each kind has its own paper, and is named on the desk. Go by the letter
+just before, and the ledger after it, pencil included. The first rule that fits decides.
+1. If that letter was an insult, or strained or broke a promise, the threat comes.
+2. If fondness is 6 or more, the private note comes.
+3. If you owe no more than he'd vouch for, the courtesy comes.
+4. Otherwise the threat comes.
+
+- On bills 4, 5, 7 and 8, the desk's forecast ends by saying which will come next.
+- A courtesy offers the meanings of its threat. So does a private note, except that it has no plea, and has
+  both an invitation and an endearment. On both, every meaning has a sentence that stays shut, and the hints
+  lead to it.
+- No bill, reply or ending speaks of a bill that didn't come.
+- A game that was saved before bills could vary, with at least one letter, gets the threats to its end, and
+  the desk says nothing of what comes next. Any new game follows the four rules.
+- If a save holds a letter from a bill that wouldn't have come, that letter and the later ones are lost,
+  with the usual notice, even if its pleats would make a sentence on the other bill.
 
 ## Limits
 - Mr. Pell has no grammar, only a list of sentences for each bill, so he refuses some plain English.

@@ -14,6 +14,7 @@ pub type Unfolding = sprang_open | suspected
 
 pub data Exchange {
   key letter: Int,
+  bill: Bill,
   fold: Fold,
   message: Text,
   meaning: Meaning,
@@ -42,10 +43,10 @@ claim every meaning: Meaning {
 
 // What a letter does to one figure: by its meaning, by each verdict, and by the pencil on the back
 // if that was seen.
-pub spec fn Exchange.change(self, bill: Bill, figure: fn(Effect) -> Int) -> Int {
+pub spec fn Exchange.change(self, figure: fn(Effect) -> Int) -> Int {
   figure(effect(@meaning))
     + @weighings.sum(weighing => figure(promises.effect(weighing.promise.pledge, weighing.verdict)))
-    + if @unfolding is none { 0 } else { figure(bill.back.effect) }
+    + if @unfolding is none { 0 } else { figure(@bill.back.effect) }
 }
 
 // What a letter would earn by its meaning and its verdicts, leaving aside the pencil on the back.
@@ -58,7 +59,10 @@ pub fn Account.effects_of(self, meaning: Meaning, letter: Int) -> List<Effect> {
 // Returns none if the clerk can make nothing of the letter.
 pub fn Account.receive(self, letter: Int, bill: Bill, fold: Fold) -> Exchange? {
   claim (result is none) == (bill.reading(fold) is none)
-  claim if result is some(exchange) { exchange.letter == letter and exchange.fold == fold }
+  claim if result is some(exchange) {
+    exchange.letter == letter and exchange.bill == bill and exchange.fold == fold
+  }
+
   claim if result is some(exchange) {
     exchange.message == bill.sheet.message(fold) and any known in bill.readings {
       known.sentences.has(exchange.message)
@@ -89,11 +93,10 @@ pub fn Account.receive(self, letter: Int, bill: Bill, fold: Fold) -> Exchange? {
   // The ledger moves by just what the letter earned, within its limits.
   claim if result is some(exchange) {
     now = exchange.after.standing
-    now.debt == max(0, @standing.debt + exchange.change(bill, entry => entry.debt))
-      and now.trust
-        == min(10, max(0, @standing.trust + exchange.change(bill, entry => entry.trust)))
+    now.debt == max(0, @standing.debt + exchange.change(entry => entry.debt))
+      and now.trust == min(10, max(0, @standing.trust + exchange.change(entry => entry.trust)))
       and now.fondness
-        == min(10, max(0, @standing.fondness + exchange.change(bill, entry => entry.fondness)))
+        == min(10, max(0, @standing.fondness + exchange.change(entry => entry.fondness)))
   }
 
   claim if result is some(exchange) {
@@ -115,7 +118,8 @@ pub fn Account.receive(self, letter: Int, bill: Bill, fold: Fold) -> Exchange? {
     promises: promises.still_open(@promises, meaning, letter, message),
   }
 
-  Exchange { letter, fold, message, meaning, answer: reading.answer, weighings, unfolding, after }
+  answer = reading.answer
+  Exchange { letter, bill, fold, message, meaning, answer, weighings, unfolding, after }
 }
 
 // Two folds that look the same get the same reply, however their pleats were written down.

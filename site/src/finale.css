@@ -49,4 +49,5 @@
 .collected .caption { color: var(--candle) }
 .collected ol { margin: .7rem 0 0; padding-left: 1.5rem }
 .collected li { margin-bottom: .55rem; color: var(--tint); font-size: 1.05rem; font-style: italic; line-height: 1.2 }
+.collected cite { display: block; color: var(--faint-chalk); font-size: .8rem; font-style: normal }
 .collected li::marker { color: var(--faint-chalk); font-size: .8rem }

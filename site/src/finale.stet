@@ -52,7 +52,10 @@ pub view Finale(outcome: Ending, final: Standing, exchanges: List<Exchange>, on.
     <h2 class="caption">"Your collected letters"</h2>
     <ol>
       for exchange in exchanges {
-        <li class="as-{exchange.meaning.name}">{exchange.message}</li>
+        <li class="as-{exchange.meaning.name}">
+          <span>{exchange.message}</span>
+          <cite>{exchange.bill.title}</cite>
+        </li>
       }
     </ol>
   </section>

@@ -1,4 +1,5 @@
 import test_tabs { css, open_tab }
+import ./bills
 import ./helpers { play }
 
 with test_tabs
@@ -13,7 +14,8 @@ test "ten letters end the story, with twenty swans on the river" {
   tab = open_tab("/")
   play(tab, letters)
   expect tab.texts(css("#heading")) == [heading] and tab.has_text(css(".finale"), debt)
-  expect tab.texts(css(".collected li")) == letters
+  expect tab.texts(css(".collected span")) == letters
+  expect tab.texts(css(".collected cite")) == bills.all.map(bill => bill.title)
   expect tab.is_visible("Closed") and tab.count(css(".outlook")) == 0
   expect tab.count(css(".pair .bobbing")) == 20 and tab.count(css(".unsent")) == 0
 

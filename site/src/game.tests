@@ -39,6 +39,6 @@ test "a whole game shared by two tabs sends what the paper showed, and keeps it"
   for tab in [first, second] {
     expect_page_shows(tab, folds)
     expect tab.count(css(".finale.{earned.name}")) == 1
-    expect tab.texts(css(".collected li")) == seen
+    expect tab.texts(css(".collected span")) == seen
   }
 }

@@ -106,6 +106,15 @@ pub fn words_on_paper(tab: BrowserTab) -> Text {
   tab.texts(css(".phrase span")).join(" ")
 }
 
+// The title of the bill that an open swan shows, and the phrases that are marked on it. The title
+// is in capitals, as Chromium reports it.
+pub fn bill_in_dialog(tab: BrowserTab) -> (Text, Text) {
+  (
+    tab.texts(css("dialog .unfolded h3")).join("").upper_ascii(),
+    tab.texts(css("dialog .unfolded mark")).join(" "),
+  )
+}
+
 pub const honest_letters: List<Text> = [
   "I will pay",
   "please accept two pounds enclosed",

@@ -1,29 +1,32 @@
 // One exchange: what the player sent, and the clerk's letter back.
-import ./bills
 import ./clerk { Exchange }
 import ./standing { Effect }
 import ./swan { FoldingSwan }
 import ./voice
 
-pub view Sent(exchange: Exchange) {
+// A letter that he left folded shows its bill only if `shows_bill` asks for that.
+pub view Sent(exchange: Exchange, shows_bill: Bool = false) {
   <section class="sent as-{exchange.meaning.name}">
     <h2 class="caption">"You sent {exchange.meaning.label}"</h2>
     <div class="folded"><FoldingSwan/></div>
     <p class="sent-words">{exchange.message}</p>
     if exchange.unfolding is none {
       <p class="aside">"He left it folded."</p>
+      if shows_bill { <Creased exchange={exchange}/> }
     } else {
-      <Unfolded exchange={exchange}/>
+      <p class="aside">"He unfolded it, and turned it over."</p>
+      <Creased exchange={exchange}/>
+      <p class="pencilled">{exchange.bill.back.words}</p>
     }
   </section>
 }
 
 // The bill smoothed flat again, with the creases still in it.
-view Unfolded(exchange: Exchange) {
-  bill = bills.all[exchange.letter]
+view Creased(exchange: Exchange) {
+  bill = exchange.bill
 
-  <p class="aside">"He unfolded it, and turned it over."</p>
   <div class="unfolded" style.--columns={bill.sheet.width()}>
+    <h3 class="caption">{bill.title}</h3>
     for row, printed in bill.sheet.rows key row {
       for column, words in printed key column {
         if exchange.fold.shows(row, column) {
@@ -34,7 +37,6 @@ view Unfolded(exchange: Exchange) {
       }
     }
   </div>
-  <p class="pencilled">{bill.back.words}</p>
 }
 
 pub view Reply(exchange: Exchange) {

@@ -57,7 +57,7 @@ view Afloat() {
 view Rereading(exchange: Exchange, on.close) {
   <dialog.Dialog class="rereading" aria-label="Letter {exchange.letter + 1}" on.close={on.close()}>
     <div class="spread" tabindex="-1" autofocus>
-      <Sent exchange={exchange}/>
+      <Sent exchange={exchange} shows_bill={true}/>
       <div class="work">
         <Reply exchange={exchange}/>
         <div class="buttons"><button on.click={on.close()}>"Set it back on the water"</button></div>

@@ -56,20 +56,17 @@ pub fn reply_to(exchange: Exchange) -> Letter {
   claim result.paragraphs.first()?.words == exchange.answer
 
   // The entries in the margin add up to what the letter earned.
-  claim if bills.all.get(exchange.letter) is some(bill) {
-    written = result.paragraphs
-    written.sum(part => part.effect.debt) == exchange.change(bill, entry => entry.debt)
-      and written.sum(part => part.effect.trust) == exchange.change(bill, entry => entry.trust)
-      and written.sum(part => part.effect.fondness)
-        == exchange.change(bill, entry => entry.fondness)
-  }
+  spec written = result.paragraphs
+  claim written.sum(part => part.effect.debt) == exchange.change(entry => entry.debt)
+  claim written.sum(part => part.effect.trust) == exchange.change(entry => entry.trust)
+  claim written.sum(part => part.effect.fondness) == exchange.change(entry => entry.fondness)
 
   var paragraphs: List<Paragraph> = [
     Paragraph { words: exchange.answer, effect: clerk.effect(exchange.meaning) },
   ]
   paragraphs.append(exchange.weighings.filter_map(weighed))
   if exchange.unfolding is some(unfolding) {
-    back = bills.all[exchange.letter].back
+    back = exchange.bill.back
     words = "{excuse(unfolding)} I have seen the back. {back.answer}"
     paragraphs.push(Paragraph { words, effect: back.effect })
   }

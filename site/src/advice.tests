@@ -4,7 +4,7 @@ import ./sheet { Line }
 import ./standing { Marks, Standing }
 
 fn on_first_bill(pleats: List<Line>) -> WayForward {
-  way_forward(bills.all[0], Fold { pleats }, bills.all[0].solutions())
+  way_forward(bills.fixed[0], Fold { pleats }, bills.fixed[0].solutions())
 }
 
 test on_first_bill {

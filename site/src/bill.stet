@@ -12,6 +12,14 @@ pub table Meaning | label: Str {
   insult          | "an insult"
 }
 
+// Four of the ten bills come as a threat, a courtesy or a private note. The rest are ordinary.
+pub table Kind | label: Str {
+  ordinary     | "a bill"
+  threat       | "a threat"
+  courtesy     | "a courtesy"
+  private_note | "a private note"
+}
+
 // Sentences that the clerk takes in one way, and an answer that fits every one of them. A meaning
 // may have several readings, and its best sentence is the first of the first.
 pub data Reading { meaning: Meaning, sentences: List<Text>, answer: Text }
@@ -22,6 +30,7 @@ pub data Jotting { words: Text, answer: Text, effect: Effect }
 pub data Bill {
   title: Text,
   date: Text,
+  kind: Kind = :ordinary,
   sheet: Sheet,
   readings: List<Reading>,
   holds_pleats: Int,

@@ -1,4 +1,5 @@
-import ./sheet { Fold, Line }
+import ./helpers
+import ./sheet { Fold }
 
 test "every sentence that the clerk knows can be folded, and has just one meaning" {
   bill = all[each(0..all.size)]
@@ -49,27 +50,50 @@ test "the sentence that's hinted at springs open only if all with its meaning do
 }
 
 test "a promise to pay can always be kept with the very next letter" {
-  letter = each(0..all.size)
-  if all[letter].foldable_meanings().has(:promise) {
-    expect all[letter + 1].foldable_meanings().has(:payment)
+  letter = each(0..fixed.size)
+  if Kind.all.any(kind => chosen(letter, kind).meanings().has(:promise)) {
+    expect Kind.all.all(kind => chosen(letter + 1, kind).foldable_meanings().has(:payment))
   }
 }
 
-// Each line has a bill's number, a meaning, the pleated rows and columns, and the message. Players'
-// saves hold these folds, so lines may be added but never changed.
-const released_letters: Str = embed "golden/released_letters.txt"
-
-fn pleat_named(name: Str) -> Line {
-  number = name[1..].to_int() else panic("that's no pleat")
-  if name.starts_with("r") { :row(number - 1) } else { :column(number - 1) }
+test "a courtesy has its threat's date and meanings" {
+  letter = each(4, 5, 7, 8)
+  (threat, courtesy) = (chosen(letter, :threat), chosen(letter, :courtesy))
+  expect threat.kind == :threat and courtesy.kind == :courtesy
+  expect courtesy.date == threat.date and courtesy.meanings() == threat.meanings()
 }
 
+test "an alternative has 16 sentences, and the hints at each meaning lead to one that stays shut" {
+  bill = alternatives[each(0..alternatives.size)]
+  expect bill.readings.sum(reading => reading.sentences.size) >= 16
+  for meaning in bill.meanings() {
+    expect not bill.springs_open(bill.best_fold(meaning) else panic("there's no hint"))
+  }
+}
+
+test "an alternative's pencil moves trust or fondness by 1 or 2, for better or worse" {
+  backs = alternatives.map(bill => bill.back.effect)
+  for back in backs {
+    expect (back.trust.abs(), back.fondness.abs()) is (1 | 2, 0) | (0, 1 | 2)
+  }
+
+  expect backs.any(back => back.is_gain()) and backs.any(back => back.is_loss())
+}
+
+test "no two bills share a title, a puzzle, a pencil or an answer" {
+  expect Set.of(all.map(bill => bill.title)).size == all.size
+  expect Set.of(all.map(bill => bill.sheet.message(Fold {}))).size == all.size
+  expect Set.of(all.map(bill => bill.back.words)).size == all.size
+  answers = all.flat_map(bill => bill.readings.map(reading => reading.answer) + [bill.back.answer])
+  expect Set.of(answers).size == answers.size
+}
+
+expect helpers.released_letters.size == all.sum(bill => bill.solutions().size)
+
 test "every letter that could ever be mailed still can, with the same words and meaning" {
-  for line in released_letters.lines() {
-    [number, meaning, pleats, message] = line.split('|').list() else panic("a column is missing")
-    bill = all[(number.trim().to_int() else panic("that's no bill")) - 1]
-    fold = Fold { pleats: pleats.words().list().map(pleat_named) }
-    expect bill.sheet.message(fold) == message.trim()
-    expect bill.reading(fold)?.meaning.name == meaning.trim()
+  for released in helpers.released_letters {
+    bill = chosen(released.letter, released.kind)
+    expect bill.sheet.message(released.fold) == released.message
+    expect bill.reading(released.fold)?.meaning == released.meaning
   }
 }

@@ -4,11 +4,11 @@ import ./helpers { fold_for }
 const promised = Account { promises: [Promise { pledge: :money, letter: 0, words: "I will pay" }] }
 
 fn answer(account: Account, letter: Int, sentence: Str) -> Exchange {
-  account.receive(letter, bills.all[letter], fold_for(letter, sentence))
+  account.receive(letter, bills.fixed[letter], fold_for(letter, sentence))
     else panic("not understood")
 }
 
-expect Account {}.receive(0, bills.all[0], fold_for(0, "I not so")) is none
+expect Account {}.receive(0, bills.fixed[0], fold_for(0, "I not so")) is none
 
 test effect {
   :apology    => Effect { debt: 1, trust: 1, fondness: 1 }
@@ -21,10 +21,10 @@ test effect {
 }
 
 test "the pencil on each bill moves his regard, and never the debt" {
-  backs = bills.all.map(bill => bill.back.effect)
+  backs = bills.fixed.map(bill => bill.back.effect)
   expect backs.map(back => back.trust) == [0, 0, -2, -2, 0, 1, 0, -2, 1, 0]
   expect backs.map(back => back.fondness) == [1, -2, 0, 0, 1, 0, 1, -1, 0, 1]
-  expect backs.all(back => back.debt == 0)
+  expect bills.all.all(bill => bill.back.effect.debt == 0)
 }
 
 test "a payment that was promised earns more than one that wasn't" {

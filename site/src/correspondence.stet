@@ -15,11 +15,11 @@ pub fn Correspondence.new() -> Correspondence { Correspondence { folds: [] } }
 
 pub fn is_understood(letter: Int, fold: Fold) -> Bool {
   claim result
-    == (0 <= letter < 10 and any reading in bills.all[letter].readings {
-      reading.sentences.has(bills.all[letter].sheet.message(fold))
+    == (0 <= letter < 10 and any reading in bills.fixed[letter].readings {
+      reading.sentences.has(bills.fixed[letter].sheet.message(fold))
     })
 
-  bills.all.get(letter) is some(bill) and bill.reading(fold) is not none
+  bills.fixed.get(letter) is some(bill) and bill.reading(fold) is not none
 }
 
 // The caller says which bill was folded, so that a second click or a stale tab can't answer the
@@ -61,16 +61,16 @@ spec fn account_before(exchanges: [Exchange], letter: Int) -> Account {
 pub fn Correspondence.exchanges(self) -> List<Exchange> {
   claim result.size == @folds.size
   claim every letter, exchange in result {
-    exchange.message == bills.all[letter].sheet.message(@folds[letter])
+    exchange.message == bills.fixed[letter].sheet.message(@folds[letter])
   }
 
   claim every letter, exchange in result {
-    any reading in bills.all[letter].readings { reading.sentences.has(exchange.message) }
+    any reading in bills.fixed[letter].readings { reading.sentences.has(exchange.message) }
   }
 
   // So all that `receive` claims holds from the first letter to the last.
   claim every letter, exchange in result {
-    account_before(result, letter).receive(letter, bills.all[letter], @folds[letter]) == exchange
+    account_before(result, letter).receive(letter, bills.fixed[letter], @folds[letter]) == exchange
   }
 
   // The player is held only to what they really wrote, and to no pledge twice over.
@@ -89,7 +89,7 @@ pub fn Correspondence.exchanges(self) -> List<Exchange> {
   var exchanges = List<Exchange>()
   for letter, fold in @folds {
     account = exchanges.last()?.after else Account {}
-    exchange = account.receive(letter, bills.all[letter], fold) else panic("nonsense was mailed")
+    exchange = account.receive(letter, bills.fixed[letter], fold) else panic("nonsense was mailed")
     exchanges.push(exchange)
   }
 
@@ -105,7 +105,7 @@ pub fn Correspondence.ending(self) -> Ending? {
     reached == ending.decide(tenth.after.standing, tenth.meaning)
   }
 
-  if @folds.size < bills.all.size { return none }
+  if @folds.size < bills.fixed.size { return none }
   exchanges = @exchanges()
   last = try exchanges.last()
   ending.decide(last.after.standing, last.meaning)

@@ -13,7 +13,7 @@ pub view Desk(letter: Int, account: Account, on.mail: Fold) {
   var found = Map<Meaning, Fold>()
   var hint: Hint? = none
 
-  live bill = bills.all[letter]
+  live bill = bills.fixed[letter]
   live solutions = @bill.solutions()
   live message = @bill.sheet.message(@fold)
 
@@ -27,7 +27,7 @@ pub view Desk(letter: Int, account: Account, on.mail: Fold) {
 
   <section class="work">
     <h2 class="caption" id="heading" tabindex="-1">
-      "Bill {letter + 1} of {bills.all.size} · {@bill.date}"
+      "Bill {letter + 1} of {bills.fixed.size} · {@bill.date}"
       <span class="sr-only">" · {@bill.title}"</span>
     </h2>
     <div class="blotter" style.--rows={@bill.sheet.rows.size}>

@@ -299,6 +299,7 @@ pub const inventory = Bill {
 pub const final_demand = Bill {
   title: "Final Demand",
   date: "21st December",
+  kind: :threat,
   sheet: Sheet("""
     I            | will            | beg         | you
     once more to | have            | less        | dinner

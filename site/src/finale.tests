@@ -15,7 +15,7 @@ test "ten letters end the story, with twenty swans on the river" {
   play(tab, letters)
   expect tab.texts(css("#heading")) == [heading] and tab.has_text(css(".finale"), debt)
   expect tab.texts(css(".collected span")) == letters
-  expect tab.texts(css(".collected cite")) == bills.all.map(bill => bill.title)
+  expect tab.texts(css(".collected cite")) == bills.fixed.map(bill => bill.title)
   expect tab.is_visible("Closed") and tab.count(css(".outlook")) == 0
   expect tab.count(css(".pair .bobbing")) == 20 and tab.count(css(".unsent")) == 0
 

@@ -5,7 +5,7 @@ import ./helpers { expect_page_shows, saved_folds }
 
 with test_tabs
 
-const solutions = bills.all.map(bill => bill.solutions())
+const solutions = bills.fixed.map(bill => bill.solutions())
 
 // Clicking at random hardly ever mails a letter, so this draws from the folds that can be mailed.
 // A game takes seconds, so there are just a few.

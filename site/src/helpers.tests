@@ -1,13 +1,46 @@
 import json { Json }
 import test_tabs { BrowserTab, css, open_tab, wait }
+import ./bill { Kind, Meaning }
 import ./bills
 import ./clerk { Account }
 import ./correspondence
-import ./sheet { Fold }
+import ./sheet { Fold, Line }
+
+// Each line has a bill's number, with its kind if it's an alternative, a meaning, the pleated rows
+// and columns, and the message. Players' saves hold these folds, so lines may be added but never
+// changed.
+const released_text: Str = embed "golden/released_letters.txt"
+
+pub data Released { letter: Int, kind: Kind, meaning: Meaning, fold: Fold, message: Text }
+
+pub const released_letters: List<Released> = released_text.lines().map(read_released)
+
+fn read_released(line: Str) -> Released {
+  [name, meaning, pleats, message] = line.split('|').list() else panic("a column is missing")
+  (number, kind) = name.trim().cut(' ')
+  letter = (number.to_int() else panic("that's no bill")) - 1
+  Released {
+    letter,
+    kind: Kind.from_name(kind else bills.fixed[letter].kind.name) else panic("that's no kind"),
+    meaning: Meaning.from_name(meaning.trim()) else panic("that's no meaning"),
+    fold: Fold { pleats: pleats.words().list().map(pleat_named) },
+    message: message.trim(),
+  }
+}
+
+fn pleat_named(name: Str) -> Line {
+  number = name[1..].to_int() else panic("that's no pleat")
+  if name.starts_with("r") { :row(number - 1) } else { :column(number - 1) }
+}
+
+// Every fold of a bill that can be mailed, without the cost of trying them all.
+pub fn released_folds(letter: Int, kind: Kind) -> List<Fold> {
+  released_letters.filter(it => it.letter == letter and it.kind == kind).map(it => it.fold)
+}
 
 // The lightest fold that makes a bill say this sentence.
 pub fn fold_for(letter: Int, sentence: Str) -> Fold {
-  sheet = bills.all[letter].sheet
+  sheet = bills.fixed[letter].sheet
   folds = sheet.folds().filter(fold => sheet.message(fold) == sentence)
   folds.min_by(fold => fold.pleats.size) else panic("no fold says that")
 }
@@ -90,7 +123,7 @@ pub fn expect_page_shows(tab: BrowserTab, folds: [Fold]) {
     expect tab.has_text(css("#heading"), "Bill {folds.size + 1} of 10")
     showing = words_on_paper(tab)
     expect capitalized(tab.texts(css(".message")).join("")) == capitalized(showing)
-    is_known = bills.all[folds.size].readings.any(reading => reading.sentences.has(showing))
+    is_known = bills.fixed[folds.size].readings.any(reading => reading.sentences.has(showing))
     expect tab.count(css("main .primary:not([disabled])")) == if is_known { 1 } else { 0 }
   }
 }

@@ -6,6 +6,7 @@ import ./standing { Effect }
 pub const coal = Bill {
   title: "Stoppage of Coal",
   date: "16th January",
+  kind: :threat,
   sheet: Sheet("""
     your      | folded     | letters       | are no use
     keep      | faith with | me            | or freeze
@@ -184,6 +185,7 @@ pub const memorandum = Bill {
 pub const bailiffs = Bill {
   title: "Notice of Bailiffs",
   date: "6th March",
+  kind: :threat,
   sheet: Sheet("""
     I            | have              | not seen | the money
     and it       | is                | never    | enclosed
@@ -267,6 +269,7 @@ pub const bailiffs = Bill {
 pub const summons = Bill {
   title: "Summons to Court",
   date: "27th March",
+  kind: :threat,
   sheet: Sheet("""
     you     | are            | I swear       | due in court
     the one | thing          | to pay        | is attention

@@ -1,17 +1,18 @@
+import ./bill { Kind }
 import ./clerk { Account }
 import ./helpers
 import ./sheet { Fold }
 import ./standing { Standing }
 
-const solutions = bills.all.map(bill => bill.solutions())
-
 test "in any game, the entries in a reply's margin are what changed in the ledger" (
-  picks: [u8; 10],
+  picks: [(Kind, u8); 10],
 ) {
   var account = Account {}
-  for letter, pick in picks {
-    fold = solutions[letter][Int(pick) % solutions[letter].size].fold
-    exchange = account.receive(letter, bills.all[letter], fold) else panic("not understood")
+  for letter, (kind, pick) in picks {
+    bill = bills.chosen(letter, kind)
+    folds = helpers.released_folds(letter, bill.kind)
+    fold = folds[Int(pick) % folds.size]
+    exchange = account.receive(letter, bill, fold) else panic("not understood")
     paragraphs = reply_to(exchange).paragraphs
     expect account.standing.after(paragraphs.map(paragraph => paragraph.effect))
       == exchange.after.standing
@@ -30,14 +31,15 @@ test "in any game, the entries in a reply's margin are what changed in the ledge
 test "his greeting warms with fondness, and not with trust alone" {
   (trust, fondness, greeting) =
     each((9, 1, "Dear Account 417,"), (4, 9, "My dear 417,"), (5, 8, "Dearest 417,"))
-  exchange = Account {}.receive(0, bills.all[0], solutions[0][0].fold) else panic("not understood")
+  exchange =
+    Account {}.receive(0, bills.fixed[0], helpers.fold_for(0, "sorry")) else panic("not understood")
   after = Account { standing: Standing { trust, fondness } }
   expect reply_to(Exchange { ..exchange, after }).greeting == greeting
 }
 
 fn answer_to(bill_number: Int, sentence: Str) -> Text {
   letter = bill_number - 1
-  exchange = Account {}.receive(letter, bills.all[letter], helpers.fold_for(letter, sentence))
+  exchange = Account {}.receive(letter, bills.fixed[letter], helpers.fold_for(letter, sentence))
     else panic("not understood")
   reply_to(exchange).paragraphs[0].words
 }
@@ -84,7 +86,7 @@ fn stem(word: Str) -> Text {
 }
 
 // Where he uses a word from a bill on his own account, and not as the player's. Add a phrase only
-// after reading its answer against each sentence that gets it.
+// after reading its answer against each sentence that gets it. The alternatives need none.
 table his_own_words(bill_number: Int) -> List<Text> {
   2    => ["Two sovereigns", "our notices"]
   3    => ["the office calendar", "it has come back", "the end of it", "You do not say"]
@@ -99,11 +101,11 @@ table his_own_words(bill_number: Int) -> List<Text> {
 }
 
 test "no answer has a word that was folded away, unless he uses it as his own" {
-  bill_number = each(1..=10)
+  bill_number = each(1..=bills.all.size)
   bill = bills.all[bill_number - 1]
   printed = stems(bill.sheet.message(Fold {}))
   var borrowed = List<Text>()
-  for solution in solutions[bill_number - 1] {
+  for solution in bill.solutions() {
     message = bill.sheet.message(solution.fold)
     var answer = bill.reading(solution.fold)?.answer else panic("not understood")
     for phrase in his_own_words(bill_number) { answer = answer.replace(phrase, "") }
@@ -131,6 +133,10 @@ const allusions: List<(Text, Text)> = [
   ("So do I", "hope"),
   ("he has heard it before", "the law"),
   ("one under another", "love you"),
+  ("what it was about the walk", "a goose"),
+  ("a view of Margate", "calendar"),
+  ("there is a second sense", "dear"),
+  ("they were only steep", "wickedly dear"),
 ]
 
 test "an answer alludes only to words that were sent" {

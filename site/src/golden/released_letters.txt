@@ -208,3 +208,162 @@
 10 | plea       | r1 r2 r4 r5 r6 c3 c4    | I cannot
 10 | plea       | r1 r2 r4 r5 r6 c1 c2 c4 | forgive
 10 | plea       | r1 r2 r4 r5 r6 c1 c2    | forgive the debt
+ 5 courtesy | apology    | r4 r5 r6 c2 c3 c4       | I was too late
+ 5 courtesy | apology    | r1 r3 r4 r5 r6 c1 c3 c4 | sorry
+ 5 courtesy | apology    | r1 r3 r4 r5 r6 c3 c4    | was sorry
+ 5 courtesy | apology    | r1 r3 r4 r5 r6 c4       | was sorry to find it
+ 5 courtesy | apology    | r1 r4 r5 r6 c2 c3 c4    | was too late
+ 5 courtesy | insult     | r2 r4 r5 r6 c1 c2 c3    | Mr. Gall a goose
+ 5 courtesy | insult     | r4 r5 r6 c1 c2 c3       | Mr. Gall is a goose
+ 5 courtesy | insult     | r1 r2 r4 r5 r6 c2 c3 c4 | too late
+ 5 courtesy | insult     | r1 r2 r4 r6 c3 c4       | too late to pay a little
+ 5 courtesy | invitation | r1 r2 r3 r4 r5 c1 c3 c4 | at noon
+ 5 courtesy | invitation | r1 r2 r3 r4 r5 c1 c4    | at noon by the church
+ 5 courtesy | invitation | r1 r2 r3 r4 r5 c1 c2 c4 | by the church
+ 5 courtesy | invitation | r1 r2 r3 r4 r5 c3 c4    | on Friday at noon
+ 5 courtesy | invitation | r1 r2 r3 r4 r5 c4       | on Friday at noon by the church
+ 5 courtesy | invitation | r1 r2 r3 r4 r5 c2 c4    | on Friday by the church
+ 5 courtesy | invitation | r1 r2 r3 r5 r6 c3 c4    | will you meet
+ 5 courtesy | invitation | r1 r2 r3 r5 r6 c4       | will you meet me
+ 5 courtesy | invitation | r1 r2 r3 r5             | will you meet me halfway on Friday at noon by the church clock
+ 5 courtesy | invitation | r1 r2 r3 r5 c4          | will you meet me on Friday at noon by the church
+ 5 courtesy | invitation | r1 r2 r3 r5 c3 c4       | will you meet on Friday at noon
+ 5 courtesy | invitation | r1 r2 r3 r5 r6 c1 c4    | you meet me
+ 5 courtesy | invitation | r1 r2 r3 r5 c1 c4       | you meet me at noon by the church
+ 5 courtesy | plea       | r1 r2 r4 r5 r6 c1 c2 c3 | a goose
+ 5 courtesy | plea       | r1 r2 r4 r5 r6 c1 c2    | spare a goose
+ 5 courtesy | plea       | r1 r2 r5 r6 c1 c2 c4    | spare me
+ 5 courtesy | plea       | r1 r2 r6 c1 c2 c4       | spare me this Christmas
+ 5 courtesy | plea       | r2 r5 r6 c1 c2 c4       | thank you but spare me
+ 5 courtesy | plea       | r2 r6 c1 c2 c4          | thank you but spare me this Christmas
+ 5 courtesy | plea       | r1 r2 r3 r5 r6 c3       | will you meet halfway
+ 5 courtesy | plea       | r1 r2 r3 r5 r6          | will you meet me halfway
+ 5 courtesy | plea       | r1 r2 r3 r5 r6 c1       | you meet me halfway
+ 5 courtesy | promise    | r2 r3 r4 r6 c3 c4       | I must pay a little
+ 5 courtesy | promise    | r2 r3 r4 c3 c4          | I must pay a little on Friday at noon
+ 5 courtesy | promise    | r2 r3 r4 r6 c2 c3 c4    | I pay
+ 5 courtesy | promise    | r2 r3 r4 c2 c3 c4       | I pay on Friday
+ 5 courtesy | promise    | r2 r3 r5 r6 c2 c3 c4    | I will
+ 5 courtesy | promise    | r2 r3 r5 c2 c3 c4       | I will on Friday
+ 5 courtesy | promise    | r2 r3 r6 c2 c3 c4       | I will pay
+ 5 courtesy | promise    | r2 r3 c2 c3 c4          | I will pay on Friday
+ 5 courtesy | promise    | r1 r2 r3 r4 r6 c1 c4    | a little this Christmas
+ 5 courtesy | promise    | r1 r2 r3 r4 r5 c2 c3 c4 | on Friday
+ 5 courtesy | promise    | r1 r2 r3 r4 r6 c3 c4    | pay a little
+ 5 courtesy | promise    | r1 r2 r3 r4 c3 c4       | pay a little on Friday at noon
+ 5 courtesy | promise    | r1 r2 r3 r4 r6 c4       | pay a little this Christmas
+ 5 courtesy | promise    | r1 r2 r3 r4             | pay a little this Christmas and the rest on Friday at noon by the church clock
+ 5 courtesy | promise    | r1 r2 r3 r4 c2 c3 c4    | pay on Friday
+ 5 courtesy | promise    | r1 r2 r3 r4 r6 c2 c4    | pay this Christmas
+ 5 courtesy | promise    | r1 r2 r3 r6 c2 c3 c4    | will pay
+ 5 courtesy | promise    | r1 r2 r3 c2 c3 c4       | will pay on Friday
+ 6 courtesy | endearment | r1 r2 r3 r4 c1 c2 c3    | brighten my whole year
+ 6 courtesy | endearment | r2 r4 r5 r6 c1 c2 c3    | you alone
+ 6 courtesy | endearment | r2 r4 r6 c1 c2 c3       | you alone brighten
+ 6 courtesy | endearment | r2 r4 c1 c2 c3          | you alone brighten my whole year
+ 6 courtesy | endearment | r2 r3 r4 r6 c1 c2 c3    | you brighten
+ 6 courtesy | endearment | r2 r3 r4 c1 c2 c3       | you brighten my whole year
+ 6 courtesy | endearment | r3 r4 r5 r6 c1 c2 c3    | you most
+ 6 courtesy | insult     | r1 r2 r5 r6 c1 c3 c4    | days numbered
+ 6 courtesy | insult     | r1 r3 r4 r5 r6 c3 c4    | give me less trouble
+ 6 courtesy | insult     | r1 r3 r4 r5 r6 c1 c3 c4 | less trouble
+ 6 courtesy | insult     | r2 r3 r4 r5 r6 c4       | please take this calendar
+ 6 courtesy | insult     | r3 r4 r5 r6 c1 c3 c4    | take less trouble
+ 6 courtesy | insult     | r2 r3 r4 r5 r6 c1 c4    | take this calendar
+ 6 courtesy | insult     | r1 r2 r5 r6 c3 c4       | your days are numbered
+ 6 courtesy | payment    | r2 r3 r4 r6 c1 c3 c4    | take two pounds
+ 6 courtesy | payment    | r2 r3 r4 c1 c3 c4       | take two pounds today
+ 6 courtesy | payment    | r1 r2 r3 r4 r6 c1 c3 c4 | two pounds
+ 6 courtesy | payment    | r1 r2 r3 r4 c1 c3 c4    | two pounds today
+ 6 courtesy | plea       | r1 r2 r3 r5 r6 c1 c2 c4 | I cannot
+ 6 courtesy | plea       | r1 r2 r5 r6 c1 c2 c4    | for paying I cannot
+ 6 courtesy | plea       | r1 r3 r4 r6 c2 c3 c4    | give me more time
+ 6 courtesy | plea       | r1 r2 r3 r4 r6 c2 c3 c4 | more time
+ 6 courtesy | plea       | r2 r3 r4 r5 r6 c2 c3 c4 | please
+ 6 courtesy | plea       | r3 r4 r6 c2 c3 c4       | please give me more time
+ 6 courtesy | plea       | r2 r3 r4 r6 c2 c3 c4    | please more time
+ 8 courtesy | insult     | r2 r3 r5 r6 c1 c2 c4    | Mr. Gall cheap
+ 8 courtesy | insult     | r2 r5 r6 c1 c2 c4       | Mr. Gall is cheap
+ 8 courtesy | insult     | r1 r2 r5 r6 c2 c4       | a medal is tin cheap
+ 8 courtesy | insult     | r1 r2 r3 r5 r6 c1 c2 c4 | cheap
+ 8 courtesy | insult     | r1 r2 r5 r6 c1 c2 c4    | is cheap
+ 8 courtesy | insult     | r1 r2 r3 r4 r5 c1       | off with your hat
+ 8 courtesy | insult     | r1 r2 r3 r5 r6 c2 c3 c4 | tin
+ 8 courtesy | insult     | r1 r2 r3 r5 r6 c2 c4    | tin cheap
+ 8 courtesy | insult     | r1 r3 r5 r6 c1 c2 c4    | you cheap
+ 8 courtesy | invitation | r1 r2 r3 r4 r5 c2 c3 c4 | at teatime
+ 8 courtesy | invitation | r1 r3 r4 c2 c3 c4       | may visit at teatime
+ 8 courtesy | invitation | r1 r2 r3 r4 r6 c2 c3 c4 | visit
+ 8 courtesy | invitation | r1 r2 r3 r4 c2 c3 c4    | visit at teatime
+ 8 courtesy | invitation | r1 r2 r3 r4 r6 c3 c4    | visit me
+ 8 courtesy | invitation | r3 r4 r6 c2 c3 c4       | you may visit
+ 8 courtesy | invitation | r3 r4 c2 c3 c4          | you may visit at teatime
+ 8 courtesy | invitation | r2 r3 r4 r6 c3 c4       | you please visit me
+ 8 courtesy | invitation | r2 r3 r4 r6 c2 c3 c4    | you visit
+ 8 courtesy | invitation | r2 r3 r4 c2 c3 c4       | you visit at teatime
+ 8 courtesy | payment    | r2 r4 r5 r6 c1 c2 c3    | I enclosed
+ 8 courtesy | payment    | r2 r4 r6 c1 c2 c3       | I enclosed two pounds
+ 8 courtesy | payment    | r4 r5 r6 c1 c2 c3       | I have enclosed
+ 8 courtesy | payment    | r4 r6 c1 c2 c3          | I have enclosed two pounds
+ 8 courtesy | payment    | r3 r4 r6 c1 c2 c3       | I have two pounds
+ 8 courtesy | payment    | r1 r2 r4 r5 r6 c2 c3    | a medal enclosed
+ 8 courtesy | payment    | r1 r2 r4 r5 r6 c2       | a medal is enclosed
+ 8 courtesy | payment    | r1 r2 r4 r5 r6          | a medal which is enclosed
+ 8 courtesy | payment    | r1 r2 r4 r5 r6 c1 c2 c3 | enclosed
+ 8 courtesy | payment    | r1 r2 r4 r6 c1 c2 c3    | enclosed two pounds
+ 8 courtesy | payment    | r1 r4 r5 r6 c1 c2 c3    | have enclosed
+ 8 courtesy | payment    | r1 r4 r6 c1 c2 c3       | have enclosed two pounds
+ 8 courtesy | payment    | r1 r3 r4 r6 c1 c2 c3    | have two pounds
+ 8 courtesy | payment    | r1 r2 r4 r5 r6 c1 c2    | is enclosed
+ 8 courtesy | payment    | r1 r2 r4 r6 c1 c2       | is enclosed with two pounds
+ 8 courtesy | payment    | r1 r2 r3 r4 r6 c1 c2 c3 | two pounds
+ 8 courtesy | payment    | r1 r2 r3 r4 r6 c1 c2    | with two pounds
+ 8 courtesy | plea       | r1 r3 r4 c1 c3 c4       | let me off
+ 8 courtesy | plea       | r1 r3 r4 r5 c1 c3 c4    | let off
+ 8 courtesy | plea       | r2 r3 r4 r5 r6 c1 c3 c4 | please
+ 8 courtesy | plea       | r2 r3 r4 r5 r6 c1 c4    | please Mr. Gall
+ 8 courtesy | plea       | r3 r4 r6 c1 c3 c4       | please let me
+ 8 courtesy | plea       | r3 r4 c1 c3 c4          | please let me off
+ 9 courtesy | apology    | r1 r2 r4 r5 r6 c1 c2    | I confess
+ 9 courtesy | apology    | r2 r4 r5 r6 c1 c2 c3    | I confess
+ 9 courtesy | apology    | r2 r4 r5 c1 c2 c3       | I confess in full
+ 9 courtesy | apology    | r1 r2 r4 r5 c1 c2       | I confess this Easter in full
+ 9 courtesy | apology    | r1 r2 r4 r5 r6 c1 c2 c3 | confess
+ 9 courtesy | apology    | r1 r2 r4 r5 c1 c2 c3    | confess in full
+ 9 courtesy | endearment | r1 r2 r5 c1 c3 c4       | are dear to me
+ 9 courtesy | endearment | r1 r2 r3 r5 r6 c1 c3 c4 | dear
+ 9 courtesy | endearment | r1 r2 r3 r5 c1 c3 c4    | dear to me
+ 9 courtesy | endearment | r2 r5 r6 c1 c3 c4       | you are dear
+ 9 courtesy | endearment | r2 r5 c1 c3 c4          | you are dear to me
+ 9 courtesy | endearment | r2 r3 r5 r6 c1 c3 c4    | you dear
+ 9 courtesy | endearment | r2 r3 r5 c1 c3 c4       | you dear to me
+ 9 courtesy | insult     | r1 r2 r3 r4 r6 c1 c3 c4 | a thief
+ 9 courtesy | insult     | r1 r2 r4 r6 c1 c3 c4    | are a thief
+ 9 courtesy | insult     | r2 r3 r4 r5 r6 c1 c2 c4 | go
+ 9 courtesy | insult     | r1 r2 r5 r6 c3 c4       | the rates are wickedly dear
+ 9 courtesy | insult     | r1 r2 r3 r5 r6 c3 c4    | wickedly dear
+ 9 courtesy | insult     | r2 r3 r4 r6 c1 c3 c4    | you a thief
+ 9 courtesy | insult     | r2 r4 r6 c1 c3 c4       | you are a thief
+ 9 courtesy | insult     | r2 r4 c1 c3 c4          | you are a thief to me
+ 9 courtesy | insult     | r2 r3 r4 r5 r6 c1 c4    | you go
+ 9 courtesy | plea       | r1 r3 r4 r5 r6 c1 c2 c3 | credit
+ 9 courtesy | plea       | r1 r3 r4 r5 r6 c1 c2    | easy credit
+ 9 courtesy | plea       | r3 r4 r5 r6 c1 c2 c4    | go easy
+ 9 courtesy | plea       | r3 r4 r5 c1 c2 c4       | go easy this Easter
+ 9 courtesy | plea       | r1 r3 r4 r5 r6          | must offer a good payer easy credit
+ 9 courtesy | plea       | r1 r3 r4 r5 r6 c2 c3    | must offer credit
+ 9 courtesy | plea       | r1 r3 r4 r5 r6 c2       | must offer easy credit
+ 9 courtesy | promise    | r2 r3 r4 r6 c1 c2 c3    | I pay
+ 9 courtesy | promise    | r2 r3 r4 c1 c2 c3       | I pay in full
+ 9 courtesy | promise    | r2 r3 r5 r6 c1 c2 c3    | I will
+ 9 courtesy | promise    | r2 r3 r5 c1 c2 c3       | I will in full
+ 9 courtesy | promise    | r2 r3 r6 c1 c2 c3       | I will pay
+ 9 courtesy | promise    | r2 r3 c1 c2 c3          | I will pay in full
+ 9 courtesy | promise    | r1 r2 r3 r4 r5 c1 c2 c3 | in full
+ 9 courtesy | promise    | r1 r2 r3 r4 c1 c2 c3    | pay in full
+ 9 courtesy | promise    | r1 r2 r3 r4 r5 c2 c3    | the old loan in full
+ 9 courtesy | promise    | r1 r2 r3 r4 r5 c2       | the old loan this Easter in full
+ 9 courtesy | promise    | r1 r2 r3 r4 r5 c1 c2 c4 | this Easter
+ 9 courtesy | promise    | r1 r2 r3 r4 r5 c1 c2    | this Easter in full
+ 9 courtesy | promise    | r1 r2 r3 r6 c1 c2 c3    | will pay
+ 9 courtesy | promise    | r1 r2 r3 c1 c2 c3       | will pay in full

@@ -3,6 +3,7 @@ import ./bill { Bill, Kind }
 import ./courtesies
 import ./early_bills
 import ./late_bills
+import ./private_notes
 
 // The ten that come, in order, if every bill that could vary is a threat.
 pub const fixed: List<Bill> = [
@@ -23,17 +24,25 @@ const alternatives: List<Bill> = [
   courtesies.calendar,
   courtesies.medal,
   courtesies.loan,
+  private_notes.hours,
+  private_notes.mittens,
+  private_notes.violets,
+  private_notes.penny,
 ]
 
 pub const all: List<Bill> = fixed + alternatives
 
 // The bill of this kind that has this place in a game. A place with no choice ignores the kind.
 pub table chosen(letter: Int, kind: Kind) -> Bill {
-  4 | :courtesy => courtesies.thanks
-  5 | :courtesy => courtesies.calendar
-  7 | :courtesy => courtesies.medal
-  8 | :courtesy => courtesies.loan
-  _ | _         => fixed[letter]
+  4 | :courtesy     => courtesies.thanks
+  5 | :courtesy     => courtesies.calendar
+  7 | :courtesy     => courtesies.medal
+  8 | :courtesy     => courtesies.loan
+  4 | :private_note => private_notes.hours
+  5 | :private_note => private_notes.mittens
+  7 | :private_note => private_notes.violets
+  8 | :private_note => private_notes.penny
+  _ | _             => fixed[letter]
 }
 
 pub fn is_last(letter: Int) -> Bool {

@@ -1,3 +1,4 @@
+import ./bill { Meaning }
 import ./helpers
 import ./sheet { Fold }
 
@@ -62,6 +63,17 @@ test "a courtesy has its threat's date and meanings" {
   expect threat.kind == :threat and courtesy.kind == :courtesy
   expect courtesy.date == threat.date and courtesy.meanings() == threat.meanings()
 }
+
+test "a private note has them too, but with no plea, and with an invitation and an endearment" {
+  letter = each(4, 5, 7, 8)
+  (threat, note) = (chosen(letter, :threat), chosen(letter, :private_note))
+  expect note.kind == :private_note and note.date == threat.date
+  expect note.meanings() == Meaning.all.filter(meaning => {
+    meaning is :invitation | :endearment or (meaning != :plea and threat.meanings().has(meaning))
+  })
+}
+
+expect all.size == 18
 
 test "an alternative has 16 sentences, and the hints at each meaning lead to one that stays shut" {
   bill = alternatives[each(0..alternatives.size)]

@@ -1,4 +1,4 @@
-import ./bill { Kind }
+import ./bill { Bill, Kind }
 import ./clerk { Account }
 import ./helpers
 import ./sheet { Fold }
@@ -137,6 +137,11 @@ const allusions: List<(Text, Text)> = [
   ("a view of Margate", "calendar"),
   ("there is a second sense", "dear"),
   ("they were only steep", "wickedly dear"),
+  ("I won a prize for it at school", "add"),
+  ("Mr. Gall heard the splash", "thin ice"),
+  ("whoever did the knitting", "no good"),
+  ("put a handkerchief on your account", "sneeze"),
+  ("I do keep turning up", "bad penny"),
 ]
 
 test "an answer alludes only to words that were sent" {
@@ -147,4 +152,40 @@ test "an answer alludes only to words that were sent" {
     .flat_map(reading => reading.sentences)
   expect not answered.is_empty()
   expect answered.filter(sentence => not sentence.contains(needed)) == []
+}
+
+// What each bill that may not come is about.
+const subjects: List<(Text, Text)> = [
+  ("Final Demand", "lawyers dinner"),
+  ("Seasonal Thanks", "goose church"),
+  ("Our Christmas Hours", "fire"),
+  ("Stoppage of Coal", "coal stoppage scuttle"),
+  ("A Gift from the Firm", "calendar margate"),
+  ("Lost Property", "mittens knitting skating"),
+  ("Notice of Bailiffs", "bailiffs calais"),
+  ("Debtor of the Quarter", "medal tin"),
+  ("Sundries (Floral)", "violets sneeze"),
+  ("Summons to Court", "summons court judge"),
+  ("Offer of a New Loan", "rates thief"),
+  ("Method of Payment", "forgotten"),
+]
+
+fn everything_said(bill: Bill) -> Text {
+  answers = bill.readings.map(reading => reading.answer).join(" ")
+  "{bill.title} {bill.sheet.message(Fold {})} {answers} {bill.back.words} {bill.back.answer}"
+}
+
+test "no later bill, and no answer to one, speaks of a bill that may not have come" {
+  letter = each(4, 5, 7, 8)
+  earlier = bills.chosen(letter, each(Kind.threat, Kind.courtesy, Kind.private_note))
+  (title, subject) =
+    subjects.first_where(it => it.0 == earlier.title) else panic("it has no subject")
+  expect stems(subject).all(word => stems(everything_said(earlier)).has(word))
+  for later in letter + 1..10 {
+    for kind in Kind.all {
+      said = everything_said(bills.chosen(later, kind))
+      expect stems(said).filter(word => stems(subject).has(word)) == []
+      expect not said.lower_ascii().contains(title.lower_ascii())
+    }
+  }
 }

@@ -367,3 +367,146 @@
  9 courtesy | promise    | r1 r2 r3 r4 r5 c1 c2    | this Easter in full
  9 courtesy | promise    | r1 r2 r3 r6 c1 c2 c3    | will pay
  9 courtesy | promise    | r1 r2 r3 c1 c2 c3       | will pay in full
+ 5 private_note | apology    | r1 r4 r5 r6 c2          | fear the fault is perhaps all mine
+ 5 private_note | apology    | r1 r4 r5 r6 c1 c2       | the fault is all mine
+ 5 private_note | endearment | r2 r3 r4 r6 c1 c2 c3    | I for you
+ 5 private_note | endearment | r1 r2 r3 r6 c1 c2       | I shall wait for you
+ 5 private_note | endearment | r1 r2 r3 r6 c1 c2 c4    | I wait
+ 5 private_note | endearment | r1 r2 r4 r5 r6 c1 c2    | all mine
+ 5 private_note | endearment | r1 r2 r3 r4 r6 c1 c2 c3 | for you
+ 5 private_note | endearment | r1 r2 r3 r4 r6 c1       | here and wait for you
+ 5 private_note | endearment | r1 r2 r4 r5 r6 c1 c2 c3 | mine
+ 5 private_note | endearment | r1 r2 r4 r6 c1 c2 c3    | mine for you
+ 5 private_note | endearment | r1 r2 r3 r4 r6          | spend Christmas here and wait for you
+ 5 private_note | endearment | r1 r2 r3 r4 r6 c1 c2    | wait for you
+ 5 private_note | insult     | r1 r3 r4 r5 r6 c3 c4    | fear you cannot
+ 5 private_note | insult     | r1 r2 r3 r4 r5 c1 c2 c4 | pay
+ 5 private_note | insult     | r2 r3 r4 r5 r6 c1 c3 c4 | pay
+ 5 private_note | insult     | r2 r3 r4 r5 r6 c1 c4    | pay this sum
+ 5 private_note | insult     | r1 r2 r3 r4 r5 c1 c4    | so do pay
+ 5 private_note | insult     | r1 r2 r3 r4 r5 c1       | so do pay in person
+ 5 private_note | insult     | r2 r3 r4 r5 r6 c3 c4    | will you pay
+ 5 private_note | insult     | r2 r3 r4 r5 r6 c4       | will you pay this sum
+ 5 private_note | insult     | r1 r3 r4 r5 r6 c1 c3 c4 | you cannot
+ 5 private_note | insult     | r1 r3 r5 r6 c1 c3 c4    | you cannot add
+ 5 private_note | insult     | r1 r5 r6 c1 c3 c4       | you cannot even add
+ 5 private_note | invitation | r1 r2 r3 r4 r5 c2 c3 c4 | by my fire
+ 5 private_note | invitation | r1 r2 r4 c2 c3 c4       | perhaps spend Christmas by my fire
+ 5 private_note | invitation | r1 r2 r3 r4 r6 c2 c3 c4 | spend Christmas
+ 5 private_note | invitation | r1 r2 r3 r4 c2 c3 c4    | spend Christmas by my fire
+ 5 private_note | invitation | r2 r3 r4 r5 c2 c3 c4    | will you by my fire
+ 5 private_note | invitation | r2 r4 r6 c2 c3 c4       | will you perhaps spend Christmas
+ 5 private_note | invitation | r2 r4 c2 c3 c4          | will you perhaps spend Christmas by my fire
+ 5 private_note | invitation | r2 r3 r4 r6 c2 c3 c4    | will you spend Christmas
+ 5 private_note | invitation | r2 r3 r4 c2 c3 c4       | will you spend Christmas by my fire
+ 5 private_note | promise    | r1 r2 r3 r5 c1 c2 c4    | I pay
+ 5 private_note | promise    | r1 r2 r3 r5 r6 c1 c2    | I shall
+ 5 private_note | promise    | r2 r3 r5 r6 c1 c2 c3    | I shall
+ 5 private_note | promise    | r2 r3 r5 c1 c2 c3       | I shall in person
+ 5 private_note | promise    | r1 r2 r3 r5 c1 c2       | I shall pay in person
+ 5 private_note | promise    | r1 r2 r5 c1 c2 c4       | all I pay
+ 5 private_note | promise    | r1 r2 r3 r4 r5 c1 c2 c3 | in person
+ 5 private_note | promise    | r1 r2 r3 r4 r5 c1 c2    | pay in person
+ 5 private_note | promise    | r2 r3 r5 c1 c2 c4       | this sum I pay
+ 5 private_note | promise    | r2 r3 r4 r5 c1 c2       | this sum I pay in person
+ 6 private_note | endearment | r1 r3 r4 r5 r6 c4       | are you cold
+ 6 private_note | endearment | r2 r3 r5 r6 c1 c3 c4    | have my heart
+ 6 private_note | endearment | r1 r2 r3 r5 r6 c1 c3 c4 | my heart
+ 6 private_note | endearment | r1 r2 r3 r5 r6 c1 c3    | my heart in it
+ 6 private_note | endearment | r1 r2 r5 r6 c1 c3 c4    | warm my heart
+ 6 private_note | endearment | r1 r3 r4 r5 r6 c1 c4    | you cold
+ 6 private_note | endearment | r1 r3 r5 r6 c1 c3 c4    | you my heart
+ 6 private_note | endearment | r1 r5 r6 c1 c3 c4       | you warm my heart
+ 6 private_note | insult     | r1 r3 r4 r6 c2 c3 c4    | are no good
+ 6 private_note | insult     | r1 r2 r3 r4 r5 c3 c4    | do leave
+ 6 private_note | insult     | r1 r2 r3 r4 r5 c3       | do leave two pounds
+ 6 private_note | insult     | r1 r2 r3 r4 r5          | do leave with me two pounds
+ 6 private_note | insult     | r1 r2 r3 r4 r5 c1 c3 c4 | leave
+ 6 private_note | insult     | r1 r2 r3 r4 r5 c1 c3    | leave two pounds
+ 6 private_note | insult     | r1 r2 r3 r4 r5 c1       | leave with me two pounds
+ 6 private_note | insult     | r1 r2 r3 r5 r6 c1       | my heart is not in it
+ 6 private_note | insult     | r1 r2 r3 r4 r6 c2 c3 c4 | no good
+ 6 private_note | insult     | r1 r2 r3 r4 r6          | no good comes of skating on thin ice
+ 6 private_note | insult     | r1 r2 r3 r4 r6 c1 c2 c3 | on thin ice
+ 6 private_note | insult     | r1 r2 r3 r4 r6 c1 c2    | skating on thin ice
+ 6 private_note | insult     | r3 r4 r6 c2 c3 c4       | these mittens are no good
+ 6 private_note | insult     | r2 r3 r4 r6 c2 c3 c4    | these mittens no good
+ 6 private_note | insult     | r1 r3 r4 r5 c1 c3 c4    | you leave
+ 6 private_note | invitation | r2 r3 r4 r5 r6 c1 c2 c4 | come
+ 6 private_note | invitation | r2 r3 r4 r6 c1 c2 c4    | come skating
+ 6 private_note | invitation | r2 r3 r4 c1 c2 c4       | come skating with me
+ 6 private_note | invitation | r2 r3 r4 r5 c1 c2 c4    | come with me
+ 6 private_note | invitation | r1 r2 r3 r4 r5 c4       | do leave with me
+ 6 private_note | invitation | r1 r2 r3 r4 r5 c1 c4    | leave with me
+ 6 private_note | invitation | r1 r2 r3 r4 r6 c1 c2 c4 | skating
+ 6 private_note | invitation | r1 r2 r3 r4 c1 c2 c4    | skating with me
+ 6 private_note | invitation | r1 r2 r3 r4 r5 c1 c2 c4 | with me
+ 6 private_note | payment    | r1 r4 r5 r6 c1 c2 c3    | I enclose
+ 6 private_note | payment    | r1 r5 c1 c2 c3          | I enclose in it two pounds
+ 6 private_note | payment    | r1 r4 r5 c1 c2 c3       | I enclose two pounds
+ 6 private_note | payment    | r1 r2 r4 r5 r6 c1 c2 c3 | enclose
+ 6 private_note | payment    | r1 r2 r4 r5 c1 c2 c3    | enclose two pounds
+ 6 private_note | payment    | r2 r3 r4 r5 c1 c2 c3    | to hand two pounds
+ 6 private_note | payment    | r1 r2 r3 r4 r5 c1 c2 c3 | two pounds
+ 8 private_note | endearment | r2 r3 r5 r6 c2 c3 c4    | I do
+ 8 private_note | endearment | r2 r3 r5 c2 c3 c4       | I do today
+ 8 private_note | endearment | r2 r4 r5 r6 c2 c3 c4    | I dream
+ 8 private_note | endearment | r2 r4 r5 r6 c3 c4       | I must dream of you
+ 8 private_note | endearment | r1 r2 r4 r5 r6 c3 c4    | dream of you
+ 8 private_note | endearment | r1 r2 r4 r5 r6          | dream of you and sneeze
+ 8 private_note | insult     | r2 r3 r4 r5 r6 c2       | I charge for your violets
+ 8 private_note | insult     | r2 r3 r4 r5 r6          | I must charge for your violets
+ 8 private_note | insult     | r1 r3 r4 r5 r6 c1 c3 c4 | by mistake
+ 8 private_note | insult     | r2 r3 r4 r5 r6 c1 c2    | charge for your violets
+ 8 private_note | insult     | r1 r3 r4 r5 r6 c1 c2 c3 | make me
+ 8 private_note | insult     | r1 r4 r5 r6 c1 c2 c3    | make me sneeze
+ 8 private_note | insult     | r2 r3 r4 r5 r6 c1       | must charge for your violets
+ 8 private_note | insult     | r1 r3 r4 r5 r6 c3 c4    | sent by mistake
+ 8 private_note | insult     | r1 r2 r3 r4 r6 c4       | two pounds for me
+ 8 private_note | insult     | r1 r2 r3 r4 r6          | two pounds for me alone
+ 8 private_note | insult     | r4 r5 r6 c1 c2 c3       | your violets make me sneeze
+ 8 private_note | invitation | r1 r2 r3 r4 r5 c1 c4    | I am home
+ 8 private_note | invitation | r1 r2 r3 r4 r5 c1       | I am home by six
+ 8 private_note | invitation | r1 r2 r3 r5 r6 c4       | do kindly walk
+ 8 private_note | invitation | r1 r2 r3 r5 r6 c2 c4    | do walk
+ 8 private_note | invitation | r1 r2 r3 r4 r5 c1 c2    | home by six
+ 8 private_note | invitation | r1 r2 r3 r5 r6 c1 c4    | kindly walk
+ 8 private_note | invitation | r1 r2 r3 r4 r5 c4       | today I am home
+ 8 private_note | invitation | r1 r2 r3 r4 r5          | today I am home by six
+ 8 private_note | invitation | r1 r2 r3 r4 r5 c2       | today home by six
+ 8 private_note | invitation | r1 r2 r3 r5 r6 c1 c2 c4 | walk
+ 8 private_note | invitation | r1 r2 r3 r5 c1 c2 c4    | walk home
+ 8 private_note | invitation | r1 r2 r3 c1 c2 c4       | walk me home
+ 8 private_note | invitation | r1 r2 r3 r6 c1 c2       | walk round with me alone
+ 8 private_note | payment    | r3 r4 r6 c2 c3 c4       | I sent two pounds
+ 8 private_note | payment    | r3 r4 c2 c3 c4          | I sent two pounds today
+ 8 private_note | payment    | r1 r3 r4 r6 c2 c3 c4    | sent two pounds
+ 8 private_note | payment    | r1 r3 r4 c2 c3 c4       | sent two pounds today
+ 8 private_note | payment    | r1 r2 r3 r4 r6 c2 c3 c4 | two pounds
+ 8 private_note | payment    | r1 r2 r3 r4 c2 c3 c4    | two pounds today
+ 9 private_note | apology    | r3 r4 r6 c1 c2 c4       | all my mistake
+ 9 private_note | apology    | r1 r2 r3 r4 r6 c1 c4    | by mistake
+ 9 private_note | apology    | r1 r2 r3 r4 r6 c1 c2 c4 | mistake
+ 9 private_note | apology    | r1 r3 r4 r6 c1 c2 c4    | my mistake
+ 9 private_note | endearment | r1 r2 r3 r4 r5 c1 c2 c3 | all I ask
+ 9 private_note | endearment | r1 r2 r4 r5 c1 c2 c3    | are all I ask
+ 9 private_note | endearment | r2 r3 r4 r5 c1 c2 c3    | you all I ask
+ 9 private_note | endearment | r2 r4 r5 c1 c2 c3       | you are all I ask
+ 9 private_note | insult     | r1 r2 r3 r4 r6 c1 c2 c3 | a bad penny
+ 9 private_note | insult     | r1 r2 r4 r6 c1 c2 c3    | are a bad penny
+ 9 private_note | insult     | r1 r2 r3 r5 r6 c2 c3 c4 | forgotten
+ 9 private_note | insult     | r2 r3 r4 r6 c1 c2 c3    | you a bad penny
+ 9 private_note | insult     | r2 r4 r6 c1 c2 c3       | you are a bad penny
+ 9 private_note | invitation | r1 r2 r3 r4 r5 c3 c4    | an hour at Easter
+ 9 private_note | invitation | r1 r2 r3 r4 r5 c3       | an hour at Easter all I ask
+ 9 private_note | invitation | r1 r2 r3 r4 r5          | an hour at Easter over it is all I ask
+ 9 private_note | invitation | r2 r3 r4 r5 r6 c2 c3 c4 | let us
+ 9 private_note | invitation | r2 r3 r4 r5 c3 c4       | let us have an hour at Easter
+ 9 private_note | promise    | r1 r2 r5 r6 c1 c3 c4    | I promise
+ 9 private_note | promise    | r1 r2 r5 c1 c3 c4       | I promise Easter
+ 9 private_note | promise    | r1 r2 c1 c3 c4          | I promise by Easter
+ 9 private_note | promise    | r1 r2 r3 r4 c1 c3 c4    | by Easter
+ 9 private_note | promise    | r1 r3 r4 r5 r6 c1       | it is my duty
+ 9 private_note | promise    | r1 r3 r4 r5 r6 c1 c2    | my duty
+ 9 private_note | promise    | r1 r2 r3 r5 r6 c1 c3 c4 | promise
+ 9 private_note | promise    | r1 r2 r3 c1 c3 c4       | promise by Easter

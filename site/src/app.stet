@@ -31,8 +31,15 @@ view Page() {
           exchanges={game.exchanges}
           on.restart={ask_to_start_over()}
         />
-      } else {
-        <Desk key={@letter} letter={@letter} account={game.account} on.mail={mail(@letter, value)}/>
+      } else if game.due is some(bill) {
+        // Another tab's game may have a different bill in the same place, which must arrive flat.
+        <Desk
+          key={bill.title}
+          letter={@letter}
+          bill={bill}
+          account={game.account}
+          on.mail={mail(@letter, value)}
+        />
       }
       <Ledger account={game.account} letter={@letter}/>
     </main>

@@ -230,9 +230,9 @@ test "clicking at random in the middle of a game keeps the page true to the save
   tab = open_tab("/")
   play(tab, helpers.loving_letters[..3])
   for _ in 0..20 {
-    before = helpers.saved_folds(tab)
+    before = helpers.saved_letters(tab)
     tab.run_random_steps(4)
-    after = helpers.saved_folds(tab)
+    after = helpers.saved_letters(tab)
     helpers.expect_page_shows(tab, after)
 
     // Four steps are enough to start over, but too few to mail a letter afterward.

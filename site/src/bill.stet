@@ -1,4 +1,5 @@
 // A bill, and the sentences in it that the clerk understands.
+import json { Json }
 import ./sheet { Fold, Sheet }
 import ./standing { Effect }
 
@@ -19,6 +20,8 @@ pub table Kind | label: Str {
   courtesy     | "a courtesy"
   private_note | "a private note"
 }
+
+pub Kind is Json
 
 // Sentences that the clerk takes in one way, and an answer that fits every one of them. A meaning
 // may have several readings, and its best sentence is the first of the first.

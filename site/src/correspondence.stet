@@ -1,56 +1,23 @@
-// The letters that have been mailed. Only their folds are kept, and all the rest is worked out.
+// The letters that have been mailed. Only their pleats and their bills' kinds are saved, and all
+// the rest is worked out.
+import json { Json }
+import ./bill { Bill, Kind }
 import ./bills
 import ./clerk { Account, Exchange }
 import ./ending { Ending }
+import ./post
 import ./promises
-import ./sheet { Fold }
+import ./sheet { Fold, Line }
 import ./standing { Standing }
 
-// No other file can write `folds`, so no handler can get round these claims.
-pub type Correspondence { pub readonly folds: List<Fold> }
-  claim @folds.size <= 10
-  claim every letter, fold in @folds { is_understood(letter, fold) }
+// A letter as it's saved. In a game that was begun before bills could vary, no letter has a kind.
+pub data Mailed { pleats: List<Line> = [], kind: Kind? = none }
+pub Mailed is Json
 
-pub fn Correspondence.new() -> Correspondence { Correspondence { folds: [] } }
+pub fn Mailed.fold(self) -> Fold { Fold { pleats: @pleats } }
 
-pub fn is_understood(letter: Int, fold: Fold) -> Bool {
-  claim result
-    == (0 <= letter < 10 and any reading in bills.fixed[letter].readings {
-      reading.sentences.has(bills.fixed[letter].sheet.message(fold))
-    })
-
-  bills.fixed.get(letter) is some(bill) and bill.reading(fold) is not none
-}
-
-// The caller says which bill was folded, so that a second click or a stale tab can't answer the
-// next one by accident.
-pub fn Correspondence.mail(edit self, letter: Int, fold: Fold) -> Bool {
-  claim result == (letter == old @folds.size and is_understood(letter, fold))
-  claim if result { @folds == old @folds + [fold] } else { identical(self, old self) }
-
-  if letter != @folds.size or not is_understood(letter, fold) { return false }
-  @folds.push(fold)
-  true
-}
-
-// A saved game may have been edited, so its letters are mailed again, as far as they make sense.
-pub fn restore(folds: [Fold]) -> Correspondence {
-  // Letters are kept as they were, up to the first that couldn't have been mailed.
-  spec kept = result.folds.size
-  claim kept <= folds.size and result.folds == folds[..kept]
-  claim if kept < folds.size { not is_understood(kept, folds[kept]) }
-
-  var sent = Correspondence()
-  for letter, fold in folds {
-    if not sent.mail(letter, fold) { break }
-  }
-
-  sent
-}
-
-pub proof fn restoring_loses_no_letter(sent: Correspondence) {
-  claim if restore(sent.folds) returns restored { restored == sent }
-}
+// The first letter settles this, so a game with none follows the new rules.
+fn has_fixed_bills(letters: [Mailed]) -> Bool { letters.size > 0 and letters[0].kind is none }
 
 // The account that a letter arrives at: a new one, or else what the letter before it left.
 spec fn account_before(exchanges: [Exchange], letter: Int) -> Account {
@@ -58,55 +25,170 @@ spec fn account_before(exchanges: [Exchange], letter: Int) -> Account {
   Account { standing: Standing { debt: 12, trust: 3, fondness: 0 }, promises: [] }
 }
 
-pub fn Correspondence.exchanges(self) -> List<Exchange> {
-  claim result.size == @folds.size
-  claim every letter, exchange in result {
-    exchange.message == bills.fixed[letter].sheet.message(@folds[letter])
+// No other file can write these fields, so no handler can get round these claims.
+pub type Correspondence {
+  pub readonly letters: List<Mailed>,
+  pub readonly exchanges: List<Exchange>,
+}
+  claim @letters.size == @exchanges.size and @letters.size <= 10
+  // Each letter is on the bill that was due, and is saved as that.
+  claim every letter, exchange in @exchanges {
+    exchange.bill == post.bill_for(letter, @exchanges.get(letter - 1), has_fixed_bills(@letters))
   }
-
-  claim every letter, exchange in result {
-    any reading in bills.fixed[letter].readings { reading.sentences.has(exchange.message) }
-  }
-
-  // So all that `receive` claims holds from the first letter to the last.
-  claim every letter, exchange in result {
-    account_before(result, letter).receive(letter, bills.fixed[letter], @folds[letter]) == exchange
-  }
-
-  // The player is held only to what they really wrote, and to no pledge twice over.
-  claim every letter, exchange in result {
-    every promise in exchange.after.promises {
-      0 <= promise.letter <= letter
-        and promise.words == result[promise.letter].message
-        and promises.pledge_made_by(result[promise.letter].meaning) == promise.pledge
+  claim every letter, mailed in @letters {
+    if has_fixed_bills(@letters) {
+      mailed.kind is none
+    } else {
+      mailed.kind == @exchanges[letter].bill.kind
     }
   }
-
-  claim every exchange in result {
+  // So all that `receive` claims holds from the first letter to the last.
+  claim every letter, exchange in @exchanges {
+    account_before(@exchanges, letter).receive(letter, exchange.bill, @letters[letter].fold())
+      == exchange
+  }
+  claim every letter, exchange in @exchanges {
+    exchange.message == exchange.bill.sheet.message(@letters[letter].fold())
+  }
+  claim every exchange in @exchanges {
+    any reading in exchange.bill.readings { reading.sentences.has(exchange.message) }
+  }
+  // The player is held only to what they really wrote, and to no pledge twice over.
+  claim every letter, exchange in @exchanges {
+    every promise in exchange.after.promises {
+      0 <= promise.letter <= letter
+        and promise.words == @exchanges[promise.letter].message
+        and promises.pledge_made_by(@exchanges[promise.letter].meaning) == promise.pledge
+    }
+  }
+  claim every exchange in @exchanges {
     exchange.after.promises.all_distinct(promise => promise.pledge)
   }
 
-  var exchanges = List<Exchange>()
-  for letter, fold in @folds {
-    account = exchanges.last()?.after else Account {}
-    exchange = account.receive(letter, bills.fixed[letter], fold) else panic("nonsense was mailed")
-    exchanges.push(exchange)
+pub fn Correspondence.new() -> Correspondence { Correspondence { letters: [], exchanges: [] } }
+
+pub fn Correspondence.has_fixed_bills(self) -> Bool { has_fixed_bills(@letters) }
+
+pub fn Correspondence.account(self) -> Account { @exchanges.last()?.after else Account {} }
+
+// The bill that's waiting to be answered.
+pub fn Correspondence.due(self) -> Bill? {
+  claim (result is none) == (@letters.size == 10)
+
+  if @letters.size == bills.fixed.size { return none }
+  post.bill_for(@letters.size, @exchanges.last(), @has_fixed_bills())
+}
+
+pub spec fn Correspondence.understands(self, fold: Fold) -> Bool {
+  @due() is some(bill)
+    and any reading in bill.readings { reading.sentences.has(bill.sheet.message(fold)) }
+}
+
+// Whether this could be the next letter: a sentence on the bill that's due, and saved as that.
+pub spec fn Correspondence.accepts(self, mailed: Mailed) -> Bool {
+  @understands(mailed.fold())
+    and if mailed.kind is some(kind) {
+      not @has_fixed_bills() and @due()?.kind == kind
+    } else {
+      @letters.is_empty() or @has_fixed_bills()
+    }
+}
+
+fn Correspondence.add(edit self, mailed: Mailed) -> Bool {
+  claim result == (old self).accepts(mailed)
+  claim if result {
+    @letters == old @letters + [mailed] and @exchanges[..@exchanges.size - 1] == old @exchanges
+  } else {
+    identical(self, old self)
   }
 
-  exchanges
+  bill = @due() else return false
+  is_fixed = if @letters.is_empty() { mailed.kind is none } else { @has_fixed_bills() }
+  if mailed.kind != kind_to_save(bill, is_fixed) { return false }
+  exchange = @account().receive(@letters.size, bill, mailed.fold()) else return false
+  @letters.push(mailed)
+  @exchanges.push(exchange)
+  true
+}
+
+fn kind_to_save(bill: Bill, is_fixed: Bool) -> Kind? {
+  if is_fixed { none } else { bill.kind }
+}
+
+// The caller says which bill was folded, so that a second click or a stale tab can't answer the
+// next one by accident.
+pub fn Correspondence.mail(edit self, letter: Int, fold: Fold) -> Bool {
+  claim result == (letter == old @letters.size and (old self).understands(fold))
+  claim if not result { identical(self, old self) }
+
+  // One letter is added, on the bill that was due, and the earlier ones stay as they were.
+  claim if result {
+    @letters.size == letter + 1
+      and @letters[..letter] == old @letters
+      and @exchanges[..letter] == old @exchanges
+      and @letters[letter].pleats == fold.pleats
+      and @exchanges[letter].bill == (old self).due()
+  }
+
+  // An old game keeps its bills to the end, and no new game becomes an old one.
+  claim @has_fixed_bills() == (old self).has_fixed_bills()
+
+  if letter != @letters.size { return false }
+  bill = @due() else return false
+  @add(Mailed { pleats: fold.pleats, kind: kind_to_save(bill, @has_fixed_bills()) })
+}
+
+// A saved game may have been edited, so its letters are mailed again, as far as they make sense.
+pub fn restore(letters: [Mailed]) -> Correspondence {
+  // Letters are kept as they were, up to the first that couldn't have been mailed.
+  spec kept = result.letters.size
+  claim kept <= letters.size and result.letters == letters[..kept]
+  claim if kept < letters.size { not result.accepts(letters[kept]) }
+
+  // None is read on a bill that it wasn't folded from.
+  claim every letter, exchange in result.exchanges {
+    if letters[letter].kind is some(kind) {
+      exchange.bill.kind == kind
+    } else {
+      exchange.bill == bills.fixed[letter]
+    }
+  }
+
+  var sent = Correspondence()
+  for mailed in letters {
+    if not sent.add(mailed) { break }
+  }
+
+  sent
+}
+
+// So after a reload, and in any other tab, it's the same game, with the same bill due.
+pub proof fn restoring_loses_no_letter(sent: Correspondence) {
+  claim if restore(sent.letters) returns restored { restored == sent }
+}
+
+// Nor is a letter lost from any game that was saved before bills could vary.
+pub proof fn an_old_game_is_restored_whole(letters: [Mailed]) {
+  require letters.size <= 10
+  require every letter, mailed in letters {
+    mailed.kind is none and any reading in bills.fixed[letter].readings {
+      reading.sentences.has(bills.fixed[letter].sheet.message(mailed.fold()))
+    }
+  }
+
+  claim if restore(letters) returns restored { restored.letters == letters }
 }
 
 pub fn Correspondence.ending(self) -> Ending? {
-  claim (result is not none) == (@folds.size == 10)
+  claim (result is not none) == (@letters.size == 10)
 
   // It's the one that the tenth letter's meaning, and the figures after it, have earned.
   claim if result is some(reached) {
-    tenth = @exchanges()[9]
+    tenth = @exchanges[9]
     reached == ending.decide(tenth.after.standing, tenth.meaning)
   }
 
-  if @folds.size < bills.fixed.size { return none }
-  exchanges = @exchanges()
-  last = try exchanges.last()
+  if @letters.size < bills.fixed.size { return none }
+  last = try @exchanges.last()
   ending.decide(last.after.standing, last.meaning)
 }

@@ -1,18 +1,19 @@
 import ./helpers { fold_for }
 import ./standing { Standing }
 
+// A game that was begun before bills could vary.
 fn played(sentences: [Text]) -> Correspondence {
-  var sent = Correspondence()
-  for letter, sentence in sentences {
+  var sent = restore([Mailed { pleats: fold_for(0, sentences[0]).pleats }])
+  for letter in 1..sentences.size {
     expect sent.ending() is none
-    expect sent.mail(letter, fold_for(letter, sentence))
+    expect sent.mail(letter, fold_for(letter, sentences[letter]))
   }
 
   sent
 }
 
 fn standings(sent: Correspondence) -> List<Standing> {
-  sent.exchanges().map(exchange => exchange.after.standing)
+  sent.exchanges.map(exchange => exchange.after.standing)
 }
 
 test "keeping your word leads to forgiveness" {
@@ -45,8 +46,8 @@ test "nonsense, a letter out of turn and an eleventh letter are all refused" {
 
 test "a saved game is restored up to the first letter that couldn't have been mailed" {
   sent = played(helpers.loving_letters)
-  expect restore(sent.folds) == sent
-  expect restore([sent.folds[0], Fold {}, sent.folds[2]]).folds == [sent.folds[0]]
+  expect restore(sent.letters) == sent
+  expect restore([sent.letters[0], Mailed {}, sent.letters[2]]).letters == [sent.letters[0]]
 }
 
 test "the last letter decides between romance and forgiveness" {
@@ -60,5 +61,36 @@ test "the last letter decides between romance and forgiveness" {
 test "an empty save is a new game, and one with eleven letters keeps ten" {
   expect restore([]) == Correspondence()
   sent = played(helpers.honest_letters)
-  expect restore(sent.folds + [sent.folds[9]]) == sent
+  expect restore(sent.letters + [sent.letters[9]]) == sent
+}
+
+test "an old save follows the new rules if it has no letter to keep" {
+  var sent = restore(each(List<Mailed>(), [Mailed {}]))
+  for letter, sentence in helpers.good_letters {
+    expect sent.mail(letter, fold_for(letter, sentence))
+  }
+
+  expect sent.due()?.kind == :courtesy
+}
+
+test "a letter isn't restored on another bill, even if its pleats make a sentence there" {
+  var letters = helpers.played(helpers.good_letters + ["pay this Christmas"]).letters
+  expect bills.fixed[4].sheet.message(letters[4].fold()) == "your pardon"
+  expect restore(letters).letters == letters
+
+  // Neither an insult nor an old game would have brought the courtesy.
+  if each(true, false) {
+    letters[0].pleats = fold_for(0, "I will not pay").pleats
+  } else {
+    for edit mailed in letters[..4] { mailed.kind = none }
+  }
+
+  expect restore(letters).letters == letters[..4]
+  expect restore(letters).due()?.title == "Final Demand"
+}
+
+test "a letter that has lost its kind isn't taken for one on the threat" {
+  var letters = helpers.played(helpers.good_letters + ["pay this Christmas"]).letters
+  letters[4].kind = none
+  expect restore(letters).letters == letters[..4]
 }

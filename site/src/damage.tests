@@ -39,9 +39,12 @@ test "a save that can't be read says so, until the notice is dismissed" {
 }
 
 test "wherever a save is damaged, the player is told just when a letter is lost" {
-  set_time_limit(3m)
+  set_time_limit(12m)
   stray = each("x", "9")
-  sound = save_of(folds_for(honest_letters[..2]))
+  sound = each(
+    save_of(folds_for(honest_letters[..2])),
+    helpers.new_save_of(helpers.played(honest_letters[..2]).letters),
+  )
   tab = open_tab("/")
   for at in 0..sound.size {
     damaged = "{sound[..at]}{stray}{sound[at + 1..]}"
@@ -132,7 +135,8 @@ test "an unreadable save that's too large to copy doesn't stop the next letter b
   // Asking for a layout moves the test to Chromium, whose storage really fills up.
   expect tab.bounding_box(css(".damage")).height > 0
   send(tab, 0, "sorry")
-  expect tab.stored(:local, "correspondence")?.size == save_of(folds_for(["sorry"])).size
+  expect tab.stored(:local, "correspondence")?.size
+    == helpers.new_save_of(helpers.played(["sorry"]).letters).size
 }
 
 test "a tab whose save is spoiled while it's open plays on, and saves its letters again" {

@@ -8,17 +8,16 @@ import ./finds { Finds }
 import ./paper { Paper }
 import ./sheet { Fold, Line }
 
-pub view Desk(letter: Int, account: Account, on.mail: Fold) {
+pub view Desk(letter: Int, bill: Bill, account: Account, on.mail: Fold) {
   var fold = Fold {}
   var found = Map<Meaning, Fold>()
   var hint: Hint? = none
 
-  live bill = bills.fixed[letter]
-  live solutions = @bill.solutions()
-  live message = @bill.sheet.message(@fold)
+  live solutions = bill.solutions()
+  live message = bill.sheet.message(@fold)
 
   // What would come of mailing the bill as it's folded now.
-  live outcome = account.receive(letter, @bill, @fold)
+  live outcome = account.receive(letter, bill, @fold)
 
   fn pleat(line: Line) {
     @fold.toggle(line)
@@ -27,11 +26,11 @@ pub view Desk(letter: Int, account: Account, on.mail: Fold) {
 
   <section class="work">
     <h2 class="caption" id="heading" tabindex="-1">
-      "Bill {letter + 1} of {bills.fixed.size} · {@bill.date}"
-      <span class="sr-only">" · {@bill.title}"</span>
+      "Bill {letter + 1} of {bills.fixed.size} · {bill.date}"
+      <span class="sr-only">" · {bill.title}"</span>
     </h2>
-    <div class="blotter" style.--rows={@bill.sheet.rows.size}>
-      <Paper bill={@bill} fold={@fold} ringed={@hint?.phrases else []} on.pleat={pleat(value)}/>
+    <div class="blotter" style.--rows={bill.sheet.rows.size}>
+      <Paper bill={bill} fold={@fold} ringed={@hint?.phrases else []} on.pleat={pleat(value)}/>
     </div>
     <div class="reading" role="status">
       <p class="message" class.understood={@outcome is not none}>{@message}</p>
@@ -39,7 +38,7 @@ pub view Desk(letter: Int, account: Account, on.mail: Fold) {
         if @outcome is some(outcome) {
           {advice.forecast(outcome)}
         } else {
-          {advice.way_forward(@bill, @fold, @solutions).words}
+          {advice.way_forward(bill, @fold, @solutions).words}
         }
       </p>
     </div>
@@ -56,14 +55,14 @@ pub view Desk(letter: Int, account: Account, on.mail: Fold) {
     if letter == 0 { <Welcome/> }
     <section>
       <Finds
-        bill={@bill}
+        bill={bill}
         found={@found}
         hint={@hint}
-        on.hint={@hint = advice.next_hint(@bill, value, @hint)}
+        on.hint={@hint = advice.next_hint(bill, value, @hint)}
         on.refold={@fold = value}
       />
     </section>
-    <Back bill={@bill} fold={@fold}/>
+    <Back bill={bill} fold={@fold}/>
   </div>
 }
 

@@ -1,6 +1,6 @@
-import test_tabs { css, open_tab }
+import test_tabs { css }
 import ./bills
-import ./helpers { play }
+import ./helpers
 
 with test_tabs
 
@@ -11,8 +11,7 @@ test "ten letters end the story, with twenty swans on the river" {
     (helpers.loving_letters, "Romance", "£16 "),
     (helpers.faithless_letters, "Ruin", "£24 "),
   )
-  tab = open_tab("/")
-  play(tab, letters)
+  tab = helpers.play_old_game(letters)
   expect tab.texts(css("#heading")) == [heading] and tab.has_text(css(".finale"), debt)
   expect tab.texts(css(".collected span")) == letters
   expect tab.texts(css(".collected cite")) == bills.fixed.map(bill => bill.title)

@@ -1,14 +1,13 @@
 // The state of the game, which is saved in the browser and shared between its tabs.
 import json { Json }
 import storage
-import ./clerk { Account }
-import ./correspondence { Correspondence }
+import ./correspondence { Correspondence, Mailed }
 import ./sheet { Fold }
 
 const slot_name = "correspondence"
 
-data Saved { folds: List<Fold> = [], replies_read: Int = 0 }
-Saved is Json
+data Saved { letters: List<Mailed> = [], replies_read: Int = 0 }
+Saved is Json { letters as "folds" }
 
 // Every save lists its folds, even if there are none. One that has lost the list mustn't get the
 // default, and pass for a new game.
@@ -24,39 +23,53 @@ WithFolds is Json
 // told the letters that the player has `seen`, and touches no game but that one.
 fn Saved.mail(edit self, seen: Correspondence, letter: Int, fold: Fold) -> Bool {
   // The letter goes after those that were mailed, and its reply is left unread.
-  spec mailed = correspondence.restore(old @folds).folds
+  spec mailed = correspondence.restore(old @letters)
   claim result
-    == (mailed == seen.folds
-      and letter == mailed.size
-      and correspondence.is_understood(letter, fold))
+    == (mailed.letters == seen.letters
+      and letter == mailed.letters.size
+      and mailed.understands(fold))
   claim if result {
-    @folds == mailed + [fold] and @replies_read < @folds.size
+    @letters.size == letter + 1
+      and @letters[..letter] == mailed.letters
+      and @letters[letter].pleats == fold.pleats
+      and @replies_read < @letters.size
   } else {
     identical(self, old self)
   }
 
-  var latest = correspondence.restore(@folds)
-  if latest != seen or not latest.mail(letter, fold) { return false }
-  self = Saved { folds: latest.folds, replies_read: letter }
+  // It's saved as being on the bill that the player saw.
+  claim if result {
+    if seen.has_fixed_bills() {
+      @letters[letter].kind is none
+    } else {
+      @letters[letter].kind == seen.due()?.kind
+    }
+  }
+
+  var latest = correspondence.restore(@letters)
+  if latest.letters != seen.letters or not latest.mail(letter, fold) { return false }
+  self = Saved { letters: latest.letters, replies_read: letter }
   true
 }
 
 fn Saved.put_reply_away(edit self, seen: Correspondence, letter: Int) {
-  claim @folds == old @folds
-  claim if correspondence.restore(old @folds).folds == seen.folds {
+  claim @letters == old @letters
+  claim if correspondence.restore(old @letters).letters == seen.letters {
     @replies_read == max(old @replies_read, letter + 1)
   } else {
     identical(self, old self)
   }
 
-  if correspondence.restore(@folds) == seen { @replies_read = max(@replies_read, letter + 1) }
+  if correspondence.restore(@letters).letters == seen.letters {
+    @replies_read = max(@replies_read, letter + 1)
+  }
 }
 
 fn Saved.start_over(edit self, seen: Correspondence) -> Bool {
-  claim result == (correspondence.restore(old @folds).folds == seen.folds)
-  claim if result { @folds.is_empty() } else { identical(self, old self) }
+  claim result == (correspondence.restore(old @letters).letters == seen.letters)
+  claim if result { @letters.is_empty() } else { identical(self, old self) }
 
-  if correspondence.restore(@folds) != seen { return false }
+  if correspondence.restore(@letters).letters != seen.letters { return false }
   self = Saved {}
   true
 }
@@ -70,23 +83,24 @@ fn damage_to(found: Saved?, is_unreadable: Bool) -> Damage? {
 
   // The player is told just when a letter is lost, and truly how many are left.
   claim if found is some(readable) {
-    restored = correspondence.restore(readable.folds).folds
-    if restored == readable.folds { result is none } else { result == :cut_short(restored.size) }
+    restored = correspondence.restore(readable.letters).letters
+    if restored == readable.letters { result is none } else { result == :cut_short(restored.size) }
   }
 
   claim if found is none and not is_unreadable { result is none }
 
   save = found else return if is_unreadable { :unreadable } else { none }
-  kept = correspondence.restore(save.folds).folds.size
-  if kept < save.folds.size { :cut_short(kept) } else { none }
+  kept = correspondence.restore(save.letters).letters.size
+  if kept < save.letters.size { :cut_short(kept) } else { none }
 }
 
 live saved = storage.slot(slot_name, Saved {}, from_text: read_save)
-live sent = correspondence.restore(@saved.value.folds)
+live sent = correspondence.restore(@saved.value.letters)
 
 pub live damage = damage_to(@saved.found, @saved.is_unreadable)
-pub live exchanges = @sent.exchanges()
-pub live account = @exchanges.last()?.after else Account {}
+pub live exchanges = @sent.exchanges
+pub live account = @sent.account()
+pub live due = @sent.due()
 pub live unread = if @saved.value.replies_read < @exchanges.size { @exchanges.last() } else { none }
 
 // The ending is held back until the last reply has been read.

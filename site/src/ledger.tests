@@ -1,5 +1,5 @@
 import test_tabs { BrowserTab, css, open_tab }
-import ./helpers { open_game, play }
+import ./helpers { figures, open_game, play, play_old_game }
 
 with test_tabs
 
@@ -20,8 +20,7 @@ test "the ledger follows the letters, and lists only the promises that are open"
 }
 
 test "a kept promise shows in the marks, and turns the outlook" {
-  tab = open_tab("/")
-  play(tab, helpers.honest_letters[..5])
+  tab = play_old_game(helpers.honest_letters[..5])
   expect tab.count(css("[aria-label='Trust: 10 of 10'] .earned")) == 10
   expect tab.count(css("[aria-label='Fondness: 1 of 10'] .earned")) == 1
   expect tab.has_text(css(".outlook"), "forgiveness")
@@ -35,8 +34,7 @@ test "the outlook is romance once he's fond and trusting enough" {
 
 test "the outlook isn't romance when a loving word would strain a promise and end in ruin" {
   set_time_limit(2m)
-  tab = open_tab("/")
-  play(tab, [
+  tab = play_old_game([
     "I am so sorry",
     "please accept two pounds enclosed",
     "I regret this delay",
@@ -69,15 +67,6 @@ const eight_letters: List<Text> = [
   "the swans are my heart for you",
   "I have the money and it is enclosed",
 ]
-
-// The debt, the trust and the fondness.
-fn figures(tab: BrowserTab) -> (Text, Int, Int) {
-  (
-    tab.texts(css(".debt")).join(""),
-    tab.count(css("[aria-label^='Trust'] .earned")),
-    tab.count(css("[aria-label^='Fondness'] .earned")),
-  )
-}
 
 fn ending_shown(tab: BrowserTab) -> Text {
   helpers.read_on(tab, button: "Wait for the knock")

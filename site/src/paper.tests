@@ -1,4 +1,5 @@
 import test_tabs { BrowserTab, css, open_blank_tab, open_tab, wait }
+import ./bills
 import ./helpers
 
 with test_tabs
@@ -81,7 +82,8 @@ test "no phrase is cut off, on a small phone, a tablet or a narrow desk" {
   set_time_limit(3m)
   tab = open_tab("/")
   tab.set_reduced_motion(true)
-  for letter, sentence in helpers.honest_letters {
+  for bill in bills.all {
+    helpers.turn_to(tab, bill)
     for width in [340, 820, 1070] {
       tab.resize(width, 800)
       panels = tab.bounding_boxes(css(".phrase"))
@@ -91,8 +93,5 @@ test "no phrase is cut off, on a small phone, a tablet or a narrow desk" {
 
       expect panels.size >= 15 and not tab.overflows_horizontally(css("html"))
     }
-
-    helpers.send(tab, letter, sentence)
-    if letter < 9 { helpers.read_on(tab) }
   }
 }

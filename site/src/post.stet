@@ -1,0 +1,46 @@
+// Which bill comes next.
+import ./bill { Bill, Kind }
+import ./bills
+import ./clerk { Exchange }
+import ./ending
+
+pub const fondness_for_private_note = 6
+
+// The four rules, of which the first that fits decides.
+pub fn kind_earned_by(last: Exchange) -> Kind {
+  spec now = last.after.standing
+  spec has_offended = last.meaning == :insult
+    or any weighing in last.weighings { weighing.verdict is :strained | :broken }
+
+  claim (result == :private_note) == (not has_offended and now.fondness >= 6)
+  claim (result == :courtesy)
+    == (not has_offended and now.fondness < 6 and now.debt <= now.trust * 2)
+  claim (result == :threat) == (has_offended or (now.fondness < 6 and now.debt > now.trust * 2))
+
+  if last.meaning == :insult or last.weighings.any(weighing => weighing.verdict.is_lapse()) {
+    return :threat
+  }
+
+  if last.after.standing.fondness >= fondness_for_private_note { return :private_note }
+  if ending.would_forgive(last.after.standing) { :courtesy } else { :threat }
+}
+
+// The bill that has this place in a game, after the exchange just before it.
+pub fn bill_for(letter: Int, last: read Exchange?, has_fixed_bills: Bool) -> Bill {
+  require 0 <= letter < 10
+
+  claim if not has_fixed_bills and letter is 4 | 5 | 7 | 8 and last is some(before) {
+    result.kind == kind_earned_by(before)
+  } else {
+    result == bills.fixed[letter]
+  }
+
+  claim result.date == bills.fixed[letter].date
+  claim bills.all.has(result)
+
+  if not has_fixed_bills and last is some(before) {
+    return bills.chosen(letter, kind_earned_by(before))
+  }
+
+  bills.fixed[letter]
+}

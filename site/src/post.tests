@@ -1,0 +1,180 @@
+import test_tabs { BrowserTab, css, open_tab }
+import ./correspondence { Correspondence }
+import ./helpers { figures, good_letters, play, played, prompt_letters, tender_letters }
+import ./standing { Standing }
+
+fn kinds(sent: Correspondence) -> List<Kind> { sent.exchanges.map(exchange => exchange.bill.kind) }
+
+fn after(sentences: List<Text>) -> (Int, Int, Int, Text) {
+  sent = played(sentences)
+  Standing { debt, trust, fondness } = sent.account().standing
+  (debt, trust, fondness, sent.due()?.title else "")
+}
+
+test "fondness of 6 brings the private note, and the pencil counts toward it" {
+  var letters: List<Text> = tender_letters[..4]
+  expect after(letters) == (13, 4, 6, "Our Christmas Hours")
+  letters[1] = "two pounds enclosed"
+  expect after(letters) == (13, 4, 5, "Final Demand")
+}
+
+test "owing just what he'd vouch for brings the courtesy, and a pound more brings the threat" {
+  expect after(["I am so sorry"] + good_letters[1..3] + ["I have one chair left"])
+    is (12, 6, _, "Seasonal Thanks")
+  expect after(["I will not pay"] + good_letters[1..]) is (11, 5, _, "Final Demand")
+}
+
+test "a strained promise brings the threat whatever the ledger says, but only once" {
+  letters = prompt_letters[..5] + ["please give me more time", "I promise you two pounds a week"]
+  expect after(letters) == (12, 9, 2, "Notice of Bailiffs")
+  expect after(letters + ["I have the money and it is enclosed"]).3 == "Offer of a New Loan"
+}
+
+test "an insult brings the threat, even if it breaks no promise" {
+  expect after(prompt_letters[..6] + ["the swans never stop"]) is (11, 9, _, "Notice of Bailiffs")
+  expect after(tender_letters[..6] + ["the swans never stop"])
+    is (_, _, 6..=10, "Notice of Bailiffs")
+}
+
+test "all eight alternatives can be reached" {
+  (letters, kind) = each((prompt_letters, Kind.courtesy), (tender_letters, Kind.private_note))
+  expect kinds(played(letters))[4..] == [kind, kind, :ordinary, kind, kind, :ordinary]
+}
+
+test "in any game, the bills follow the four rules, and the save opens as the same game" (
+  picks: [u8; 10],
+) {
+  var sent = Correspondence(), earned = Kind.ordinary
+  for letter, pick in picks {
+    bill = sent.due() else panic("no bill is due")
+    expect bill.kind == if [5, 6, 8, 9].has(letter + 1) { earned } else { :ordinary }
+    folds = helpers.released_folds(letter, bill.kind)
+    expect sent.mail(letter, folds[Int(pick) % folds.size])
+    expect correspondence.restore(sent.letters) == sent
+
+    last = sent.exchanges[letter]
+    verdicts = last.weighings.map(weighing => weighing.verdict)
+    now = last.after.standing
+    earned = :threat
+    if now.debt <= 2 * now.trust { earned = :courtesy }
+    if now.fondness >= 6 { earned = :private_note }
+    if last.meaning == :insult or verdicts.has(:strained) or verdicts.has(:broken) {
+      earned = :threat
+    }
+  }
+}
+
+fn title(tab: BrowserTab) -> Text { tab.texts(css(".head .title"))[0] }
+
+test "a good customer gets four courtesies, and is forgiven" with test_tabs {
+  set_time_limit(2m)
+  tab = open_tab("/")
+  play(tab, good_letters)
+  expect figures(tab) == ("£10", 9, 0) and title(tab) == "SEASONAL THANKS"
+  expect tab.has_text(css("#heading"), "Bill 5 of 10 · 21st December")
+  expect tab.texts(css(".meaning"))
+    == ["an apology", "a promise", "a plea", "an invitation", "an insult"]
+
+  play(tab, prompt_letters[4..], from: 4)
+  expect figures(tab) == ("£7", 10, 0) and tab.texts(css("#heading")) == ["Forgiveness"]
+  expect tab.texts(css(".collected cite")) == [
+    "A Polite Reminder",
+    "Second Notice",
+    "Statement of Charges",
+    "Inventory of Goods",
+    "Seasonal Thanks",
+    "A Gift from the Firm",
+    "Concerning Swans",
+    "Debtor of the Quarter",
+    "Offer of a New Loan",
+    "Closing of the Account",
+  ]
+}
+
+test "fondness brings private notes, and each swan keeps its own bill" with test_tabs {
+  set_time_limit(2m)
+  tab = open_tab("/")
+  invitation = "will you meet me on Friday at noon by the church"
+  play(
+    tab,
+    good_letters + [invitation, "you brighten my whole year", "the swans are my heart for you"],
+  )
+  expect figures(tab) == ("£13", 10, 7) and title(tab) == "SUNDRIES (FLORAL)"
+  expect tab.texts(css(".meaning")) == ["a payment", "an invitation", "an endearment", "an insult"]
+
+  play(tab, ["I must dream of you", "let us have an hour at Easter", "I love you"], from: 7)
+  expect figures(tab) == ("£16", 10, 10) and tab.texts(css("#heading")) == ["Romance"]
+  expect tab.texts(css(".collected cite"))[4..9] == [
+    "Seasonal Thanks",
+    "A Gift from the Firm",
+    "Concerning Swans",
+    "Sundries (Floral)",
+    "Method of Payment",
+  ]
+
+  tab.reload()
+  tab.click("Letter 5: {invitation}")
+  expect helpers.bill_in_dialog(tab) == ("SEASONAL THANKS", invitation)
+  tab.click("Set it back on the water")
+  tab.click("Letter 8: I must dream of you")
+  expect helpers.bill_in_dialog(tab) == ("SUNDRIES (FLORAL)", "I must dream of you")
+}
+
+// The page wrote these two before bills could vary, after the good letters and the loving ones.
+const old_save: Str = embed "golden/old_save.json"
+const old_finished_save: Str = embed "golden/old_finished_save.json"
+
+test "an old game keeps the threats, and the next game doesn't" with test_tabs {
+  tab = helpers.open_save(old_save)
+  expect tab.count(css(".damage")) == 0 and title(tab) == "FINAL DEMAND"
+  play(tab, ["I will settle up with the firm on Monday"], from: 4)
+  tab.reload()
+  expect tab.count(css(".damage")) == 0 and title(tab) == "STOPPAGE OF COAL"
+
+  tab.click("Start over")
+  tab.click("Let them go")
+  play(tab, good_letters)
+  expect title(tab) == "SEASONAL THANKS"
+}
+
+test "a finished old game opens with the same letters and the same ending" with test_tabs {
+  tab = helpers.open_save(old_finished_save)
+  expect tab.count(css(".damage")) == 0 and tab.texts(css("#heading")) == ["Romance"]
+  expect tab.texts(css(".collected span")) == helpers.loving_letters
+  expect tab.texts(css(".collected cite")) == bills.fixed.map(bill => bill.title)
+}
+
+test "an old save with no letters is a new game" with test_tabs {
+  tab = helpers.open_save(`{"folds":[],"replies_read":0}`)
+  play(tab, good_letters)
+  expect title(tab) == "SEASONAL THANKS"
+}
+
+test "a save loses its letters from the first bill that wouldn't have come" with test_tabs {
+  tab = open_tab("/")
+  play(tab, prompt_letters[..6])
+  sound = tab.stored(:local, "correspondence") else panic("nothing was saved")
+  edited = sound.replace(`"folds":[{"pleats":[{"row":2},`, `"folds":[{"pleats":[`)
+  tab.store(:local, "correspondence", edited)
+  tab.reload()
+  expect tab.is_visible("Letter 1: I will not pay") and title(tab) == "FINAL DEMAND"
+  expect tab.texts(css(".damage p"))
+    == ["Your saved game was damaged. The first 4 letters were kept."]
+  expect tab.stored(:local, "correspondence") == edited
+}
+
+test "a tab that's behind doesn't mail a courtesy's pleats on the threat" with test_tabs {
+  tab = open_tab("/")
+  play(tab, good_letters)
+
+  // On the Final Demand, these pleats would say "your pardon".
+  helpers.fold_to(tab, 4, "pay this Christmas")
+  tab.click("Hint at a plea")
+
+  // The old game has the very same pleats in its four letters.
+  tab.store(:local, "correspondence", old_save, is_heard: false)
+  tab.click("Mail it")
+  expect tab.stored(:local, "correspondence") == old_save
+  expect title(tab) == "FINAL DEMAND" and tab.is_disabled("Smooth it flat")
+  expect tab.count(css(".sentence, .ringed")) == 0
+}

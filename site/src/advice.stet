@@ -3,6 +3,7 @@ import ./bill { Bill, Meaning, Solution }
 import ./bills
 import ./clerk { Account, Exchange, Unfolding }
 import ./ending
+import ./post
 import ./promises { Verdict }
 import ./sheet { Fold, Phrase }
 
@@ -53,7 +54,11 @@ pub fn way_forward(bill: Bill, fold: Fold, solutions: [Solution]) -> WayForward 
 }
 
 // For one that he does.
-pub fn forecast(exchange: Exchange) -> Text {
+pub fn forecast(exchange: Exchange, has_fixed_bills: Bool) -> Text {
+  claim if post.foretold(exchange, has_fixed_bills) is some(kind) {
+    result.ends_with(" Next will come {kind.label}.")
+  }
+
   var words = "Mr. Pell will take this as {exchange.meaning.label}."
   for weighing in exchange.weighings {
     if verb(weighing.verdict) is some(does) {
@@ -67,6 +72,10 @@ pub fn forecast(exchange: Exchange) -> Text {
   }
 
   if exchange.unfolding is some(unfolding) { words.add(" {warning(unfolding)}") }
+  if post.foretold(exchange, has_fixed_bills) is some(kind) {
+    words.add(" Next will come {kind.label}.")
+  }
+
   words
 }
 

@@ -38,13 +38,14 @@ view Page() {
           letter={@letter}
           bill={bill}
           account={game.account}
+          has_fixed_bills={game.has_fixed_bills}
           on.mail={mail(@letter, value)}
         />
       }
       <Ledger account={game.account} letter={@letter}/>
     </main>
     <footer class="colophon">
-      <SmallPrint/>
+      <SmallPrint has_fixed_bills={game.has_fixed_bills}/>
       <button
         class="link"
         disabled={@letter == 0 and game.damage is none}

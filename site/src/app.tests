@@ -207,6 +207,19 @@ test "the small print says what each meaning does to trust and fondness" {
   ]
 }
 
+test "the small print gives the four rules, and says if this game is too old for them" {
+  is_old = each(false, true)
+  tab = if is_old { helpers.open_game(["sorry"]) } else { open_tab("/") }
+  tab.click("The small print")
+  expect tab.texts(css(".post li")) == [
+    "If that letter was an insult, or strained or broke a promise, the threat comes.",
+    "If fondness is 6 or more, the private note comes.",
+    "If you owe no more than he'd vouch for, the courtesy comes.",
+    "Otherwise the threat comes.",
+  ]
+  expect tab.has_text(css(".small-print"), "This game was begun before those rules") == is_old
+}
+
 test "a reply can't be put away within the time of a double click" {
   tab = open_tab("/")
   send(tab, 0, "I will pay")

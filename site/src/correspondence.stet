@@ -130,6 +130,15 @@ pub fn Correspondence.mail(edit self, letter: Int, fold: Fold) -> Bool {
       and @exchanges[letter].bill == (old self).due()
   }
 
+  // It's taken as the desk forecast, and the bill that the desk foretold is the next to be due.
+  claim if result and (old self).due() is some(bill) {
+    (old self).account().receive(letter, bill, fold) == @exchanges[letter]
+  }
+
+  claim if result and post.foretold(@exchanges[letter], @has_fixed_bills()) is some(kind) {
+    @due()?.kind == kind
+  }
+
   // An old game keeps its bills to the end, and no new game becomes an old one.
   claim @has_fixed_bills() == (old self).has_fixed_bills()
 

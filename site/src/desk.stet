@@ -8,7 +8,7 @@ import ./finds { Finds }
 import ./paper { Paper }
 import ./sheet { Fold, Line }
 
-pub view Desk(letter: Int, bill: Bill, account: Account, on.mail: Fold) {
+pub view Desk(letter: Int, bill: Bill, account: Account, has_fixed_bills: Bool, on.mail: Fold) {
   var fold = Fold {}
   var found = Map<Meaning, Fold>()
   var hint: Hint? = none
@@ -36,7 +36,7 @@ pub view Desk(letter: Int, bill: Bill, account: Account, on.mail: Fold) {
       <p class="message" class.understood={@outcome is not none}>{@message}</p>
       <p class="advice">
         if @outcome is some(outcome) {
-          {advice.forecast(outcome)}
+          {advice.forecast(outcome, has_fixed_bills)}
         } else {
           {advice.way_forward(bill, @fold, @solutions).words}
         }

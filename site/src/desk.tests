@@ -1,4 +1,4 @@
-import test_tabs { css, open_tab }
+import test_tabs { BrowserTab, css, open_tab }
 import ./helpers { fold_to, play }
 
 with test_tabs
@@ -31,7 +31,8 @@ test "the forecast weighs the letter against each open promise" {
   fold_to(tab, 3, "I have one chair left and you")
   expect tab.texts(css(".advice")) == [
     "Mr. Pell will take this as an endearment. It strains your promise to pay. It keeps your "
-      + "promise to keep him company. He'll be suspicious, and look at the back.",
+      + "promise to keep him company. He'll be suspicious, and look at the back. Next will come "
+      + "a threat.",
   ]
 }
 
@@ -84,4 +85,49 @@ test "these plain sentences can be folded and mailed, and get answers that fit" 
   expect tab.has_text(css(".advice"), "Mr. Pell will take this as {meaning}.")
   tab.click("Mail it")
   expect tab.texts(css(".sent-words")) == [sentence] and tab.has_text(css(".reply"), answer)
+}
+
+// Folds and mails each letter, and returns what the desk said would come after it.
+fn foretellings(tab: BrowserTab, sentences: [Text], from: Int) -> List<Text> {
+  var said = List<Text>()
+  for i, sentence in sentences {
+    letter = from + i
+    fold_to(tab, letter, sentence)
+    said.push(tab.texts(css(".advice"))[0].cut_text(" Next will come ").1 else "")
+    tab.click("Mail it")
+    if letter < 9 { helpers.read_on(tab) }
+  }
+
+  said
+}
+
+test "the forecast ends with what will come, on bills 4, 5, 7 and 8 alone" {
+  set_time_limit(2m)
+  (letters, next) =
+    each((helpers.prompt_letters, "a courtesy."), (helpers.tender_letters, "a private note."))
+  expect foretellings(open_tab("/"), letters, 0) == ["", "", "", next, next, "", next, next, "", ""]
+}
+
+test "the forecast never says what will come in an old game" {
+  set_time_limit(2m)
+  tab = helpers.open_game(helpers.honest_letters[..3])
+  expect foretellings(tab, helpers.honest_letters[3..], 3) == ["", "", "", "", "", "", ""]
+}
+
+test "the forecast warns that a strained promise will bring a threat, which comes in every tab" {
+  letters = helpers.prompt_letters[..5] + ["please give me more time"]
+  tab = helpers.open_save(helpers.new_save_of(helpers.played(letters).letters))
+  other = open_tab("/")
+  fold_to(tab, 6, "I promise you two pounds a week")
+  expect tab.texts(css(".advice")) == [
+    "Mr. Pell will take this as a promise. It strains your promise to pay. He'll be suspicious, "
+      + "and look at the back. Next will come a threat.",
+  ]
+  tab.click("Mail it")
+  helpers.read_on(tab)
+  tab.reload()
+  for shown in [tab, other] {
+    expect helpers.bill_on_desk(shown, 7).title == "Notice of Bailiffs"
+    expect helpers.figures(shown) == ("£12", 9, 2)
+  }
 }

@@ -100,6 +100,7 @@ live sent = correspondence.restore(@saved.value.letters)
 pub live damage = damage_to(@saved.found, @saved.is_unreadable)
 pub live exchanges = @sent.exchanges
 pub live account = @sent.account()
+pub live has_fixed_bills = @sent.has_fixed_bills()
 pub live due = @sent.due()
 pub live unread = if @saved.value.replies_read < @exchanges.size { @exchanges.last() } else { none }
 

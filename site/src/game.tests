@@ -21,8 +21,11 @@ test "a whole game shared by two tabs sends what the paper showed, and keeps it"
     expect_page_shows(writer, expected.letters)
     seen.push(helpers.words_on_paper(writer))
     was_warned = writer.has_text(css(".advice"), "the back.")
+    foretold =
+      writer.texts(css(".advice"))[0].cut_text("Next will come ").1.map(words => Text(words))
     writer.click("Mail it")
     expect expected.mail(letter, fold)
+    if foretold is some(words) { expect words == "{expected.due()?.kind.label else ""}." }
 
     if dice.below(3) == 0 { reader.reload() }
     expect saved_letters(reader) == expected.letters

@@ -44,3 +44,14 @@ pub fn bill_for(letter: Int, last: read Exchange?, has_fixed_bills: Bool) -> Bil
 
   bills.fixed[letter]
 }
+
+// What the desk says will come after this exchange, if there's any choice.
+pub fn foretold(last: Exchange, has_fixed_bills: Bool) -> Kind? {
+  claim (result is not none) == (not has_fixed_bills and last.letter is 3 | 4 | 6 | 7)
+  claim if result is some(kind) {
+    bill_for(last.letter + 1, last, has_fixed_bills).kind == kind
+  }
+
+  if has_fixed_bills or bills.fixed.get(last.letter + 1)?.kind != :threat { return none }
+  kind_earned_by(last)
+}

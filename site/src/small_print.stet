@@ -2,11 +2,12 @@
 import widgets/dialog
 import ./bill { Meaning }
 import ./ending { fondness_for_romance, trust_for_romance }
+import ./post { fondness_for_private_note }
 import ./promises { Pledge }
 import ./standing { most_marks, pounds_vouched_per_mark }
 import ./terms
 
-pub view SmallPrint() {
+pub view SmallPrint(has_fixed_bills: Bool) {
   var is_open = false
 
   <button class="link" on.click={@is_open = true}>"The small print"</button>
@@ -38,6 +39,20 @@ pub view SmallPrint() {
           "He unfolds a swan that has more pleats than its paper holds, or that strains or breaks a "
           "promise. Then he reads your pencil on the back, for better or worse."
         </p>
+        <p>
+          <b>"Which bill comes. "</b>
+          "Bills 5, 6, 8 and 9 each come as a threat, a courtesy or a private note. Go by the letter "
+          "just before, and the ledger after it, pencil included. The first rule that fits decides."
+        </p>
+        <ol class="post">
+          <li>"If that letter was an insult, or strained or broke a promise, the threat comes."</li>
+          <li>"If fondness is {fondness_for_private_note} or more, the private note comes."</li>
+          <li>"If you owe no more than he'd vouch for, the courtesy comes."</li>
+          <li>"Otherwise the threat comes."</li>
+        </ol>
+        if has_fixed_bills {
+          <p>"This game was begun before those rules, so it gets the threats to its end."</p>
+        }
         <p>
           <b>"The end. "</b>
           "Trust and fondness run from 0 to {most_marks}. Finish with fondness of "

@@ -100,6 +100,12 @@ p { margin: 0 }
 .as-endearment { --tint: #f0a3b5 }
 .as-insult { --tint: #e2766a }
 
+/* Each kind of bill has its own paper, and its own ink for the letterhead. */
+.on-ordinary { --shaded-paper: #ecd9a9; --letterhead: var(--red-ink) }
+.on-threat { --paper: #e6c98d; --shaded-paper: #dab566; --letterhead: #7f1d17 }
+.on-courtesy { --paper: #dcebd8; --shaded-paper: #c3dcbd; --letterhead: var(--green-ink) }
+.on-private_note { --paper: #f8dfe6; --shaded-paper: #efc5d2; --letterhead: #66337f }
+
 .caption {
   margin: 0;
   font-size: .76rem;

@@ -1,3 +1,12 @@
+.kind {
+  margin-left: .3rem;
+  padding: .1rem .4rem;
+  background: var(--paper);
+  color: var(--letterhead);
+  letter-spacing: .06em;
+  white-space: nowrap;
+}
+
 /* These two keep their heights, so that the buttons below don't move as the sheet is folded. */
 .blotter {
   --row-height: 44px;

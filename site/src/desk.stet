@@ -27,6 +27,9 @@ pub view Desk(letter: Int, bill: Bill, account: Account, has_fixed_bills: Bool, 
   <section class="work">
     <h2 class="caption" id="heading" tabindex="-1">
       "Bill {letter + 1} of {bills.fixed.size} · {bill.date}"
+      if bill.kind != :ordinary {
+        " " <span class="kind on-{bill.kind.name}">{bill.kind.label}</span>
+      }
       <span class="sr-only">" · {bill.title}"</span>
     </h2>
     <div class="blotter" style.--rows={bill.sheet.rows.size}>

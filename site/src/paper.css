@@ -55,9 +55,17 @@
 .head { height: calc(var(--panel-width) * var(--columns) * .14) }
 .head .panel { clip-path: polygon(0 0, 50% calc(var(--notch) * var(--across)), 100% 0, 100% 100%, 0 100%) }
 .head svg { display: block; width: 100%; height: 100%; text-anchor: middle; opacity: calc(1 - var(--across)) }
-.head path { stroke: var(--red-ink) }
+.head path { stroke: var(--letterhead) }
 .firm { fill: var(--faint-ink); font-size: 13px; letter-spacing: 4px }
-.title { fill: var(--red-ink); font-size: 31px; font-weight: 700; letter-spacing: 4px }
+.title { fill: var(--letterhead); font-size: 31px; font-weight: 700; letter-spacing: 4px }
+
+/* The kinds differ by more than color. A threat has a banner, and he writes a note by hand. */
+.banner { fill: var(--letterhead) }
+.on-threat .title { fill: var(--paper) }
+.on-courtesy .head path { stroke-width: 3; stroke-dasharray: 3 6 }
+.on-private_note .title { font-weight: 400 }
+.on-private_note .head path { display: none }
+.on-private_note :is(.title, .phrase) { color: #43205a; font-style: italic }
 
 .tabs { height: 38px }
 
@@ -73,7 +81,7 @@
 .phrase.pleated { outline: none; cursor: pointer }
 .held .phrase { cursor: grabbing }
 .held .strip, .held .panel { transition: none }
-.phrase.aimed:not(.pleated) { --paper: #ecd9a9 }
+.phrase.aimed:not(.pleated) { --paper: var(--shaded-paper) }
 
 .phrase span {
   position: absolute;

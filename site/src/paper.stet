@@ -35,7 +35,7 @@ pub view Paper(bill: Bill, fold: Fold, ringed: List<Phrase>, on.pleat: Line) {
   columns = bill.sheet.width()
 
   <div
-    class="paper"
+    class="paper on-{bill.kind.name}"
     class.held={@held?.line is not none}
     role="group"
     aria-label="The bill"
@@ -123,6 +123,7 @@ view Letterhead(bill: Bill, column: Int) {
   slice = letterhead_width / bill.sheet.width()
 
   <svg viewBox="{column * slice} 0 {slice} 84" preserveAspectRatio="none">
+    if bill.kind == :threat { <rect class="banner" y="36" width="600" height="38"/> }
     <text class="firm" x="300" y="28">"GALL & WORMWOOD · DEBTS COLLECTED"</text>
     <text class="title" x="300" y="65">{bill.title.upper_ascii()}</text>
     <path d="M 0 77 H 600 M 0 80 H 600"/>

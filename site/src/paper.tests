@@ -1,4 +1,5 @@
 import test_tabs { BrowserTab, css, open_blank_tab, open_tab, wait }
+import ./bill { Kind }
 import ./bills
 import ./helpers
 
@@ -94,4 +95,16 @@ test "no phrase is cut off, on a small phone, a tablet or a narrow desk" {
       expect panels.size >= 15 and not tab.overflows_horizontally(css("html"))
     }
   }
+}
+
+test "each kind of bill has its own paper, and is named on the desk" {
+  tab = open_tab("/")
+  var names = List<Text>()
+  for bill in [bills.fixed[3]] + Kind.all[1..].map(kind => bills.chosen(4, kind)) {
+    helpers.turn_to(tab, bill)
+    expect tab.count(css(".paper.on-{bill.kind.name}")) == 1
+    names.push(tab.texts(css("#heading .kind")).join("").lower_ascii())
+  }
+
+  expect names == ["", "a threat", "a courtesy", "a private note"]
 }

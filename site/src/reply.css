@@ -23,7 +23,7 @@
 }
 
 .unfolded > * { display: grid; place-content: center; padding: 4px 2px }
-.unfolded .caption { grid-column: 1 / -1; color: var(--red-ink) }
+.unfolded .caption { grid-column: 1 / -1; color: var(--letterhead) }
 .unfolded span { background: linear-gradient(var(--angle, 180deg), #0000, #462d0f2a 50%, #fff6 50%, #0000) }
 .unfolded .sideways { --angle: 90deg }
 .unfolded mark { border-radius: 0; background: var(--tint); color: var(--ink); font-weight: 700 }

@@ -6,7 +6,7 @@ import ./voice
 
 // A letter that he left folded shows its bill only if `shows_bill` asks for that.
 pub view Sent(exchange: Exchange, shows_bill: Bool = false) {
-  <section class="sent as-{exchange.meaning.name}">
+  <section class="sent as-{exchange.meaning.name} on-{exchange.bill.kind.name}">
     <h2 class="caption">"You sent {exchange.meaning.label}"</h2>
     <div class="folded"><FoldingSwan/></div>
     <p class="sent-words">{exchange.message}</p>

@@ -45,7 +45,7 @@ view Pair(exchange: Exchange, on.open) {
     on.click={on.open()}
   >
     <span class="his"><Afloat/></span>
-    <span class="mine"><Afloat/></span>
+    <span class="mine on-{exchange.bill.kind.name}"><Afloat/></span>
   </button>
 }
 

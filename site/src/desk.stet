@@ -24,6 +24,11 @@ pub view Desk(letter: Int, bill: Bill, account: Account, has_fixed_bills: Bool, 
     if @outcome is some(outcome) { @found[outcome.meaning] = @fold }
   }
 
+  fn give_hint(meaning: Meaning) {
+    @hint = advice.next_hint(bill, meaning, @hint)
+    Window.scroll_into_view("bill")
+  }
+
   <section class="work">
     <h2 class="caption" id="heading" tabindex="-1">
       "Bill {letter + 1} of {bills.fixed.size} · {bill.date}"
@@ -32,9 +37,10 @@ pub view Desk(letter: Int, bill: Bill, account: Account, has_fixed_bills: Bool, 
       }
       <span class="sr-only">" · {bill.title}"</span>
     </h2>
-    <div class="blotter" style.--rows={bill.sheet.rows.size}>
+    <div class="blotter" id="bill" style.--rows={bill.sheet.rows.size}>
       <Paper bill={bill} fold={@fold} ringed={@hint?.phrases else []} on.pleat={pleat(value)}/>
     </div>
+    <p class="aside pleat-count narrow-only">{pleat_count(bill, @fold)}</p>
     <div class="reading" role="status">
       <p class="message" class.understood={@outcome is not none}>{@message}</p>
       <p class="advice">
@@ -61,7 +67,7 @@ pub view Desk(letter: Int, bill: Bill, account: Account, has_fixed_bills: Bool, 
         bill={bill}
         found={@found}
         hint={@hint}
-        on.hint={@hint = advice.next_hint(bill, value, @hint)}
+        on.hint={give_hint(value)}
         on.refold={@fold = value}
       />
     </section>
@@ -84,8 +90,12 @@ view Back(bill: Bill, fold: Fold) {
     <h2 class="caption">"On the back, in your pencil"</h2>
     <p class="pencilled">{bill.back.words}</p>
     <p class="aside">
-      "He'll see this only if he unfolds it. This paper holds {bill.holds_pleats} pleats, and you "
-      "have made {bill.sheet.creases(fold).size}."
+      "He'll see this only if he unfolds it. "
+      <span class="wide-only">{pleat_count(bill, fold)}</span>
     </p>
   </section>
+}
+
+fn pleat_count(bill: Bill, fold: Fold) -> Text {
+  "This paper holds {bill.holds_pleats} pleats, and you have made {bill.sheet.creases(fold).size}."
 }

@@ -1,4 +1,4 @@
-import test_tabs { BrowserTab, css, open_tab }
+import test_tabs { BoundingBox, BrowserTab, css, open_tab, wait }
 import ./helpers { fold_to, play }
 
 with test_tabs
@@ -130,4 +130,51 @@ test "the forecast warns that a strained promise will bring a threat, which come
     expect helpers.bill_on_desk(shown, 7).title == "Notice of Bailiffs"
     expect helpers.figures(shown) == ("£12", 9, 2)
   }
+}
+
+const phone_width = 390
+const phone_height = 660
+
+fn is_in_view(box: BoundingBox) -> Bool {
+  0.0 <= box.x
+    and box.x + box.width <= F64(phone_width)
+    and 0.0 <= box.y
+    and box.y + box.height <= F64(phone_height)
+}
+
+test "on a phone, each bill fits with its pleat count, and a hint leaves its rings in view" {
+  set_time_limit(3m)
+  bill = bills.all[each(0..bills.all.size)]
+  tab = open_tab("/")
+  tab.resize(phone_width, phone_height)
+  helpers.turn_to(tab, bill)
+  wait(1s)
+
+  // They fit even as the bill arrives, below the river.
+  expect is_in_view(tab.bounding_box(css(".paper")))
+    and is_in_view(tab.bounding_box(css(".pleat-count")))
+  expect tab.texts(css(".pleat-count"))
+    == ["This paper holds {bill.holds_pleats} pleats, and you have made 0."]
+  expect not tab.overflows_horizontally(css("html"))
+  panels = tab.bounding_boxes(css(".phrase"))
+  for i, words in tab.bounding_boxes(css(".phrase span")) {
+    expect words.height <= panels[i].height
+  }
+
+  for meaning in bill.meanings() {
+    tab.hover("The small print")
+    expect not is_in_view(tab.bounding_box(css(".paper")))
+    button = "Hint at {meaning.label}"
+    while tab.is_enabled(button) {
+      tab.click(button)
+      rings = tab.bounding_boxes(css(".ringed"))
+      expect not rings.is_empty() and rings.all(is_in_view)
+
+      // The next Hint can be pressed, and its words read, without scrolling.
+      expect tab.bounding_boxes(css(".paper, .pleat-count, .offer, .clue")).all(is_in_view)
+    }
+  }
+
+  tab.click("Pleat row 2")
+  expect tab.has_text(css(".pleat-count"), "you have made 1.")
 }

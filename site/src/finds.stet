@@ -14,15 +14,17 @@ pub view Finds(
   <ul class="finds" tabindex="-1">
     for meaning in bill.meanings() key meaning.name {
       <li class="as-{meaning.name}" class.found={found.has(meaning)}>
-        <span class="meaning">{meaning.label}</span>
-        <button
-          class="link"
-          aria-label="Hint at {meaning.label}"
-          disabled={hint is some(given) and given.meaning == meaning and given.is_whole}
-          on.click={on.hint(meaning)}
-        >
-          "Hint"
-        </button>
+        <div class="offer">
+          <span class="meaning">{meaning.label}</span>
+          <button
+            class="link"
+            aria-label="Hint at {meaning.label}"
+            disabled={hint is some(given) and given.meaning == meaning and given.is_whole}
+            on.click={on.hint(meaning)}
+          >
+            "Hint"
+          </button>
+        </div>
         if found.get(meaning) is some(fold) {
           <button class="plain sentence" on.click={on.refold(fold)}>
             "“{bill.sheet.message(fold)}”"

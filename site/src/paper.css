@@ -124,4 +124,5 @@
 
 @media (max-width: 560px) {
   .paper { --margin: 34px; --edge: 14px; --notch: 7px; --pleat: 24px }
+  .foot { height: 20px }
 }

@@ -67,7 +67,11 @@ pub type Correspondence {
 
 pub fn Correspondence.new() -> Correspondence { Correspondence { letters: [], exchanges: [] } }
 
-pub fn Correspondence.has_fixed_bills(self) -> Bool { has_fixed_bills(@letters) }
+pub fn Correspondence.has_fixed_bills(self) -> Bool {
+  claim result == any mailed in @letters { mailed.kind is none }
+
+  has_fixed_bills(@letters)
+}
 
 pub fn Correspondence.account(self) -> Account { @exchanges.last()?.after else Account {} }
 
@@ -174,6 +178,24 @@ pub fn restore(letters: [Mailed]) -> Correspondence {
 // So after a reload, and in any other tab, it's the same game, with the same bill due.
 pub proof fn restoring_loses_no_letter(sent: Correspondence) {
   claim if restore(sent.letters) returns restored { restored == sent }
+
+  if restore(sent.letters) returns restored {
+    same_letters_get_same_replies(restored, sent, restored.letters.size)
+  }
+}
+
+// The first few letters settle their own bills and replies, whatever comes after them.
+pub proof fn same_letters_get_same_replies(one: Correspondence, other: Correspondence, count: Int) {
+  require 0 <= count <= one.letters.size and count <= other.letters.size
+  require one.letters[..count] == other.letters[..count]
+
+  claim one.exchanges[..count] == other.exchanges[..count]
+
+  if count > 0 {
+    same_letters_get_same_replies(one, other, count - 1)
+    prove one.exchanges[count - 1].bill == other.exchanges[count - 1].bill
+    prove one.exchanges[count - 1] == other.exchanges[count - 1]
+  }
 }
 
 // Nor is a letter lost from any game that was saved before bills could vary.
@@ -186,6 +208,20 @@ pub proof fn an_old_game_is_restored_whole(letters: [Mailed]) {
   }
 
   claim if restore(letters) returns restored { restored.letters == letters }
+}
+
+// In a new game, a player who is civil, keeps their word and owes what he'd vouch for is never
+// threatened.
+pub proof fn a_good_customer_gets_no_threat(sent: Correspondence) {
+  require not sent.has_fixed_bills()
+
+  claim every letter in 1..sent.exchanges.size {
+    last = sent.exchanges[letter - 1]
+    sent.exchanges[letter].bill.kind != :threat
+      or last.meaning == :insult
+      or last.after.standing.debt > last.after.standing.trust * 2
+      or any weighing in last.weighings { weighing.verdict is not (:kept | :standing) }
+  }
 }
 
 pub fn Correspondence.ending(self) -> Ending? {

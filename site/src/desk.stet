@@ -14,6 +14,7 @@ pub view Desk(letter: Int, bill: Bill, account: Account, has_fixed_bills: Bool, 
   var hint: Hint? = none
 
   live solutions = bill.solutions()
+  live way_forward = advice.way_forward(bill, @fold, @solutions)
   live message = bill.sheet.message(@fold)
 
   // What would come of mailing the bill as it's folded now.
@@ -47,7 +48,7 @@ pub view Desk(letter: Int, bill: Bill, account: Account, has_fixed_bills: Bool, 
         if @outcome is some(outcome) {
           {advice.forecast(outcome, has_fixed_bills)}
         } else {
-          {advice.way_forward(bill, @fold, @solutions).words}
+          {@way_forward.words}
         }
       </p>
     </div>

@@ -47,7 +47,9 @@ fn Saved.mail(edit self, seen: Correspondence, letter: Int, fold: Fold) -> Bool 
   }
 
   var latest = correspondence.restore(@letters)
-  if latest.letters != seen.letters or not latest.mail(letter, fold) { return false }
+  if latest.letters != seen.letters { return false }
+  proof correspondence.same_letters_get_same_replies(latest, seen, seen.letters.size)
+  if not latest.mail(letter, fold) { return false }
   self = Saved { letters: latest.letters, replies_read: letter }
   true
 }

@@ -191,11 +191,7 @@ pub proof fn same_letters_get_same_replies(one: Correspondence, other: Correspon
 
   claim one.exchanges[..count] == other.exchanges[..count]
 
-  if count > 0 {
-    same_letters_get_same_replies(one, other, count - 1)
-    prove one.exchanges[count - 1].bill == other.exchanges[count - 1].bill
-    prove one.exchanges[count - 1] == other.exchanges[count - 1]
-  }
+  if count > 0 { same_letters_get_same_replies(one, other, count - 1) }
 }
 
 // Nor is a letter lost from any game that was saved before bills could vary.

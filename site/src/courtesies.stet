@@ -40,6 +40,7 @@ pub const thanks = Bill {
         "on Friday",
         "pay a little on Friday at noon",
         "I must pay a little on Friday at noon",
+        "pay a little this Christmas on Friday at noon by the church",
         "pay a little this Christmas and the rest on Friday at noon by the church clock",
       ],
       answer: "I have put you down for Friday, in ink. I generally use pencil for that sort of "
@@ -55,6 +56,7 @@ pub const thanks = Bill {
         "I must pay a little",
         "pay a little",
         "pay a little this Christmas",
+        "I must thank you but pay a little this Christmas",
         "pay this Christmas",
         "a little this Christmas",
       ],
@@ -94,6 +96,8 @@ pub const thanks = Bill {
         "on Friday by the church",
         "at noon by the church",
         "by the church",
+        "on Friday at noon by the church clock",
+        "at noon by the church clock",
       ],
       answer: "I have no business at the church, but I could take up brass rubbing. You will know "
         + "me by my being twenty minutes early.",
@@ -102,6 +106,7 @@ pub const thanks = Bill {
       meaning: :invitation,
       sentences: [
         "will you meet me",
+        "I must thank you but will you meet me",
         "you meet me",
         "will you meet",
         "will you meet on Friday at noon",
@@ -161,7 +166,7 @@ pub const calendar = Bill {
     },
     Reading {
       meaning: :plea,
-      sentences: ["please", "I cannot", "for paying I cannot"],
+      sentences: ["please", "please give me", "I cannot", "for paying I cannot"],
       answer: "You need not go on. I have had a nasty accident with the gum, and January has "
         + "stuck to February, with the interest in between.",
     },
@@ -170,6 +175,7 @@ pub const calendar = Bill {
       sentences: [
         "you brighten my whole year",
         "you alone brighten my whole year",
+        "you most brighten my whole year",
         "brighten my whole year",
         "you brighten",
         "you alone brighten",
@@ -197,7 +203,12 @@ pub const calendar = Bill {
     },
     Reading {
       meaning: :insult,
-      sentences: ["give me less trouble", "take less trouble", "less trouble"],
+      sentences: [
+        "give me less trouble",
+        "give me less trouble than most",
+        "take less trouble",
+        "less trouble",
+      ],
       answer: "I had thought that we were being charming. It went through three drafts. Mr. Gall "
         + "says that less trouble is a special service, and is extra.",
     },
@@ -295,6 +306,12 @@ pub const medal = Bill {
       sentences: ["off with your hat"],
       answer: "Mr. Gall has not been seen without his hat since the old king died, and we have "
         + "all wondered. He declines, and there is a fee for asking.",
+    },
+    Reading {
+      meaning: :insult,
+      sentences: ["visit me with two pounds", "visit with two pounds"],
+      answer: "Mr. Gall has read this both ways up, and it still seems to say that we are to "
+        + "bring you the money. He has charged you for the cab that I am not to take.",
     },
     Reading {
       meaning: :insult,

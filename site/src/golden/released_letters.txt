@@ -217,11 +217,14 @@
  5 courtesy | insult     | r4 r5 r6 c1 c2 c3       | Mr. Gall is a goose
  5 courtesy | insult     | r1 r2 r4 r5 r6 c2 c3 c4 | too late
  5 courtesy | insult     | r1 r2 r4 r6 c3 c4       | too late to pay a little
+ 5 courtesy | invitation | r2 r3 r5 r6 c4          | I must thank you but will you meet me
  5 courtesy | invitation | r1 r2 r3 r4 r5 c1 c3 c4 | at noon
  5 courtesy | invitation | r1 r2 r3 r4 r5 c1 c4    | at noon by the church
+ 5 courtesy | invitation | r1 r2 r3 r4 r5 c1       | at noon by the church clock
  5 courtesy | invitation | r1 r2 r3 r4 r5 c1 c2 c4 | by the church
  5 courtesy | invitation | r1 r2 r3 r4 r5 c3 c4    | on Friday at noon
  5 courtesy | invitation | r1 r2 r3 r4 r5 c4       | on Friday at noon by the church
+ 5 courtesy | invitation | r1 r2 r3 r4 r5          | on Friday at noon by the church clock
  5 courtesy | invitation | r1 r2 r3 r4 r5 c2 c4    | on Friday by the church
  5 courtesy | invitation | r1 r2 r3 r5 r6 c3 c4    | will you meet
  5 courtesy | invitation | r1 r2 r3 r5 r6 c4       | will you meet me
@@ -241,6 +244,7 @@
  5 courtesy | plea       | r1 r2 r3 r5 r6 c1       | you meet me halfway
  5 courtesy | promise    | r2 r3 r4 r6 c3 c4       | I must pay a little
  5 courtesy | promise    | r2 r3 r4 c3 c4          | I must pay a little on Friday at noon
+ 5 courtesy | promise    | r2 r3 r4 r6 c4          | I must thank you but pay a little this Christmas
  5 courtesy | promise    | r2 r3 r4 r6 c2 c3 c4    | I pay
  5 courtesy | promise    | r2 r3 r4 c2 c3 c4       | I pay on Friday
  5 courtesy | promise    | r2 r3 r5 r6 c2 c3 c4    | I will
@@ -253,6 +257,7 @@
  5 courtesy | promise    | r1 r2 r3 r4 c3 c4       | pay a little on Friday at noon
  5 courtesy | promise    | r1 r2 r3 r4 r6 c4       | pay a little this Christmas
  5 courtesy | promise    | r1 r2 r3 r4             | pay a little this Christmas and the rest on Friday at noon by the church clock
+ 5 courtesy | promise    | r1 r2 r3 r4 c4          | pay a little this Christmas on Friday at noon by the church
  5 courtesy | promise    | r1 r2 r3 r4 c2 c3 c4    | pay on Friday
  5 courtesy | promise    | r1 r2 r3 r4 r6 c2 c4    | pay this Christmas
  5 courtesy | promise    | r1 r2 r3 r6 c2 c3 c4    | will pay
@@ -264,8 +269,10 @@
  6 courtesy | endearment | r2 r3 r4 r6 c1 c2 c3    | you brighten
  6 courtesy | endearment | r2 r3 r4 c1 c2 c3       | you brighten my whole year
  6 courtesy | endearment | r3 r4 r5 r6 c1 c2 c3    | you most
+ 6 courtesy | endearment | r3 r4 c1 c2 c3          | you most brighten my whole year
  6 courtesy | insult     | r1 r2 r5 r6 c1 c3 c4    | days numbered
  6 courtesy | insult     | r1 r3 r4 r5 r6 c3 c4    | give me less trouble
+ 6 courtesy | insult     | r1 r3 r4 r5 r6          | give me less trouble than most
  6 courtesy | insult     | r1 r3 r4 r5 r6 c1 c3 c4 | less trouble
  6 courtesy | insult     | r2 r3 r4 r5 r6 c4       | please take this calendar
  6 courtesy | insult     | r3 r4 r5 r6 c1 c3 c4    | take less trouble
@@ -280,6 +287,7 @@
  6 courtesy | plea       | r1 r3 r4 r6 c2 c3 c4    | give me more time
  6 courtesy | plea       | r1 r2 r3 r4 r6 c2 c3 c4 | more time
  6 courtesy | plea       | r2 r3 r4 r5 r6 c2 c3 c4 | please
+ 6 courtesy | plea       | r3 r4 r5 r6 c2 c3 c4    | please give me
  6 courtesy | plea       | r3 r4 r6 c2 c3 c4       | please give me more time
  6 courtesy | plea       | r2 r3 r4 r6 c2 c3 c4    | please more time
  8 courtesy | insult     | r2 r3 r5 r6 c1 c2 c4    | Mr. Gall cheap
@@ -290,6 +298,8 @@
  8 courtesy | insult     | r1 r2 r3 r4 r5 c1       | off with your hat
  8 courtesy | insult     | r1 r2 r3 r5 r6 c2 c3 c4 | tin
  8 courtesy | insult     | r1 r2 r3 r5 r6 c2 c4    | tin cheap
+ 8 courtesy | insult     | r1 r2 r3 r4 r6          | visit me with two pounds
+ 8 courtesy | insult     | r1 r2 r3 r4 r6 c2       | visit with two pounds
  8 courtesy | insult     | r1 r3 r5 r6 c1 c2 c4    | you cheap
  8 courtesy | invitation | r1 r2 r3 r4 r5 c2 c3 c4 | at teatime
  8 courtesy | invitation | r1 r3 r4 c2 c3 c4       | may visit at teatime

@@ -40,9 +40,12 @@ There are eighteen bills, and a game has ten. Bills 5, 6, 8 and 9 each come as a
 just before, and the ledger after it, pencil included. The first rule that fits decides.
 1. If that letter was an insult, or strained or broke a promise, the threat comes.
 2. If fondness is 6 or more, the private note comes.
-3. If you owe no more than he'd vouch for, the courtesy comes.
+3. If that letter was a payment, or you owe no more than he'd vouch for, the courtesy comes.
 4. Otherwise the threat comes.
 
+- Any payment counts, whatever its words, the debt, your promises or the pencil. A payment on bill 4 decides
+  bill 5, and one on bill 8 decides bill 9. The thanks aren't carried forward from bill 2 or 6, and a courtesy
+  doesn't mean that you'll be forgiven.
 - On bills 4, 5, 7 and 8, the desk's forecast ends by saying which will come next.
 - A courtesy offers the meanings of its threat. So does a private note, except that it has no plea, and has
   both an invitation and an endearment. On both, every meaning has a sentence that stays shut, and the hints
@@ -52,6 +55,9 @@ just before, and the ledger after it, pencil included. The first rule that fits 
 - A game that was saved before bills could vary, with at least one letter, gets the threats to its end, and
   only the small print says so. The desk says nothing of what comes next. Any new game follows the four
   rules, and so does an old save with no letter that can be kept.
+- A letter that was mailed before the third rule named payments still brings the bill that the desk foretold
+  for it, which may be a threat, even if that bill is yet to be answered. So such a game loses no letter, and
+  brings no notice. Every letter that's mailed in it from now on follows the four rules above.
 - If a save holds a letter from a bill that wouldn't have come, that letter and the later ones are lost,
   with the usual notice, even if its pleats would make a sentence on the other bill.
 

@@ -150,6 +150,31 @@ test "an old save with no letters is a new game" with test_tabs {
   expect title(tab) == "SEASONAL THANKS"
 }
 
+// The page wrote these two before payments were thanked. It answered the fourth letter, a payment,
+// with the Final Demand, and in the finished game it answered the eighth with the summons.
+const unthanked_save: Str = embed "golden/unthanked_save.json"
+const unthanked_finished_save: Str = embed "golden/unthanked_finished_save.json"
+
+test "a threat that has already come for a payment stays, and so does the answer to it"
+    with test_tabs {
+  tab = helpers.open_save(unthanked_save)
+  expect tab.count(css(".damage")) == 0 and title(tab) == "FINAL DEMAND"
+  expect tab.stored(:local, "correspondence") == unthanked_save
+  play(tab, ["I beg you"], from: 4)
+  tab.reload()
+  expect tab.count(css(".damage")) == 0 and title(tab) == "STOPPAGE OF COAL"
+  tab.click("Letter 5: I beg you")
+  expect helpers.bill_in_dialog(tab) == ("FINAL DEMAND", "I beg you")
+}
+
+test "a finished game whose payments weren't thanked keeps its bills and its ending"
+    with test_tabs {
+  tab = helpers.open_save(unthanked_finished_save)
+  expect tab.count(css(".damage")) == 0 and tab.texts(css("#heading")) == ["Ruin"]
+  expect figures(tab) == ("£12", 5, 1)
+  expect tab.texts(css(".collected cite")) == bills.fixed.map(bill => bill.title)
+}
+
 test "a save loses its letters from the first bill that wouldn't have come" with test_tabs {
   tab = open_tab("/")
   play(tab, prompt_letters[..6])

@@ -1,0 +1,1 @@
+{"folds":[{"pleats":[{"row":4},{"column":1},{"column":2}],"kind":"ordinary"},{"pleats":[{"row":1},{"row":3},{"row":4},{"column":2}],"kind":"ordinary"},{"pleats":[{"row":3},{"row":4},{"column":0},{"column":1}],"kind":"ordinary"},{"pleats":[{"row":0},{"row":3},{"row":4},{"row":5},{"column":0},{"column":1}],"kind":"ordinary"},{"pleats":[{"row":1},{"row":2},{"row":3},{"row":4},{"row":5},{"column":1}],"kind":"threat"},{"pleats":[{"row":1},{"row":2},{"row":4},{"row":5},{"column":1},{"column":3}],"kind":"threat"},{"pleats":[{"row":1},{"row":2},{"row":5},{"column":1},{"column":2},{"column":3}],"kind":"ordinary"},{"pleats":[{"row":2},{"row":3},{"row":4},{"row":5},{"column":2}],"kind":"threat"},{"pleats":[{"row":0},{"row":1},{"row":2},{"row":5},{"column":1}],"kind":"threat"},{"pleats":[{"row":2},{"row":3},{"row":4},{"row":5},{"column":2},{"column":3}],"kind":"ordinary"}],"replies_read":10}

@@ -214,7 +214,7 @@ test "the small print gives the four rules, and says if this game is too old for
   expect tab.texts(css(".post li")) == [
     "If that letter was an insult, or strained or broke a promise, the threat comes.",
     "If fondness is 6 or more, the private note comes.",
-    "If you owe no more than he'd vouch for, the courtesy comes.",
+    "If that letter was a payment, or you owe no more than he'd vouch for, the courtesy comes.",
     "Otherwise the threat comes.",
   ]
   expect tab.has_text(css(".small-print"), "This game was begun before those rules") == is_old

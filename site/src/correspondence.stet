@@ -1,5 +1,5 @@
-// The letters that have been mailed. Only their pleats and their bills' kinds are saved, and all
-// the rest is worked out.
+// The letters that have been mailed. Only their pleats, their bills' kinds and the rule that they
+// were mailed under are saved, and all the rest is worked out.
 import json { Json }
 import ./bill { Bill, Kind }
 import ./bills
@@ -11,7 +11,9 @@ import ./sheet { Fold, Line }
 import ./standing { Standing }
 
 // A letter as it's saved. In a game that was begun before bills could vary, no letter has a kind.
-pub data Mailed { pleats: List<Line> = [], kind: Kind? = none }
+// One that was mailed before payments were thanked lacks the payment rule, so it still brings the
+// bill that was foretold for it, and the letter that was folded from that bill isn't lost.
+pub data Mailed { pleats: List<Line> = [], kind: Kind? = none, has_payment_rule: Bool = false }
 pub Mailed is Json
 
 pub fn Mailed.fold(self) -> Fold { Fold { pleats: @pleats } }
@@ -33,7 +35,12 @@ pub type Correspondence {
   claim @letters.size == @exchanges.size and @letters.size <= 10
   // Each letter is on the bill that was due, and is saved as that.
   claim every letter, exchange in @exchanges {
-    exchange.bill == post.bill_for(letter, @exchanges.get(letter - 1), has_fixed_bills(@letters))
+    exchange.bill == post.bill_for(
+      letter,
+      @exchanges.get(letter - 1),
+      has_fixed_bills(@letters),
+      letter > 0 and @letters[letter - 1].has_payment_rule,
+    )
   }
   claim every letter, mailed in @letters {
     if has_fixed_bills(@letters) {
@@ -80,7 +87,8 @@ pub fn Correspondence.due(self) -> Bill? {
   claim (result is none) == (@letters.size == 10)
 
   if @letters.size == bills.fixed.size { return none }
-  post.bill_for(@letters.size, @exchanges.last(), @has_fixed_bills())
+  has_payment_rule = @letters.last() is some(last) and last.has_payment_rule
+  post.bill_for(@letters.size, @exchanges.last(), @has_fixed_bills(), has_payment_rule)
 }
 
 pub spec fn Correspondence.understands(self, fold: Fold) -> Bool {
@@ -131,6 +139,7 @@ pub fn Correspondence.mail(edit self, letter: Int, fold: Fold) -> Bool {
       and @letters[..letter] == old @letters
       and @exchanges[..letter] == old @exchanges
       and @letters[letter].pleats == fold.pleats
+      and @letters[letter].has_payment_rule
       and @exchanges[letter].bill == (old self).due()
   }
 
@@ -148,7 +157,8 @@ pub fn Correspondence.mail(edit self, letter: Int, fold: Fold) -> Bool {
 
   if letter != @letters.size { return false }
   bill = @due() else return false
-  @add(Mailed { pleats: fold.pleats, kind: kind_to_save(bill, @has_fixed_bills()) })
+  kind = kind_to_save(bill, @has_fixed_bills())
+  @add(Mailed { pleats: fold.pleats, kind, has_payment_rule: true })
 }
 
 // A saved game may have been edited, so its letters are mailed again, as far as they make sense.

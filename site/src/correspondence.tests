@@ -74,7 +74,7 @@ test "an old save follows the new rules if it has no letter to keep" {
 }
 
 test "a letter isn't restored on another bill, even if its pleats make a sentence there" {
-  var letters = helpers.played(helpers.good_letters + ["pay this Christmas"]).letters
+  var letters = helpers.played(helpers.vouched_letters + ["pay this Christmas"]).letters
   expect bills.fixed[4].sheet.message(letters[4].fold()) == "your pardon"
   expect restore(letters).letters == letters
 
@@ -87,6 +87,16 @@ test "a letter isn't restored on another bill, even if its pleats make a sentenc
 
   expect restore(letters).letters == letters[..4]
   expect restore(letters).due()?.title == "Final Demand"
+}
+
+test "after a payment, a letter is restored only on the bill that the payment's own rule brought" {
+  var letters =
+    helpers.played(["I will not pay"] + helpers.good_letters[1..] + ["pay this Christmas"]).letters
+  (has_payment_rule, kind) = (each(true, false), each(Kind.courtesy, Kind.threat))
+  for edit mailed in letters { mailed.has_payment_rule = has_payment_rule }
+  letters[4].kind = kind
+  kept = if has_payment_rule == (kind == :courtesy) { 5 } else { 4 }
+  expect restore(letters).letters == letters[..kept]
 }
 
 test "a letter that has lost its kind isn't taken for one on the threat" {

@@ -206,6 +206,10 @@ pub const good_letters: List<Text> = [
   "take the spoons and the kettle",
 ]
 
+// They earn the courtesy by the ledger alone, with £12 and trust 6, since the last is a plea.
+pub const vouched_letters: List<Text> =
+  ["I am so sorry"] + good_letters[1..3] + ["I have one chair left"]
+
 // These three games are on the fixed ten bills.
 pub const honest_letters: List<Text> = [
   "I will pay",

@@ -19,9 +19,15 @@ test "fondness of 6 brings the private note, and the pencil counts toward it" {
 }
 
 test "owing just what he'd vouch for brings the courtesy, and a pound more brings the threat" {
-  expect after(["I am so sorry"] + good_letters[1..3] + ["I have one chair left"])
-    is (12, 6, _, "Seasonal Thanks")
-  expect after(["I will not pay"] + good_letters[1..]) is (11, 5, _, "Final Demand")
+  expect after(helpers.vouched_letters) is (12, 6, _, "Seasonal Thanks")
+  expect after(["I will not pay"] + good_letters[1..] + ["will you meet me halfway"])
+    is (11, 5, _, "Stoppage of Coal")
+}
+
+test "a payment brings the courtesy when the ledger wouldn't, and a plea doesn't" {
+  letters = ["I will not pay"] + good_letters[1..3]
+  expect after(letters + ["take the spoons and the kettle"]) is (11, 5, _, "Seasonal Thanks")
+  expect after(letters + ["I have one chair left"]) is (13, 3, _, "Final Demand")
 }
 
 test "a strained promise brings the threat whatever the ledger says, but only once" {
@@ -56,7 +62,7 @@ test "in any game, the bills follow the four rules, and the save opens as the sa
     verdicts = last.weighings.map(weighing => weighing.verdict)
     now = last.after.standing
     earned = :threat
-    if now.debt <= 2 * now.trust { earned = :courtesy }
+    if last.meaning == :payment or now.debt <= 2 * now.trust { earned = :courtesy }
     if now.fondness >= 6 { earned = :private_note }
     if last.meaning == :insult or verdicts.has(:strained) or verdicts.has(:broken) {
       earned = :threat
@@ -167,6 +173,19 @@ test "a threat that has already come for a payment stays, and so does the answer
   expect helpers.bill_in_dialog(tab) == ("FINAL DEMAND", "I beg you")
 }
 
+test "a game that was begun before payments were thanked has its next one thanked" with test_tabs {
+  (tab, other) = (helpers.open_save(unthanked_save), open_tab("/"))
+  play(tab, ["I beg you", "your letters make good kindling", "the swans never stop"], from: 4)
+  helpers.fold_to(tab, 7, "I have the money and it is enclosed")
+  expect tab.texts(css(".advice"))[0].ends_with(" Next will come a courtesy.")
+  tab.click("Mail it")
+  helpers.read_on(tab)
+  tab.reload()
+  for shown in [tab, other] {
+    expect shown.count(css(".damage")) == 0 and title(shown) == "OFFER OF A NEW LOAN"
+  }
+}
+
 test "a finished game whose payments weren't thanked keeps its bills and its ending"
     with test_tabs {
   tab = helpers.open_save(unthanked_finished_save)
@@ -177,9 +196,12 @@ test "a finished game whose payments weren't thanked keeps its bills and its end
 
 test "a save loses its letters from the first bill that wouldn't have come" with test_tabs {
   tab = open_tab("/")
-  play(tab, prompt_letters[..6])
+  play(tab, helpers.vouched_letters + ["spare me", "take two pounds today"])
   sound = tab.stored(:local, "correspondence") else panic("nothing was saved")
-  edited = sound.replace(`"folds":[{"pleats":[{"row":2},`, `"folds":[{"pleats":[`)
+  edited = sound.replace(
+    `"folds":[{"pleats":[{"row":1},{"row":2},{"row":3},`,
+    `"folds":[{"pleats":[{"row":4},{"column":1},`,
+  )
   tab.store(:local, "correspondence", edited)
   tab.reload()
   expect tab.is_visible("Letter 1: I will not pay") and title(tab) == "FINAL DEMAND"

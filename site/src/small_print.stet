@@ -47,7 +47,9 @@ pub view SmallPrint(has_fixed_bills: Bool) {
         <ol class="post">
           <li>"If that letter was an insult, or strained or broke a promise, the threat comes."</li>
           <li>"If fondness is {fondness_for_private_note} or more, the private note comes."</li>
-          <li>"If you owe no more than he'd vouch for, the courtesy comes."</li>
+          <li>
+            "If that letter was a payment, or you owe no more than he'd vouch for, the courtesy comes."
+          </li>
           <li>"Otherwise the threat comes."</li>
         </ol>
         if has_fixed_bills {

@@ -126,6 +126,77 @@ test "fondness brings private notes, and each swan keeps its own bill" with test
   expect helpers.bill_in_dialog(tab) == ("SUNDRIES (FLORAL)", "I must dream of you")
 }
 
+// Folds and mails a letter, and returns what the desk had forecast for it.
+fn forecast_and_mail(tab: BrowserTab, letter: Int, sentence: Str) -> Text {
+  helpers.fold_to(tab, letter, sentence)
+  forecast = tab.texts(css(".advice"))[0]
+  tab.click("Mail it")
+  helpers.read_on(tab)
+  forecast
+}
+
+const penitent_letters: List<Text> = [
+  "I am so sorry",
+  "please give me one more chance",
+  "come for a walk on Sunday",
+]
+
+test "a payment is thanked as the desk foretold, and only by the next bill" with test_tabs {
+  tab = open_tab("/")
+  play(tab, penitent_letters)
+  expect forecast_and_mail(tab, 3, "take the spoons and the kettle")
+    .ends_with(" Next will come a courtesy.")
+  expect figures(tab) == ("£12", 3, 4) and title(tab) == "SEASONAL THANKS"
+  expect forecast_and_mail(tab, 4, "I will pay on Friday").ends_with(" Next will come a threat.")
+  expect tab.texts(css(".debt, .vouched")) == ["£13", "£8"] and title(tab) == "STOPPAGE OF COAL"
+}
+
+test "a payment is thanked even if he unfolds it and dislikes the pencil" {
+  letters = penitent_letters + ["take the spoons"]
+  expect played(letters).exchanges[3].unfolding == :sprang_open
+  expect after(letters) is (_, 1, _, "Seasonal Thanks")
+}
+
+test "a payment that leaves fondness at 6 brings the private note" {
+  rest: List<Text> = [
+    "your letter is a lovely thing",
+    "come for a walk on Sunday",
+    "take the spoons and the kettle",
+  ]
+  expect after(["sorry"] + rest) == (13, 3, 6, "Our Christmas Hours")
+  expect after(["I am so sorry"] + rest) is (_, _, 5, "Seasonal Thanks")
+}
+
+const tardy_letters: List<Text> = [
+  "I will not pay",
+  "please give me one more chance",
+  "you will have every penny by Easter",
+  "I have one chair left",
+  "I beg you",
+  "here is two pounds have mercy",
+]
+
+test "the thanks for a payment on bill 6 aren't carried forward to bill 8" with test_tabs {
+  tab = open_tab("/")
+  play(tab, tardy_letters[..5])
+  expect not forecast_and_mail(tab, 5, tardy_letters[5]).contains("Next will come")
+  expect title(tab) == "CONCERNING SWANS"
+  play(tab, ["I promise you two pounds a week"], from: 6)
+  expect tab.texts(css(".debt, .vouched")) == ["£14", "£12"] and title(tab) == "NOTICE OF BAILIFFS"
+}
+
+test "a payment to the bailiffs is thanked, and the game can still end in ruin" with test_tabs {
+  set_time_limit(2m)
+  tab = open_tab("/")
+  play(tab, tardy_letters + ["the swans never stop"])
+  expect title(tab) == "NOTICE OF BAILIFFS"
+  expect forecast_and_mail(tab, 7, "I have the money and it is enclosed")
+    .ends_with(" Next will come a courtesy.")
+  expect tab.texts(css(".debt, .vouched")) == ["£13", "£8"] and title(tab) == "OFFER OF A NEW LOAN"
+  play(tab, ["you are a thief", "here is all I have"], from: 8)
+  expect figures(tab) == ("£13", 3, 2) and tab.texts(css("#heading")) == ["Ruin"]
+}
+
 // The page wrote these two before bills could vary, after the good letters and the loving ones.
 const old_save: Str = embed "golden/old_save.json"
 const old_finished_save: Str = embed "golden/old_finished_save.json"
@@ -176,10 +247,8 @@ test "a threat that has already come for a payment stays, and so does the answer
 test "a game that was begun before payments were thanked has its next one thanked" with test_tabs {
   (tab, other) = (helpers.open_save(unthanked_save), open_tab("/"))
   play(tab, ["I beg you", "your letters make good kindling", "the swans never stop"], from: 4)
-  helpers.fold_to(tab, 7, "I have the money and it is enclosed")
-  expect tab.texts(css(".advice"))[0].ends_with(" Next will come a courtesy.")
-  tab.click("Mail it")
-  helpers.read_on(tab)
+  expect forecast_and_mail(tab, 7, "I have the money and it is enclosed")
+    .ends_with(" Next will come a courtesy.")
   tab.reload()
   for shown in [tab, other] {
     expect shown.count(css(".damage")) == 0 and title(shown) == "OFFER OF A NEW LOAN"

@@ -152,6 +152,11 @@ pub fn Correspondence.mail(edit self, letter: Int, fold: Fold) -> Bool {
     @due()?.kind == kind
   }
 
+  // Whatever was promised or is owed, paying never brings a threat where bills can vary.
+  claim if result and @exchanges[letter].meaning == :payment and not @has_fixed_bills() {
+    @due()?.kind != :threat
+  }
+
   // An old game keeps its bills to the end, and no new game becomes an old one.
   claim @has_fixed_bills() == (old self).has_fixed_bills()
 
@@ -227,6 +232,19 @@ pub proof fn a_good_customer_gets_no_threat(sent: Correspondence) {
       or last.meaning == :insult
       or last.after.standing.debt > last.after.standing.trust * 2
       or any weighing in last.weighings { weighing.verdict is not (:kept | :standing) }
+  }
+}
+
+// Nor is a payment answered with a threat, even in an edited save, if it has the payment rule, as
+// every letter that's mailed now does.
+pub proof fn a_payment_gets_no_threat(sent: Correspondence) {
+  require not sent.has_fixed_bills()
+
+  claim every letter in 1..sent.exchanges.size {
+    if sent.exchanges[letter - 1].meaning == :payment
+        and sent.letters[letter - 1].has_payment_rule {
+      sent.exchanges[letter].bill.kind != :threat
+    }
   }
 }
 

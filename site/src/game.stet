@@ -32,6 +32,7 @@ fn Saved.mail(edit self, seen: Correspondence, letter: Int, fold: Fold) -> Bool 
     @letters.size == letter + 1
       and @letters[..letter] == mailed.letters
       and @letters[letter].pleats == fold.pleats
+      and @letters[letter].has_payment_rule
       and @replies_read < @letters.size
   } else {
     identical(self, old self)

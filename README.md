@@ -55,9 +55,9 @@ just before, and the ledger after it, pencil included. The first rule that fits 
 - A game that was saved before bills could vary, with at least one letter, gets the threats to its end, and
   only the small print says so. The desk says nothing of what comes next. Any new game follows the four
   rules, and so does an old save with no letter that can be kept.
-- A letter that was mailed before the third rule named payments still brings the bill that the desk foretold
-  for it, which may be a threat, even if that bill is yet to be answered. So such a game loses no letter, and
-  brings no notice. Every letter that's mailed in it from now on follows the four rules above.
+- The old third rule didn't name payments. A letter that was mailed under it still brings the bill that the
+  desk foretold, which may be a threat, even if that bill is yet to be answered. So its game loses no letter,
+  and brings no notice. Every letter that's mailed in that game from now on follows the four rules above.
 - If a save holds a letter from a bill that wouldn't have come, that letter and the later ones are lost,
   with the usual notice, even if its pleats would make a sentence on the other bill.
 
@@ -69,6 +69,10 @@ just before, and the ledger after it, pencil included. The first rule that fits 
   notice. A game counts as old if its first letter is saved without its bill's kind, even through damage.
 - A page from before bills could vary doesn't know the kinds. If one is still open, and is played on, it
   saves a new game as an old one, and reads its pleats on the threats. Reload such a tab first.
+- Likewise, a page from before payments were thanked goes by the old third rule. It reports a letter on a
+  courtesy that only a payment earned as damage, and loses it if it's played on. Reload such a tab too.
+- Each letter is now saved with a mark to say that it has the new third rule. One that loses the mark, to
+  that page or through damage, counts as mailed under the old rule.
 - A hint lets no pleat out, so a ringed phrase that you've folded away stays hidden.
 
 ## The rules, and what's proved
@@ -76,7 +80,8 @@ just before, and the ledger after it, pencil included. The first rule that fits 
 |-|-|-|
 | The message is exactly the visible phrases, in reading order. | A letter's message is every phrase outside the pleats, and no other, row by row from the left. The letterhead isn't a phrase. | That the paper on the screen shows those same phrases, and the spaces between them. |
 | Only a sentence that the clerk understands can be mailed. | A fold is accepted just when it's for the bill that's due, and its message is one of that bill's sentences. No game holds any other letter, even one restored from an edited save. | The Mail button, and two tabs at once. |
-| The four rules decide which bill comes. | In a new game, bills 5, 6, 8 and 9 are of the kind that the rules give for the exchange before, and have their threat's date. The other six never vary, and nor does any bill in an old game. A player who is civil, keeps their word and owes no more than he'd vouch for gets no threat in a new game. | That all eight alternatives can be reached. Their meanings, sentences, hints and pencil. Each kind's paper and its word on the desk, and the bills on the swans and in the collected letters. |
+| The four rules decide which bill comes. | In a new game, bills 5, 6, 8 and 9 are of the kind that the rules give for the exchange before, and have their threat's date. Every letter that's mailed now has the new third rule, and one that's saved without it has the old. The other six never vary, and nor does any bill in an old game. A player who is civil, keeps their word and owes no more than he'd vouch for gets no threat in a new game. | That all eight alternatives can be reached. Their meanings, sentences, hints and pencil. Each kind's paper and its word on the desk, and the bills on the swans and in the collected letters. |
+| A payment is never answered with a threat. | Mailing a payment never makes a threat due, whatever was promised, owed or pencilled, unless the game is from before bills could vary. Nor does any other game, even an edited one, hold a threat just after a payment that has the new third rule. | That the desk shows the bill that's due. Which sentences are payments. |
 | The desk foretells the next bill. | The forecast ends by naming a kind on bills 4, 5, 7 and 8 of a new game. Once that letter is mailed, a bill of that kind is due. | That the desk shows that forecast, and names no kind on other bills or in an old game. |
 | Nothing speaks of a bill that didn't come. | Nothing. | That no later bill, answer or pencil has the title of a bill that may not come, or its listed words. The rest, with the endings and his remarks on promises, was judged by reading. |
 | Every bill allows at least three meanings. | Each of the eighteen has folds for three or more different meanings. The build finds them by trying every fold. | That every listed sentence can be folded, and has one meaning. That each fold in site/src/golden/released_letters.txt keeps its words and its meaning, so that old saves still open. |
@@ -88,7 +93,7 @@ just before, and the ledger after it, pencil included. The first rule that fits 
 | Ten exchanges lead to one of three endings. | There's an ending just when ten letters have been sent, and it's decided by the tenth letter and the figures after it. Romance takes fondness 8, trust 5 and a loving last letter. Otherwise you're forgiven if you owe at most £2 for each mark of trust, and ruined if you owe more. Better figures never give a worse ending. | That all three endings can be reached, and that a promise to pay can always be kept with the next letter. |
 | The desk's advice is true. | If it says that Mr. Pell would find no reply, no further pleats make one. If it says to keep folding, one can be made without letting a pleat out. | The hints, the forecast of what a letter will do, and which words go with each piece of advice. |
 | The ledger's outlook can be trusted. | On the last bill, if it says romance then any loving letter brings it, and if it says forgiveness then any payment or plea does. If it says forgiveness "if you keep your promise to pay", then you have that promise, any payment brings forgiveness and any plea brings ruin. It says that on no other bill. It says ruin only if you owe more than he'd vouch for. It withholds romance from fondness 8 and trust 5 only if you have a promise to pay. On earlier bills it's just a guide. | Which words go with each outlook. |
-| A mailed letter stays mailed, on its own bill. | A save that can be read is restored up to the first letter that couldn't have been mailed, so a sound one, old or new, is restored whole. The same letters give the same bills and replies. No letter is restored on a kind of bill other than the one that it was saved with. Mailing adds one letter after those, saved with the kind that the tab had due, or else leaves the save as it was. Putting a reply away keeps the letters. A save is changed only if its letters are the ones that the tab has seen. Only mailing, putting a reply away and starting over write to the save, and the page starts over only after asking. | Writing and reading the browser's storage, including two saves that the old page wrote, clearing a save only if it can't be read, and which letters a tab says that it has seen. |
+| A mailed letter stays mailed, on its own bill. | A save that can be read is restored up to the first letter that couldn't have been mailed, so a sound one, old or new, is restored whole. The same letters give the same bills and replies. No letter is restored on a kind of bill other than the one that it was saved with. Mailing adds one letter after those, saved with the kind that the tab had due, or else leaves the save as it was. Putting a reply away keeps the letters. A save is changed only if its letters are the ones that the tab has seen. Only mailing, putting a reply away and starting over write to the save, and the page starts over only after asking. | Writing and reading the browser's storage, including two saves from before bills could vary and two from before payments were thanked, clearing a save only if it can't be read, and which letters a tab says that it has seen. |
 | You're told if a save has lost letters. | For a save that can be read, damage is reported just when a letter isn't restored, with the number that were. A missing save is never reported, and an unreadable one is, unless the tab still has an earlier one. | Which saves can be read, the notice and when it goes, and that no copy is kept. |
 | The small print gives the rules. | Nothing. Its charges, marks, promises and numbers are written from the rules' own tables and constants. | Its words about those. The ones about unfolding, about which letters are loving and about which bill comes are written by hand. |
 | The desk fits a phone. | Nothing. | At 390 by 660, for all eighteen bills: that no phrase is too tall for its place, nothing scrolls sideways, the bill and its pleat count fit together, and each Hint on the flat bill leaves its rings in view. |
@@ -105,7 +110,7 @@ It's all in site/src.
 |-|-|
 | Rules, with no vars or views | sheet, bill, standing, promises, clerk, post, ending, correspondence, pinch |
 | Words | early_bills, late_bills, courtesies and private_notes, listed in bills; voice for the replies; advice for the desk and the ledger; terms for the small print |
-| State | game, which saves the folds that were mailed, each with its bill's kind, and works out the rest |
+| State | game, which saves the folds that were mailed, each with its bill's kind and its third rule, and works out the rest |
 | Views | app, desk, paper, finds, reply, ledger, river, scenery, swan, finale, small_print, damage |
 
 To add a sentence, put it in a reading whose answer fits it, or give it a reading of its own. Then add its

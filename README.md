@@ -30,7 +30,7 @@ It's written in Stet, whose pages are experimental. It has been tried only in Ch
   trust for it once a loving word had been weighed against your promises. On the tenth bill, it
   says so if forgiveness depends on keeping your promise to pay.
 - On the tenth bill, a plea strains an open promise to pay. The other two promises cost nothing by being
-  open at the end. Saved games are judged by today's rules, even finished ones.
+  open at the end. Saved games are judged by today's rules, even finished ones, but keep the bills that came.
 - Tabs share one game. If a tab has fallen behind, pressing Mail, opening the next bill or starting over
   only brings it up to date.
 

@@ -27,8 +27,9 @@ It's written in Stet, whose pages are experimental. It has been tried only in Ch
 - A tab that's already open when its save becomes unreadable plays on without a notice, and saves its
   letters again with its next move.
 - The ledger says which ending you're drifting toward. It holds out romance only if you'd still have the
-  trust for it once a loving word had been weighed against your promises. On the tenth bill, it
-  says so if forgiveness depends on keeping your promise to pay.
+  trust for it once a loving word had been weighed against your promises. On the tenth bill, if
+  it holds out forgiveness, it says whether that depends on keeping your promise to pay. If it says ruin,
+  your last letter may still save you.
 - On the tenth bill, a plea strains an open promise to pay. The other two promises cost nothing by being
   open at the end. Saved games are judged by today's rules, even finished ones, but keep the bills that came.
 - Tabs share one game. If a tab has fallen behind, pressing Mail, opening the next bill or starting over
@@ -76,24 +77,27 @@ just before, and the ledger after it, pencil included. The first rule that fits 
 - A hint lets no pleat out, so a ringed phrase that you've folded away stays hidden.
 
 ## The rules, and what's proved
+An *old game* is one that was begun before bills could vary, and any other is a *new game*. An *unmarked letter*
+was mailed before payments were thanked, or has lost its mark as the limits above describe.
+
 | Rule | Proved | Only tested |
 |-|-|-|
 | The message is exactly the visible phrases, in reading order. | A letter's message is every phrase outside the pleats, and no other, row by row from the left. The letterhead isn't a phrase. | That the paper on the screen shows those same phrases, and the spaces between them. |
 | Only a sentence that the clerk understands can be mailed. | A fold is accepted just when it's for the bill that's due, and its message is one of that bill's sentences. No game holds any other letter, even one restored from an edited save. | The Mail button, and two tabs at once. |
-| The four rules decide which bill comes. | In a new game, bills 5, 6, 8 and 9 are of the kind that the rules give for the exchange before, and have their threat's date. Every letter that's mailed now has the new third rule, and one that's saved without it has the old. The other six never vary, and nor does any bill in an old game. A player who is civil, keeps their word and owes no more than he'd vouch for gets no threat in a new game. | That all eight alternatives can be reached. Their meanings, sentences, hints and pencil. Each kind's paper and its word on the desk, and the bills on the swans and in the collected letters. |
-| A payment is never answered with a threat. | Mailing a payment never makes a threat due, whatever was promised, owed or pencilled, unless the game is from before bills could vary. Nor does any other game, even an edited one, hold a threat just after a payment that has the new third rule. | That the desk shows the bill that's due. Which sentences are payments. |
+| The four rules decide which bill comes. | In a new game, bills 5, 6, 8 and 9 are of the kind that the rules give, and keep their dates. After an unmarked letter, the third rule goes by the debt alone. The other six bills never vary, and nor does any in an old game. A player who is civil, keeps their word and owes no more than he'd vouch for gets no threat in a new game. | That all eight alternatives can be reached. Their meanings, sentences, hints and pencil. Each kind's paper and its word on the desk, and the bills on the swans and in the collected letters. |
+| A payment is never answered with a threat. | In a new game, the bill after a payment that you mail is never a threat, whatever was promised, owed or pencilled. That holds in a restored save too, unless the payment is unmarked. | That the desk shows the bill that's due. Which sentences are payments. |
 | The desk foretells the next bill. | The forecast ends by naming a kind on bills 4, 5, 7 and 8 of a new game. Once that letter is mailed, a bill of that kind is due. | That the desk shows that forecast, and names no kind on other bills or in an old game. |
 | Nothing speaks of a bill that didn't come. | Nothing. | That no later bill, answer or pencil has the title of a bill that may not come, or its listed words. The rest, with the endings and his remarks on promises, was judged by reading. |
 | Every bill allows at least three meanings. | Each of the eighteen has folds for three or more different meanings. The build finds them by trying every fold. | That every listed sentence can be folded, and has one meaning. That each fold in site/src/golden/released_letters.txt keeps its words and its meaning, so that old saves still open. |
-| He answers only the words that were sent. | A reply begins with the answer that the bill lists for your message. | That the answer fits. For every fold, it has no word that was folded away, apart from common ones and some listed phrases that are his own. Whether it makes sense was judged by reading, and the allusions that were noticed are tested. |
-| Replies weigh the meaning against earlier promises. | The first letter meets a new account, and each later one meets the account that the letter before it left. Every open promise gets a verdict, and the claims say which one each meaning earns. A promise is dropped just when it's kept or broken. You're held only to words that you sent, and to no pledge twice over. | Which pledge each meaning makes, and that the reply quotes the promise. |
+| He answers only the words that were sent. | A reply begins with the answer that the bill lists for your message. | That no answer repeats a word that was folded away, apart from common ones and some listed phrases of his own. An answer can still lean on hidden words without repeating them. Only the cases that were noticed are tested, and REVIEWS.md lists three more. |
+| Replies weigh the meaning against earlier promises. | Each letter is weighed against every promise that the earlier ones left open. Its meaning keeps, strains or breaks each of them, or leaves it standing, as the small print says. A promise is dropped just when it's kept or broken. You're held only to words that you sent, and to no pledge twice over. | Which pledge each meaning makes, and that the reply quotes the promise. |
 | A promise to pay is called in at the end. | If one is open at the last bill, any letter but a payment gets an entry against your trust, and is unfolded. | The desk's warning, and that the reply quotes the promise. |
 | The ledger follows the letters. | It opens at £12, trust 3 and fondness 0. A letter moves it by the entries for its meaning, its verdicts and the pencil if that was seen, and by nothing else. The debt stops at nothing, and marks at 0 and 10. The reply's margin adds up to those entries. A kept promise's entry is a gain, and a strained or broken one's is a loss. | The size of every entry, and which entries count as a gain or a loss. |
 | The clerk sometimes unfolds a letter. | He does so just when it has more pleats than its paper holds, or it strains or breaks a promise. A pleat that a save lists twice, or for a line that the bill hasn't got, changes nothing in how he takes it. | What he makes of the pencil on the back, and the warning before you mail. |
 | Ten exchanges lead to one of three endings. | There's an ending just when ten letters have been sent, and it's decided by the tenth letter and the figures after it. Romance takes fondness 8, trust 5 and a loving last letter. Otherwise you're forgiven if you owe at most £2 for each mark of trust, and ruined if you owe more. Better figures never give a worse ending. | That all three endings can be reached, and that a promise to pay can always be kept with the next letter. |
 | The desk's advice is true. | If it says that Mr. Pell would find no reply, no further pleats make one. If it says to keep folding, one can be made without letting a pleat out. | The hints, the forecast of what a letter will do, and which words go with each piece of advice. |
-| The ledger's outlook can be trusted. | On the last bill, if it says romance then any loving letter brings it, and if it says forgiveness then any payment or plea does. If it says forgiveness "if you keep your promise to pay", then you have that promise, any payment brings forgiveness and any plea brings ruin. It says that on no other bill. It says ruin only if you owe more than he'd vouch for. It withholds romance from fondness 8 and trust 5 only if you have a promise to pay. On earlier bills it's just a guide. | Which words go with each outlook. |
-| A mailed letter stays mailed, on its own bill. | A save that can be read is restored up to the first letter that couldn't have been mailed, so a sound one, old or new, is restored whole. The same letters give the same bills and replies. No letter is restored on a kind of bill other than the one that it was saved with. Mailing adds one letter after those, saved with the kind that the tab had due, or else leaves the save as it was. Putting a reply away keeps the letters. A save is changed only if its letters are the ones that the tab has seen. Only mailing, putting a reply away and starting over write to the save, and the page starts over only after asking. | Writing and reading the browser's storage, including two saves from before bills could vary and two from before payments were thanked, clearing a save only if it can't be read, and which letters a tab says that it has seen. |
+| The ledger's outlook can be trusted. | On the last bill, its good news comes true. If it says romance, any invitation or endearment brings that. If it says forgiveness, any payment or plea does. If it adds "if you keep your promise to pay", as it does on no other bill, you have that promise, any payment brings forgiveness and any plea brings ruin. Ruin means only that you now owe more than he'd vouch for, so the last letter may still bring either other ending. At fondness 8 and trust 5 it says romance, unless you have a promise to pay. On earlier bills it's just a guide. | Which words go with each outlook. |
+| A mailed letter stays mailed, on its own bill. | A save that can be read is restored up to the first letter that couldn't have been mailed, so a sound one, old or new, is restored whole. The same letters give the same bills and replies. No letter is restored on a kind of bill other than the one that it was saved with. Mailing adds one letter after the restored ones, on the bill that was due, or else changes nothing. Putting a reply away keeps the letters. A tab changes a readable save only if it holds the game that the tab has seen. Only mailing, putting a reply away and starting over write to the save, and the page starts over only after asking. | Writing and reading the browser's storage, including two saves from before bills could vary and two from before payments were thanked, clearing a save only if it can't be read, and which letters a tab says that it has seen. |
 | You're told if a save has lost letters. | For a save that can be read, damage is reported just when a letter isn't restored, with the number that were. A missing save is never reported, and an unreadable one is, unless the tab still has an earlier one. | Which saves can be read, the notice and when it goes, and that no copy is kept. |
 | The small print gives the rules. | Nothing. Its charges, marks, promises and numbers are written from the rules' own tables and constants. | Its words about those. The ones about unfolding, about which letters are loving and about which bill comes are written by hand. |
 | The desk fits a phone. | Nothing. | At 390 by 660, for all eighteen bills: that no phrase is too tall for its place, nothing scrolls sideways, the bill and its pleat count fit together, and each Hint on the flat bill leaves its rings in view. |
@@ -102,6 +106,10 @@ The proofs stop at the values that the page is given. How game.stet passes them 
 the views draw, is tested by clicking at random and by playing whole games in two tabs. A proof says
 nothing about a call that panics, as on an overflow, which is checked at run time. That a bill is a
 rectangle is checked as it's built.
+
+The proofs about saves don't cover the browser's storage. If that's full or blocked, a notice says so, and the
+letters that weren't saved last only until a reload. If two tabs mail in the same instant, one of the two letters
+can be lost without a notice.
 
 ## The code
 It's all in site/src.

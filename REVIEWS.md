@@ -51,3 +51,51 @@ The first is the plainest case. The figures are right in all three.
 
 I also tried the limits that the owner has settled. He still refuses some plain English, such as "the swans stay with
 me" on bill 10, and a finger dragged up the bill scrolls the page.
+
+## 2027-01-08, at 8278f59
+One bug: on a phone, tapping Hint twice can mail the letter. The code hasn't changed since the review above, so its bug
+and its questions are still open.
+
+### What I tried
+I looked where that review didn't, on the site that `stet release` builds, in Chromium. The phones were emulated.
+- All 519 sentences, each folded and mailed. The paper, the message, the answer and the figures agreed with a separate model.
+- What the ledger's outlook leads to from each of the 12,352 positions on the tenth bill, in that model.
+- What lies under the finger after a Hint, at fifteen screen sizes, with tablets and phones on their sides among them.
+- A whole game from the keyboard, with Enter held down on Mail. Two fingers on the bill, and two mouse buttons.
+- The swans' dialogs and the small print on small screens, large text and high contrast.
+- Restarting the browser, going Back to a game that has moved on, and clearing the storage or starting over from
+  another tab while a dialog is open.
+
+### Bug: on a phone, a second tap on Hint can mail the letter
+1. Open a new game on a touch screen of 390 by 660.
+2. Pleat row 5 and columns 2 and 3, so that it reads "I will not pay".
+3. Scroll down about 290 pixels, to see the hints and the top of the pencil. The folded bill is still in view.
+4. Tap Hint beside "a promise". It says "Try: I …". A second later, tap the same spot for the next phrase.
+
+**It should** say "Try: I will …" and mail nothing. README.md says "Each Hint rings one more phrase of a sentence. Hints
+cost nothing", so a hint is meant to be tapped several times running.
+
+**It mails the insult.** The first tap moves the page by 47 pixels, and leaves "Mail it" where Hint was. The debt goes
+to £14 and trust to 2, and the only way back is to start over.
+
+- On bill 4, after "I will pay", "please accept two pounds enclosed" and "you will have every penny by Easter", fold
+  "and you can whistle" and tap Hint beside "a plea" twice. Trust falls from 7 to 1.
+- That one happened every time that the page was scrolled by 265 to 315 pixels and the taps were half a second or more
+  apart. Quicker taps mail nothing. It happened at 360 by 640, 375 by 553 and 412 by 780 too.
+- At 390 by 660, all eighteen bills have a Hint below "Mail it". The Hint beside "an apology" on bill 1 gives way to
+  "Smooth it flat" instead, and the second tap throws the fold away.
+
+### For the owner to decide
+1. **On the tenth bill, the ledger can hold out forgiveness, and "I love you" then brings Ruin.** Send "I am so sorry",
+   "please accept two pounds enclosed", "I regret this delay", "take the spoons and the kettle", "I was too late", "take
+   two pounds today", "the swans are for you", "please let me off" and "you are a bad penny". At £12, trust 6 and no
+   promise, it says "This is drifting toward forgiveness." "I love you" gets no warning from the desk, and its £1 of
+   interest ends the game in Ruin. A payment or a plea is forgiven, which is all that the claim covers. It's so in 118 of
+   the 1,900 positions that get those words. Should the ledger or the desk say so?
+2. **A "Start again?" question that's left open erases a later game.** Finish a game, press "Run up another debt", and
+   leave the question open. In another tab, start over and mail a letter. "Let them go" in the first tab now erases that
+   new game, with no warning that it isn't the one that was asked about. Should it say "Nothing was erased", as a tab
+   that has fallen behind does?
+3. **Large text cuts phrases off on a phone.** At 390 wide, with the browser's font size at 24 in place of 16, some
+   phrase overflows its place on eleven of the bills. On the Notice of Bailiffs, "is more than we get" loses its top
+   and bottom. The message under the bill can still be read. Should the rows grow with the text?

@@ -1,4 +1,5 @@
 import test_tabs { BrowserTab, css, open_blank_tab, wait }
+import ./bills
 import ./helpers { fold_to, saved_letters }
 
 with test_tabs
@@ -67,4 +68,50 @@ test "a Hint brings a hidden row into view, and a second tap there does nothing"
   expect_insult_unsent(tab)
   tap_at(tab, middle_of(tab, "Mail it"))
   expect tab.texts(css(".sent-words")) == ["I will not pay"]
+}
+
+fn shows_whole(tab: BrowserTab, target: Str, height: Int) -> Bool {
+  tab.bounding_boxes(target).all(box => 0.0 <= box.y and box.y + box.height <= F64(height))
+}
+
+// Every button that can change the fold is there, since a sentence of each meaning has been found.
+test "however the page is scrolled, tapping on where a Hint was only ever asks for hints" {
+  set_time_limit(5m)
+  (width, height) = each((390, 660), (660, 390), (820, 1000), (1280, 480))
+  bill = bills.fixed[each(0, 3)]
+  tab = open_touch_screen(width, height)
+  helpers.turn_to(tab, bill)
+  for meaning in bill.meanings() {
+    if tab.is_enabled("Smooth it flat") { tab.click("Smooth it flat") }
+    helpers.make_fold(tab, bill.best_fold(meaning) else panic("it has no fold"))
+  }
+
+  (letters, message) = (saved_letters(tab), tab.texts(css(".message")))
+  furthest = tab.bounding_box(css(".room")).height.to_int_clamped(height, 700 + height) - height
+  var tried = 0
+  for top in 0..=furthest by 35 {
+    for meaning in bill.meanings() {
+      scroll_to(tab, F64(top))
+      button = "Hint at {meaning.label}"
+      if not shows_whole(tab, button, height) { continue }
+      tried += 1
+      (spot, had_rows) = (middle_of(tab, button), shows_whole(tab, css(".phrase"), height))
+      phrases = bill.sheet.visible(bill.best_fold(meaning) else panic("it has no fold"))
+      for taps in 1..=3 {
+        tap_at(tab, spot)
+        expect saved_letters(tab) == letters and tab.texts(css(".message")) == message
+        expect shows_whole(tab, css(".phrase"), height)
+        if had_rows {
+          words = phrases[..taps].map(phrase => phrase.words).join(" ")
+          expect tab.has_text(css(".clue"), "Try: {words}") and scrolled(tab) == F64(top)
+        }
+
+        wait(1500ms)
+      }
+
+      wait(1s)
+    }
+  }
+
+  expect tried >= bill.meanings().size
 }

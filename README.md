@@ -13,13 +13,16 @@ It's written in Stet, whose pages are experimental. It has been tried only in Ch
 ## Playing
 - Press a red arrow to pleat its row or column, and press the pleat to let it out. You can also drag a
   phrase sideways, or up and down.
-- Each Hint rings one more phrase of a sentence. Hints cost nothing.
+- Each Hint rings one more phrase of a sentence, and gives its words under the list. Hints cost nothing.
+- If all of the bill's rows are in view, Hint leaves the page still. Otherwise it brings the bill into view, and
+  for two seconds a tap on the same spot can't mail the letter or change the fold. The two seconds begin again with
+  each tap there or on a Hint. The keyboard, and taps anywhere else, work at once.
 - Mr. Pell answers the words that you sent, even if he unfolds the swan. What a letter earns depends on
   its meaning, and not on its wording.
 - Press a swan on the river to read that exchange again, and to see its bill as you folded it. The
   collected letters at the end name each one's bill.
 - "The small print" explains what each meaning earns, promises, unfolding, which bill comes and the endings.
-- On a phone, the pleat count is just under the bill. Pressing Hint brings the bill into view.
+- On a phone, the pleat count is just under the bill.
 - Mailed letters are saved in the browser.
 - If the save can't be read, a notice says so, and it's a new game. If only its first letters can be
   restored, the notice says how many. Opening the page leaves the save as it was. Mailing a letter or
@@ -100,6 +103,7 @@ was mailed before payments were thanked, or has lost its mark as the limits abov
 | A mailed letter stays mailed, on its own bill. | A save that can be read is restored up to the first letter that couldn't have been mailed, so a sound one, old or new, is restored whole. The same letters give the same bills and replies. No letter is restored on a kind of bill other than the one that it was saved with. Mailing adds one letter after the restored ones, on the bill that was due, or else changes nothing. Putting a reply away keeps the letters. A tab changes a readable save only if it holds the game that the tab has seen. Only mailing, putting a reply away and starting over write to the save, and the page starts over only after asking. | Writing and reading the browser's storage, including two saves from before bills could vary and two from before payments were thanked, clearing a save only if it can't be read, and which letters a tab says that it has seen. |
 | You're told if a save has lost letters. | For a save that can be read, damage is reported just when a letter isn't restored, with the number that were. A missing save is never reported, and an unreadable one is, unless the tab still has an earlier one. | Which saves can be read, the notice and when it goes, and that no copy is kept. |
 | The small print gives the rules. | Nothing. Its charges, marks, promises and numbers are written from the rules' own tables and constants. | Its words about those. The ones about unfolding, about which letters are loving and about which bill comes are written by hand. |
+| Asking for a hint never mails a letter or undoes a fold. | Nothing. | Three taps on where each Hint was, on bills 1 and 4, at every 35 pixels of scrolling on four shapes of screen. That the page is still if the rows were in view, and that Mail works again afterward. |
 | The desk fits a phone. | Nothing. | At 390 by 660, for all eighteen bills: that no phrase is too tall for its place, nothing scrolls sideways, the bill and its pleat count fit together, and each Hint on the flat bill leaves its rings in view. |
 
 The proofs stop at the values that the page is given. How game.stet passes them to the views, and what

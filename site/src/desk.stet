@@ -4,7 +4,7 @@ import ./advice { Hint }
 import ./bill { Bill, Meaning }
 import ./bills
 import ./clerk { Account }
-import ./finds { Finds }
+import ./finds { Finds, Spot }
 import ./paper { Paper }
 import ./sheet { Fold, Line }
 
@@ -12,6 +12,9 @@ pub view Desk(letter: Int, bill: Bill, account: Account, has_fixed_bills: Bool, 
   var fold = Fold {}
   var found = Map<Meaning, Fold>()
   var hint: Hint? = none
+
+  // Where a Hint was tapped, if the page has just moved something else there.
+  var covered: Spot? = none
 
   live solutions = bill.solutions()
   live way_forward = advice.way_forward(bill, @fold, @solutions)
@@ -25,9 +28,23 @@ pub view Desk(letter: Int, bill: Bill, account: Account, has_fixed_bills: Bool, 
     if @outcome is some(outcome) { @found[outcome.meaning] = @fold }
   }
 
-  fn give_hint(meaning: Meaning) {
+  fn give_hint(meaning: Meaning, tapped: Spot) {
     @hint = advice.next_hint(bill, meaning, @hint)
-    Window.scroll_into_view("bill")
+    if not paper.has_rows_in_view() {
+      Window.scroll_into_view("bill")
+      cover(tapped)
+    } else if @covered is some(spot) {
+      cover(spot)
+    }
+  }
+
+  // A tap on the cover or on a Hint renews it, so asking again and again never gets through it.
+  action cover(spot: Spot) {
+    restart if running
+
+    @covered = spot
+    await sleep(2s)
+    @covered = none
   }
 
   <section class="work">
@@ -68,11 +85,19 @@ pub view Desk(letter: Int, bill: Bill, account: Account, has_fixed_bills: Bool, 
         bill={bill}
         found={@found}
         hint={@hint}
-        on.hint={give_hint(value)}
+        on.hint={give_hint(value.0, value.1)}
         on.refold={@fold = value}
       />
     </section>
     <Back bill={bill} fold={@fold}/>
+    if @covered is some(spot) {
+      <div
+        class="cover"
+        style.left="{spot.x}px"
+        style.top="{spot.y}px"
+        on.pointerdown={cover(spot)}
+      ></div>
+    }
   </div>
 }
 

@@ -3,11 +3,14 @@ import ./advice { Hint }
 import ./bill { Bill, Meaning }
 import ./sheet { Fold }
 
+// A place in the window, which stays where it is however the page moves under it.
+pub data Spot { x: F64, y: F64 }
+
 pub view Finds(
   bill: Bill,
   found: Map<Meaning, Fold>,
   hint: Hint?,
-  on.hint: Meaning,
+  on.hint: (Meaning, Spot),
   on.refold: Fold,
 ) {
   <h2 class="caption">"This bill could become"</h2>
@@ -20,7 +23,7 @@ pub view Finds(
             class="link"
             aria-label="Hint at {meaning.label}"
             disabled={hint is some(given) and given.meaning == meaning and given.is_whole}
-            on.click={on.hint(meaning)}
+            on.click={on.hint((meaning, Spot { x: event.client_x, y: event.client_y }))}
           >
             "Hint"
           </button>
@@ -30,10 +33,11 @@ pub view Finds(
             "“{bill.sheet.message(fold)}”"
           </button>
         }
-        if hint is some(given) and given.meaning == meaning {
-          <span class="clue" role="status">{given.text()}</span>
-        }
       </li>
+    }
+    // The clue comes after every Hint, so that it never moves one from under a finger.
+    if hint is some(given) {
+      <li><span class="clue" role="status">{given.text()}</span></li>
     }
   </ul>
 }

@@ -4,9 +4,6 @@ import ./helpers { fold_to, saved_letters }
 
 with test_tabs
 
-// A place on the screen, which stays where it is however the page moves under it.
-data Spot { x: F64, y: F64 }
-
 fn middle_of(tab: BrowserTab, target: Str) -> Spot {
   box = tab.bounding_box(target)
   Spot { x: box.x + box.width / 2.0, y: box.y + box.height / 2.0 }
@@ -70,13 +67,33 @@ test "a Hint brings a hidden row into view, and a second tap there does nothing"
   expect tab.texts(css(".sent-words")) == ["I will not pay"]
 }
 
+test "what comes under the finger can be pressed elsewhere at once, and there after a pause" {
+  tab = open_at_insult(420.0)
+  spot = middle_of(tab, "Hint at a promise")
+  tap_at(tab, spot)
+
+  // This puts Mail under that spot.
+  scroll_to(tab, scrolled(tab) + middle_of(tab, "Mail it").y - spot.y)
+  wait(1900ms)
+  tap_at(tab, spot)
+  expect_insult_unsent(tab)
+  if each(true, false) {
+    tap_at(tab, Spot { ..spot, x: spot.x + 50.0 })
+  } else {
+    wait(2100ms)
+    tap_at(tab, spot)
+  }
+
+  expect tab.texts(css(".sent-words")) == ["I will not pay"]
+}
+
 fn shows_whole(tab: BrowserTab, target: Str, height: Int) -> Bool {
   tab.bounding_boxes(target).all(box => 0.0 <= box.y and box.y + box.height <= F64(height))
 }
 
 // Every button that can change the fold is there, since a sentence of each meaning has been found.
 test "however the page is scrolled, tapping on where a Hint was only ever asks for hints" {
-  set_time_limit(5m)
+  set_time_limit(8m)
   (width, height) = each((390, 660), (660, 390), (820, 1000), (1280, 480))
   bill = bills.fixed[each(0, 3)]
   tab = open_touch_screen(width, height)

@@ -1,4 +1,5 @@
 import test_tabs { BrowserTab, css, open_tab }
+import ./bills
 import ./helpers { figures, open_game, play, play_old_game }
 
 with test_tabs
@@ -130,4 +131,92 @@ test "the ledger sets no condition if a plea would be forgiven even with the pro
 test "a finished game is judged again as it's opened" {
   tab = open_game(eight_letters + ["I swear to pay everything", "forgive the debt"])
   expect tab.texts(css("#heading")) == ["Ruin"] and figures(tab) == ("£14", 5, 9)
+}
+
+const warned = " This would end in ruin."
+
+const seven_letters: List<Text> = [
+  "I am so sorry",
+  "please accept two pounds enclosed",
+  "I regret this delay",
+  "take the spoons and the kettle",
+  "I was too late",
+  "take two pounds today",
+  "the swans are for you",
+]
+
+fn open_new_game(sentences: [Text]) -> BrowserTab {
+  helpers.open_save(helpers.new_save_of(helpers.played(sentences).letters))
+}
+
+// Leaves the tenth bill folded to this sentence.
+fn last_forecast(tab: BrowserTab, sentence: Str) -> Text {
+  if tab.is_enabled("Smooth it flat") { tab.click("Smooth it flat") }
+  helpers.fold_to(tab, 9, sentence)
+  tab.texts(css(".advice"))[0]
+}
+
+test "the desk warns of a last letter that would throw forgiveness away, but lets it be mailed" {
+  tab = open_new_game(seven_letters + ["please let me off", "you are a bad penny"])
+  expect figures(tab) == ("£12", 6, 5)
+  expect tab.texts(css(".outlook")) == ["This is drifting toward forgiveness."]
+  for sentence in ["run away with me", "goodbye"] {
+    expect last_forecast(tab, sentence).ends_with(warned)
+  }
+
+  for sentence in ["here is all I have", "forgive the debt"] {
+    expect not last_forecast(tab, sentence).contains("ruin")
+  }
+
+  expect last_forecast(tab, "I love you")
+    == "Mr. Pell will take this as an endearment. This would end in ruin."
+  tab.click("Mail it")
+  expect ending_shown(tab) == "Ruin" and figures(tab).0 == "£13"
+}
+
+test "where forgiveness hangs on a promise to pay, the warning comes after the whole forecast" {
+  tab = open_new_game(seven_letters + ["visit me with two pounds", "I swear to pay everything"])
+  expect figures(tab) == ("£13", 8, 4)
+  expect tab.texts(css(".outlook"))
+    == ["This is drifting toward forgiveness, if you keep your promise to pay."]
+  expect last_forecast(tab, "forgive the debt")
+    == "Mr. Pell will take this as a plea. It strains your promise to pay. It's too thick to stay "
+      + "shut, so he'll see the back. This would end in ruin."
+  expect last_forecast(tab, "I love you").ends_with("look at the back.{warned}")
+  expect not last_forecast(tab, "here is all I have").contains("ruin")
+  tab.click("Mail it")
+  expect ending_shown(tab) == "Forgiveness"
+}
+
+test "where the ledger holds out romance, even a payment may be warned of" {
+  tab = open_new_game(helpers.tender_letters[..9])
+  expect figures(tab) == ("£15", 5, 10) and tab.has_text(css(".outlook"), "romance")
+  expect last_forecast(tab, "here is all I have").ends_with(warned)
+  expect not last_forecast(tab, "I love you").contains("ruin")
+  tab.click("Mail it")
+  expect ending_shown(tab) == "Romance"
+}
+
+test "the desk adds no warning if the ledger already says ruin" {
+  set_time_limit(2m)
+  tab = open_new_game([
+    "I will not pay",
+    "please give me one more chance",
+    "you will have every penny by Easter",
+    "I have one chair left",
+    "I beg you",
+    "here is two pounds have mercy",
+    "the swans never stop",
+    "I have the money and it is enclosed",
+    "I will pay in full",
+  ])
+  expect figures(tab).0 == "£14" and figures(tab).1 == 5
+  expect tab.has_text(css(".outlook"), "toward ruin")
+  for reading in bills.fixed[9].readings {
+    expect not last_forecast(tab, reading.sentences[0]).contains("ruin")
+  }
+
+  expect not last_forecast(tab, "here is all I have").contains("ruin")
+  tab.click("Mail it")
+  expect ending_shown(tab) == "Forgiveness"
 }

@@ -2,6 +2,7 @@
 import ./bill { Bill, Meaning, Solution }
 import ./bills
 import ./clerk { Account, Exchange, Unfolding }
+import ./correspondence { Correspondence }
 import ./ending
 import ./post
 import ./promises { Verdict }
@@ -143,6 +144,18 @@ pub fn outlook(account: Account, letter: Int) -> Outlook {
   }
 
   if ending.would_forgive(after_pleading) { :forgiveness } else { :forgiveness_if_paid }
+}
+
+// Whoever ends in Ruin was told so before the last letter went, by the ledger or by the desk.
+pub proof fn nobody_is_ruined_unwarned(finished: Correspondence) {
+  require finished.letters.size == 10
+
+  spec before = finished.exchanges[8].after
+  claim if finished.ending() == :ruin and outlook(before, 9) returns held_out {
+    if forecast(finished.exchanges[9], finished.has_fixed_bills()) returns said {
+      held_out == :ruin or said.ends_with(" This would end in ruin.")
+    }
+  }
 }
 
 // The first few phrases of a sentence.

@@ -33,6 +33,8 @@ It's written in Stet, whose pages are experimental. It has been tried only in Ch
   trust for it once a loving word had been weighed against your promises. On the tenth bill, if
   it holds out forgiveness, it says whether that depends on keeping your promise to pay. If it says ruin,
   your last letter may still save you.
+- On the tenth bill, if the ledger holds out forgiveness or romance and the letter as it's folded would end in Ruin,
+  the desk's forecast ends with "This would end in ruin." You can still mail it.
 - On the tenth bill, a plea strains an open promise to pay. The other two promises cost nothing by being
   open at the end. Saved games are judged by today's rules, even finished ones, but keep the bills that came.
 - Tabs share one game. If a tab has fallen behind, pressing Mail, opening the next bill or starting over
@@ -100,6 +102,7 @@ was mailed before payments were thanked, or has lost its mark as the limits abov
 | Ten exchanges lead to one of three endings. | There's an ending just when ten letters have been sent, and it's decided by the tenth letter and the figures after it. Romance takes fondness 8, trust 5 and a loving last letter. Otherwise you're forgiven if you owe at most £2 for each mark of trust, and ruined if you owe more. Better figures never give a worse ending. | That all three endings can be reached, and that a promise to pay can always be kept with the next letter. |
 | The desk's advice is true. | If it says that Mr. Pell would find no reply, no further pleats make one. If it says to keep folding, one can be made without letting a pleat out. | The hints, the forecast of what a letter will do, and which words go with each piece of advice. |
 | The ledger's outlook can be trusted. | On the last bill, its good news comes true. If it says romance, any invitation or endearment brings that. If it says forgiveness, any payment or plea does. If it adds "if you keep your promise to pay", as it does on no other bill, you have that promise, any payment brings forgiveness and any plea brings ruin. Ruin means only that you now owe more than he'd vouch for, so the last letter may still bring either other ending. At fondness 8 and trust 5 it says romance, unless you have a promise to pay. On earlier bills it's just a guide. | Which words go with each outlook. |
+| No last letter ruins you unwarned. | If a game ends in Ruin, then on the tenth bill either the ledger's outlook was ruin, or that letter's forecast ended with the warning. No forecast ends with it on another bill, for a letter that brings another ending, or if the outlook is already ruin. | That the desk shows that forecast, and works it out from the account that the ledger shows. |
 | A mailed letter stays mailed, on its own bill. | A save that can be read is restored up to the first letter that couldn't have been mailed, so a sound one, old or new, is restored whole. The same letters give the same bills and replies. No letter is restored on a kind of bill other than the one that it was saved with. Mailing adds one letter after the restored ones, on the bill that was due, or else changes nothing. Putting a reply away keeps the letters. A tab changes a readable save only if it holds the game that the tab has seen. Only mailing, putting a reply away and starting over write to the save, and the page starts over only after asking. | Writing and reading the browser's storage, including two saves from before bills could vary and two from before payments were thanked, clearing a save only if it can't be read, and which letters a tab says that it has seen. |
 | You're told if a save has lost letters. | For a save that can be read, damage is reported just when a letter isn't restored, with the number that were. A missing save is never reported, and an unreadable one is, unless the tab still has an earlier one. | Which saves can be read, the notice and when it goes, and that no copy is kept. |
 | The small print gives the rules. | Nothing. Its charges, marks, promises and numbers are written from the rules' own tables and constants. | Its words about those. The ones about unfolding, about which letters are loving and about which bill comes are written by hand. |

@@ -54,14 +54,23 @@ pub fn way_forward(bill: Bill, fold: Fold, solutions: [Solution]) -> WayForward 
   if solutions.any(solution => creased.leads_to(solution.fold)) { :keep_folding } else { :no_reply }
 }
 
-// For one that he does.
-pub fn forecast(exchange: Exchange, has_fixed_bills: Bool) -> Text {
+// For one that he does. `account` is what the ledger shows before it's mailed.
+pub fn forecast(account: Account, exchange: Exchange, has_fixed_bills: Bool) -> Text {
   claim if post.foretold(exchange, has_fixed_bills) is some(kind) {
     result.ends_with(" Next will come {kind.label}.")
   }
 
+  // It warns of ruin just when the last letter would lose what the ledger holds out.
+  claim result.ends_with(" This would end in ruin.")
+    == (exchange.letter == 9
+      and outlook(account, 9) != :ruin
+      and ending.decide(exchange.after.standing, exchange.meaning) == :ruin)
+
   var words = "Mr. Pell will take this as {exchange.meaning.label}."
   for weighing in exchange.weighings {
+    // No sentence but the warning ends in "in.".
+    invariant words.size >= 3 and words[words.size - 3] != 'i'
+
     if verb(weighing.verdict) is some(does) {
       words.add(" It {does} your promise {weighing.promise.pledge.label}.")
     }
@@ -75,6 +84,14 @@ pub fn forecast(exchange: Exchange, has_fixed_bills: Bool) -> Text {
   if exchange.unfolding is some(unfolding) { words.add(" {warning(unfolding)}") }
   if post.foretold(exchange, has_fixed_bills) is some(kind) {
     words.add(" Next will come {kind.label}.")
+  }
+
+  prove words.size >= 3 and words[words.size - 3] != 'i'
+  prove not words.ends_with(" This would end in ruin.")
+  if bills.is_last(exchange.letter)
+      and outlook(account, exchange.letter) != :ruin
+      and ending.decide(exchange.after.standing, exchange.meaning) == :ruin {
+    words.add(" This would end in ruin.")
   }
 
   words
@@ -152,7 +169,7 @@ pub proof fn nobody_is_ruined_unwarned(finished: Correspondence) {
 
   spec before = finished.exchanges[8].after
   claim if finished.ending() == :ruin and outlook(before, 9) returns held_out {
-    if forecast(finished.exchanges[9], finished.has_fixed_bills()) returns said {
+    if forecast(before, finished.exchanges[9], finished.has_fixed_bills()) returns said {
       held_out == :ruin or said.ends_with(" This would end in ruin.")
     }
   }

@@ -63,7 +63,7 @@ pub view Desk(letter: Int, bill: Bill, account: Account, has_fixed_bills: Bool, 
       <p class="message" class.understood={@outcome is not none}>{@message}</p>
       <p class="advice">
         if @outcome is some(outcome) {
-          {advice.forecast(outcome, has_fixed_bills)}
+          {advice.forecast(account, outcome, has_fixed_bills)}
         } else {
           {@way_forward.words}
         }

@@ -88,7 +88,7 @@ test "swearing to pay on the ninth bill, and only pleading on the tenth, ends in
   expect outlook == ["This is drifting toward forgiveness, if you keep your promise to pay."]
   expect forecast == [
     "Mr. Pell will take this as a plea. It strains your promise to pay. It's too thick to stay "
-      + "shut, so he'll see the back.",
+      + "shut, so he'll see the back. This would end in ruin.",
   ]
   expect reply.contains("you wrote “I swear to pay everything”")
   expect reply.contains("I have seen the back.")

@@ -36,6 +36,12 @@ const promptGame = newGame([
   "I promise you two pounds a week", "I have enclosed two pounds",
 ]);
 
+const tenderGame = newGame([
+  "I am so sorry", "please accept two pounds enclosed", "come for a walk on Sunday",
+  "I think of you often", "I shall wait for you", "I enclose two pounds",
+  "the swans are my heart for you", "walk me home",
+]);
+
 const site = http.createServer((request, response) => {
   const file = path.join(process.env.SITE, request.url == "/" ? "index.html" : request.url);
   if (!fs.existsSync(file)) return response.writeHead(404).end();
@@ -43,6 +49,7 @@ const site = http.createServer((request, response) => {
   response.end(fs.readFileSync(file));
 }).listen(process.env.PORT, "127.0.0.1");
 
+// Chromium won't start as root with its sandbox on, and it's only shown this site.
 const profile = fs.mkdtempSync(path.join(os.tmpdir(), "large-text-"));
 const chromium = spawn(
   process.env.CHROME_PATH ?? "chromium",
@@ -100,21 +107,64 @@ const phrases = () => inPage(() => [...document.querySelectorAll(".phrase")].map
 
 const faults = [];
 
-async function check() {
-  const cases = [
-    [oldGame.slice(0, 7), "is more than we get"],
-    [oldGame.slice(0, 7), "will take the bed"],
-    [oldGame.slice(0, 8), "everything"],
-    [promptGame.slice(0, 5), "numbered"],
-  ];
-  for (const fontSize of [20, 24]) {
+const pleat = line => inPage(label => {
+  const tab = document.querySelector(`[aria-label="${label}"]`);
+  tab.scrollIntoView({ block: "center" });
+  const { x, y, width, height } = tab.getBoundingClientRect();
+  document.elementFromPoint(x + width / 2, y + height / 2).closest("button").click();
+}, `Pleat ${line}`).then(() => sleep(50));
+
+const countPleated = () => inPage(() => document.querySelectorAll(".pleated").length);
+
+async function checkWidth(screen) {
+  const width = await inPage(() => document.documentElement.scrollWidth);
+  if (width > 390) faults.push(`${screen} scrolls sideways`);
+}
+
+// Returns the bill's title.
+async function checkBill(game) {
+  await showGame(game);
+  const title = await inPage(() => document.querySelector(".head .title").textContent);
+  await setFontSize(16);
+  const usual = await phrases();
+  assert(usual.length >= 15 && usual.every(phrase => phrase.size == 13.44));
+  for (let fontSize = 16; fontSize <= 24; fontSize++) {
     await setFontSize(fontSize);
-    for (const [game, words] of cases) {
-      await showGame(game);
-      const phrase = (await phrases()).find(it => it.words == words);
-      if (!phrase.isWhole) faults.push(`at ${fontSize}, "${words}" is cut off`);
+    await checkWidth(`at ${fontSize}, ${title}`);
+    for (const [i, { words, size, isWhole }] of (await phrases()).entries()) {
+      const phrase = `at ${fontSize}, "${words}" on ${title}`;
+      if (!isWhole) faults.push(`${phrase} is cut off`);
+      if (fontSize > 16 && size <= usual[i].size) faults.push(`${phrase} hasn't grown`);
+      if (words.length <= 5 && size < 0.839 * fontSize) faults.push(`${phrase} is held back`);
     }
   }
+
+  for (const line of ["row 5", "column 3"]) {
+    await pleat(line);
+    assert(await countPleated() > 0);
+    await pleat(line);
+    assert.equal(await countPleated(), 0);
+  }
+
+  return title;
+}
+
+async function check() {
+  const games = [
+    ...oldGame.map((_, letter) => oldGame.slice(0, letter)),
+    ...[promptGame, tenderGame].flatMap(game => [4, 5, 7, 8].map(letter => game.slice(0, letter))),
+  ];
+  const titles = new Set();
+  for (const game of games) {
+    titles.add(await checkBill(game));
+    if (game.length == 0) continue;
+    await showGame(game, game.length - 1);
+    await checkWidth(`at 24, the reply to letter ${game.length}`);
+  }
+
+  assert.equal(titles.size, 18);
+  await showGame(oldGame);
+  await checkWidth("at 24, the ending");
 }
 
 try {

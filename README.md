@@ -5,7 +5,7 @@ away rows and columns until a demand becomes an apology, a promise or an invitat
 mail it as a swan. Mr. Pell, the clerk, writes back. Ten exchanges end in ruin, forgiveness or romance.
 
     stet run --watch    # serves it at http://127.0.0.1:8080, with Node 22.15 or later
-    stet test           # some of the tests need Chromium
+    stet test --scripts # some of the tests need Chromium
     stet prove
 
 It's written in Stet, whose pages are experimental. It has been tried only in Chromium.
@@ -23,6 +23,7 @@ It's written in Stet, whose pages are experimental. It has been tried only in Ch
   collected letters at the end name each one's bill.
 - "The small print" explains what each meaning earns, promises, unfolding, which bill comes and the endings.
 - On a phone, the pleat count is just under the bill.
+- If the browser's text is large, the bill grows taller, and a phrase grows until its widest word fills its place.
 - Mailed letters are saved in the browser.
 - If the save can't be read, a notice says so, and it's a new game. If only its first letters can be
   restored, the notice says how many. Opening the page leaves the save as it was. Mailing a letter or
@@ -79,6 +80,8 @@ just before, and the ledger after it, pencil included. The first rule that fits 
   courtesy that only a payment earned as damage, and loses it if it's played on. Reload such a tab too.
 - Each letter is now saved with a mark to say that it has the new third rule. One that loses the mark, to
   that page or through damage, counts as mailed under the old rule.
+- A word's width is estimated from its letters, with room to spare, and is tested only in Liberation Serif. With
+  large text, a much broader typeface, such as DejaVu Serif, can still be cut off.
 - A hint lets no pleat out, so a ringed phrase that you've folded away stays hidden.
 
 ## The rules, and what's proved
@@ -108,6 +111,7 @@ was mailed before payments were thanked, or has lost its mark as the limits abov
 | The small print gives the rules. | Nothing. Its charges, marks, promises and numbers are written from the rules' own tables and constants. | Its words about those. The ones about unfolding, about which letters are loving and about which bill comes are written by hand. |
 | Asking for a hint never mails a letter or undoes a fold. | Nothing. | Three taps on where each Hint was, on bills 1 and 4, at every 35 pixels of scrolling on four shapes of screen. That the page is still if the rows were in view, and that Mail works again afterward. |
 | The desk fits a phone. | Nothing. | At 390 by 660, for all eighteen bills: that no phrase is too tall for its place, nothing scrolls sideways, the bill and its pleat count fit together, and each Hint on the flat bill leaves its rings in view. |
+| Large text cuts no phrase off. | Nothing. | By test/large_text.mjs, at 390 wide and each font size from 16 to 24: that every phrase on the eighteen bills is whole and has grown, and that no bill scrolls sideways. At 24, nor do the endings, or the replies and dialogs that it opens. |
 
 The proofs stop at the values that the page is given. How game.stet passes them to the views, and what
 the views draw, is tested by clicking at random and by playing whole games in two tabs. A proof says

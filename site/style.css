@@ -88,7 +88,7 @@ p { margin: 0 }
 }
 
 @media (max-width: 560px) {
-  .tabletop { grid-template: "work" "aside" "ledger" / minmax(0, 1fr); padding-inline: .7rem }
+  .tabletop { grid-template: "work" "aside" "ledger" / minmax(0, 1fr); padding-inline: min(.7rem, 11.2px) }
 }
 
 /* Each meaning has a color, which its swan wears on the wing. */

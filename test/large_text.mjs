@@ -1,6 +1,7 @@
 #!/usr/bin/env node
 // Checks the built page on a phone whose browser has large text. A page test can't set the
-// browser's font size, so this drives Chromium itself.
+// browser's font size, so this drives Chromium itself. To run it alone:
+//     stet build && SITE=site/tmp/site test/large_text.mjs
 import assert from "node:assert/strict";
 import { spawn } from "node:child_process";
 import { once } from "node:events";
@@ -33,13 +34,14 @@ const newGame = sentences => sentences.map((message, letter) => {
 const promptGame = newGame([
   "I will pay", "please accept two pounds enclosed", "you will have every penny by Easter",
   "take the spoons and the kettle", "I will pay on Friday", "take two pounds today",
-  "I promise you two pounds a week", "I have enclosed two pounds",
+  "I promise you two pounds a week", "I have enclosed two pounds", "I will pay in full",
+  "here is all I have",
 ]);
 
 const tenderGame = newGame([
   "I am so sorry", "please accept two pounds enclosed", "come for a walk on Sunday",
   "I think of you often", "I shall wait for you", "I enclose two pounds",
-  "the swans are my heart for you", "walk me home",
+  "the swans are my heart for you", "walk me home", "you are all I ask", "I love you",
 ]);
 
 const site = http.createServer((request, response) => {
@@ -47,13 +49,13 @@ const site = http.createServer((request, response) => {
   if (!fs.existsSync(file)) return response.writeHead(404).end();
   response.setHeader("content-type", file.endsWith(".js") ? "text/javascript" : "text/html");
   response.end(fs.readFileSync(file));
-}).listen(process.env.PORT, "127.0.0.1");
+}).listen(0, "127.0.0.1");
 
-// Chromium won't start as root with its sandbox on, and it's only shown this site.
 const profile = fs.mkdtempSync(path.join(os.tmpdir(), "large-text-"));
+const sandbox = process.env.STET_NO_BROWSER_SANDBOX ? ["--no-sandbox"] : [];
 const chromium = spawn(
   process.env.CHROME_PATH ?? "chromium",
-  ["--headless", "--no-sandbox", "--remote-debugging-pipe", `--user-data-dir=${profile}`],
+  ["--headless", "--remote-debugging-pipe", `--user-data-dir=${profile}`, ...sandbox],
   { stdio: ["ignore", "ignore", "ignore", "pipe", "pipe"], timeout: 300_000 },
 );
 
@@ -117,8 +119,16 @@ const pleat = line => inPage(label => {
 const countPleated = () => inPage(() => document.querySelectorAll(".pleated").length);
 
 async function checkWidth(screen) {
-  const width = await inPage(() => document.documentElement.scrollWidth);
-  if (width > 390) faults.push(`${screen} scrolls sideways`);
+  const isTooWide = await inPage(() => [...document.querySelectorAll("html, dialog")]
+    .some(box => box.scrollWidth > box.clientWidth));
+  if (isTooWide) faults.push(`${screen} scrolls sideways`);
+}
+
+async function checkDialog(name, button) {
+  await inPage(button => document.querySelector(button).click(), button);
+  await sleep(50);
+  await checkWidth(`at 24, ${name}`);
+  await inPage(() => document.querySelector("dialog[open]").requestClose());
 }
 
 // Returns the bill's title.
@@ -163,8 +173,19 @@ async function check() {
   }
 
   assert.equal(titles.size, 18);
-  await showGame(oldGame);
-  await checkWidth("at 24, the ending");
+  for (const game of [oldGame, promptGame, tenderGame]) {
+    await showGame(game);
+    const ending = await inPage(() => document.querySelector("#heading").textContent);
+    titles.add(ending);
+    await checkWidth(`at 24, ${ending}`);
+    for (let letter = 1; letter <= 10; letter++) {
+      await checkDialog(`swan ${letter} of ${ending}`, `.flock li:nth-child(${letter}) button`);
+    }
+  }
+
+  assert(["Ruin", "Forgiveness", "Romance"].every(ending => titles.has(ending)));
+  await checkDialog("the small print", ".colophon button");
+  await checkDialog("the question about starting over", "main .primary");
 }
 
 try {
@@ -176,7 +197,7 @@ try {
   await send("Emulation.setEmulatedMedia", {
     features: [{ name: "prefers-reduced-motion", value: "reduce" }],
   });
-  await send("Page.navigate", { url: `http://127.0.0.1:${process.env.PORT}/` });
+  await send("Page.navigate", { url: `http://127.0.0.1:${site.address().port}/` });
   while (!await inPage(() => document.querySelector(".paper") != null)) await sleep(50);
   await check();
 } finally {

@@ -9,7 +9,7 @@
 
 /* These two keep their heights, so that the buttons below don't move as the sheet is folded. */
 .blotter {
-  --row-height: 44px;
+  --row-height: max(44px, 2.75rem);
   display: grid;
   place-content: center;
   height: calc(var(--rows) * var(--row-height) + 70px + min(84px, 13cqw));

@@ -11,7 +11,7 @@
   animation: arrive 1s ease-out;
 }
 
-.finale h2 { margin: 0; color: var(--red-ink); font-size: 2rem; letter-spacing: .14em; text-transform: uppercase; outline: none }
+.finale h2 { margin: 0; color: var(--red-ink); font-size: min(2rem, max(32px, 9cqw)); letter-spacing: .14em; text-transform: uppercase; outline: none }
 .finale p { padding-inline: 5%; text-wrap: balance }
 
 .tableau {

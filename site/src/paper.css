@@ -83,7 +83,11 @@
 .held .strip, .held .panel { transition: none }
 .phrase.aimed:not(.pleated) { --paper: var(--shaded-paper) }
 
+/* With large text, a phrase grows until its widest word fills the panel. It's never held below the
+   size that the paper has with the usual 16px to the rem. */
 .phrase span {
+  --usual-size: clamp(.84 * 16px, 2.9cqw, 1.2 * 16px);
+  font-size: min(1em, max(var(--usual-size), (var(--panel-width) - 2px) / var(--widest-word)));
   position: absolute;
   top: 50%;
   left: 50%;

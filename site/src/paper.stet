@@ -76,7 +76,12 @@ pub view Paper(bill: Bill, fold: Fold, ringed: List<Phrase>, on.pleat: Line) {
             on.pointerup={release(event)}
             on.pointercancel={@held = none}
           >
-            <span class.ringed={ringed.has(Phrase { row, column, words })}>{words}</span>
+            <span
+              class.ringed={ringed.has(Phrase { row, column, words })}
+              style.--widest-word={widest_word(words)}
+            >
+              {words}
+            </span>
           </div>
         }
         <div class="edge"></div>
@@ -90,6 +95,19 @@ pub view Paper(bill: Bill, fold: Fold, ringed: List<Phrase>, on.pleat: Line) {
       <div class="edge"></div>
     </div>
   </div>
+}
+
+// These are in ems, and are generous enough for a broad typeface.
+table letter_width(letter: u8) -> F64 {
+  'f' or 'i' or 'j' or 'l' or 'r' or 't' => 0.4
+  'm' or 'w' or 'M' or 'W'               => 0.95
+  else                                   => 0.6
+}
+
+fn widest_word(phrase: Str) -> F64 {
+  var widest = 0.0
+  for word in phrase.bytes.words() { widest = max(widest, word.sum(letter_width)) }
+  widest
 }
 
 // The rows, pleated or not, are what lies between the columns' tabs and the foot.

@@ -63,5 +63,5 @@
 
 @media (max-width: 560px) {
   .paragraph { grid-template-columns: 1fr }
-  .entries { display: flex; gap: .9rem }
+  .entries { display: flex; flex-wrap: wrap; gap: 0 .9rem }
 }

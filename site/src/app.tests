@@ -162,6 +162,43 @@ test "starting over asks first" {
   expect tab.count(css(".pair")) == 0 and tab.has_text(css("#heading"), "Bill 1 of 10")
 }
 
+const not_erased = "Nothing was erased, because the game has moved on in another tab."
+
+test "a question that's left open doesn't erase a new game that another tab has begun" {
+  (first, second) = (helpers.open_game(helpers.honest_letters), open_tab("/"))
+  first.click("Run up another debt")
+  second.click("Start over")
+  second.click("Let them go")
+  send(second, 0, "I will pay")
+  first.click("Let them go")
+  expect first.has_text(css("body"), not_erased)
+  for tab in [first, second] {
+    tab.reload()
+    expect tab.texts(css(".sent-words")) == ["I will pay"]
+  }
+}
+
+test "nor does it erase a letter that another tab has since added" {
+  (first, second) = (helpers.open_game(helpers.honest_letters[..2]), open_tab("/"))
+  first.click("Start over")
+  send(second, 2, "I regret")
+  first.click("Let them go")
+  expect first.has_text(css("body"), not_erased)
+  for tab in [first, second] {
+    tab.reload()
+    expect tab.count(css(".pair")) == 3 and tab.texts(css(".sent-words")) == ["I regret"]
+  }
+}
+
+test "it still erases the game if another tab has only put a reply away, or done nothing" {
+  (first, second) = (open_tab("/"), open_tab("/"))
+  send(first, 0, "I will pay")
+  first.click("Start over")
+  if each(true, false) { helpers.read_on(second) }
+  first.click("Let them go")
+  expect helpers.saved_letters(first) == [] and not first.has_text(css("body"), not_erased)
+}
+
 test "the small print gives the terms of each ending" {
   tab = open_tab("/")
   tab.click("The small print")

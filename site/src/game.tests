@@ -1,5 +1,5 @@
 import random
-import test_tabs { css, open_tab }
+import test_tabs { BrowserTab, css, open_tab }
 import ./correspondence { Correspondence }
 import ./helpers { expect_page_shows, saved_letters }
 
@@ -45,4 +45,40 @@ test "a whole game shared by two tabs sends what the paper showed, and keeps it"
     expect tab.texts(css(".collected cite"))
       == expected.exchanges.map(exchange => exchange.bill.title)
   }
+}
+
+type Move = mail(pick: Bool) | put_reply_away | start_over
+
+// A move that the page doesn't offer just now is passed over.
+fn make_move(tab: BrowserTab, move: Move) {
+  letter = saved_letters(tab).size
+  is_at_desk = tab.count(css(".paper")) == 1
+  match move {
+    :mail(pick) => if is_at_desk {
+      helpers.make_fold(tab, helpers.released_folds(letter, :ordinary)[if pick { 1 } else { 0 }])
+      tab.click("Mail it")
+    }
+    :put_reply_away => if not is_at_desk { helpers.read_on(tab) }
+    :start_over => if letter > 0 {
+      tab.click("Start over")
+      tab.click("Let them go")
+    }
+  }
+}
+
+test "whatever another tab does meanwhile, a yes erases just the letters that were asked about" {
+  set_time_limit(2m)
+  moves: List<Move> = [:mail(false), :mail(true), :put_reply_away, :start_over]
+  (asking, other) = (open_tab("/"), open_tab("/"))
+  make_move(asking, :mail(false))
+  asked_about = saved_letters(asking)
+  asking.click("Start over")
+  for _ in 0..each(0..=3) { make_move(other, moves[each(0..moves.size)]) }
+  now = saved_letters(other)
+  asking.click("Let them go")
+
+  is_same_game = now == asked_about
+  expect saved_letters(other) == if is_same_game { [] } else { now }
+  expect asking.has_text(css("body"), "Nothing was erased") == not is_same_game
+  for tab in [asking, other] { expect_page_shows(tab, saved_letters(other)) }
 }

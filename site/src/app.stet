@@ -12,7 +12,7 @@ import ./river { River }
 import ./sheet { Fold }
 import ./small_print { SmallPrint }
 
-claim before game.start_over() { dialog.confirm returned true }
+claim before game.start_over(_) { dialog.confirm returned true }
 claim never uses Storage.set except [game.mail, game.put_reply_away, game.start_over]
 
 view Page() {
@@ -98,6 +98,8 @@ fn put_reply_away(letter: Int) {
 action ask_to_start_over() {
   skip if running
 
+  // Another tab may play on while the question is open.
+  asked_about = game.sent
   is_sure = await dialog.confirm(
     "Start again from the first bill?",
     detail: "Your swans will drift out to sea.",
@@ -106,7 +108,7 @@ action ask_to_start_over() {
     is_destructive: true,
   )
   if is_sure {
-    if not game.start_over() { warn_of_other_tab("Nothing was erased") }
+    if not game.start_over(asked_about) { warn_of_other_tab("Nothing was erased") }
     turn_page()
   }
 }

@@ -98,8 +98,8 @@ fn damage_to(found: Saved?, is_unreadable: Bool) -> Damage? {
 }
 
 live saved = storage.slot(slot_name, Saved {}, from_text: read_save)
-live sent = correspondence.restore(@saved.value.letters)
 
+pub live sent = correspondence.restore(@saved.value.letters)
 pub live damage = damage_to(@saved.found, @saved.is_unreadable)
 pub live exchanges = @sent.exchanges
 pub live account = @sent.account()
@@ -125,9 +125,8 @@ pub fn put_reply_away(letter: Int) {
   discard_copies()
 }
 
-// Returns false just as `mail` does.
-pub fn start_over() -> Bool {
-  seen = @sent
+// Returns false, and erases nothing, if the letters are no longer the ones that were `seen`.
+pub fn start_over(seen: Correspondence) -> Bool {
   clear_unreadable_save()
   is_erased = @saved.change(it => it.start_over(seen))
   discard_copies()

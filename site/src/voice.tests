@@ -169,6 +169,33 @@ test "an answer alludes only to words that were sent" {
   expect answered.filter(sentence => not sentence.contains(needed)) == []
 }
 
+fn names_him(sentence: Str) -> Bool { sentence.words().list().any(word => word is "you" | "your") }
+
+// Add a sentence only after reading its answer against it alone. One that begins with a verb, such
+// as "are" or "warm", is said to him without the word.
+const need_no_you: List<Text> = [
+  "the swans are my heart",
+  "brighten my whole year",
+  "are dear to me",
+  "dear to me",
+  "dear",
+  "warm my heart",
+  "have my heart",
+  "my heart",
+  "my heart in it",
+  "are all I ask",
+]
+
+test "no endearment that leaves him out shares an answer with one that names him, unless it fits" {
+  sharing = bills.all
+    .flat_map(bill => bill.readings)
+    .filter(
+      reading => reading.meaning == :endearment and reading.sentences.any(it => names_him(it))
+    )
+    .flat_map(reading => reading.sentences)
+  expect sharing.filter(sentence => not names_him(sentence) and not need_no_you.has(sentence)) == []
+}
+
 // What each bill that may not come is about.
 const subjects: List<(Text, Text)> = [
   ("Final Demand", "lawyers dinner"),

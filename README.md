@@ -99,7 +99,7 @@ was mailed before payments were thanked, or has lost its mark as the limits abov
 | The desk foretells the next bill. | The forecast ends by naming a kind on bills 4, 5, 7 and 8 of a new game. Once that letter is mailed, a bill of that kind is due. | That the desk shows that forecast, and names no kind on other bills or in an old game. |
 | Nothing speaks of a bill that didn't come. | Nothing. | That no later bill, answer or pencil has the title of a bill that may not come, or its listed words. The rest, with the endings and his remarks on promises, was judged by reading. |
 | Every bill allows at least three meanings. | Each of the eighteen has folds for three or more different meanings. The build finds them by trying every fold. | That every listed sentence can be folded, and has one meaning. That each fold in site/src/golden/released_letters.txt keeps its words and its meaning, so that old saves still open. |
-| He answers only the words that were sent. | A reply begins with the answer that the bill lists for your message. | That no answer repeats a word that was folded away, apart from common ones and some listed phrases of his own. An answer can still lean on hidden words without repeating them. Only the cases that were noticed are tested, and REVIEWS.md lists three more. |
+| He answers only the words that were sent. | A reply begins with the answer that the bill lists for your message. | That no answer repeats a word that was folded away, apart from common ones and some listed phrases of his own. That an endearment without "you" shares an answer with one that has it only if it's listed as fitting, which was judged by reading. An answer can still lean on other hidden words without repeating them, and only the cases that were noticed are tested. |
 | Replies weigh the meaning against earlier promises. | Each letter is weighed against every promise that the earlier ones left open. Its meaning keeps, strains or breaks each of them, or leaves it standing, as the small print says. A promise is dropped just when it's kept or broken. You're held only to words that you sent, and to no pledge twice over. | Which pledge each meaning makes, and that the reply quotes the promise. |
 | A promise to pay is called in at the end. | If one is open at the last bill, any letter but a payment gets an entry against your trust, and is unfolded. | The desk's warning, and that the reply quotes the promise. |
 | The ledger follows the letters. | It opens at £12, trust 3 and fondness 0. A letter moves it by the entries for its meaning, its verdicts and the pencil if that was seen, and by nothing else. The debt stops at nothing, and marks at 0 and 10. The reply's margin adds up to those entries. A kept promise's entry is a gain, and a strained or broken one's is a loss. | The size of every entry, and which entries count as a gain or a loss. |

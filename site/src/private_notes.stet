@@ -67,12 +67,17 @@ pub const hours = Bill {
       sentences: [
         "I shall wait for you",
         "wait for you",
-        "I wait",
         "here and wait for you",
         "spend Christmas here and wait for you",
       ],
       answer: "People do wait for me, but on a bench, with a number. I had not known that it "
         + "could be done on purpose. I have been early for everything since.",
+    },
+    Reading {
+      meaning: :endearment,
+      sentences: ["I wait"],
+      answer: "You do not say what for, and it is not my place to guess. I have been at it myself "
+        + "for nine years, and it passes quite differently now that I know of somebody else.",
     },
     Reading {
       meaning: :endearment,
@@ -281,9 +286,15 @@ pub const violets = Bill {
     },
     Reading {
       meaning: :endearment,
-      sentences: ["I must dream of you", "dream of you", "dream of you and sneeze", "I dream"],
+      sentences: ["I must dream of you", "dream of you", "dream of you and sneeze"],
       answer: "I hope that I behave myself. In mine we are generally doing the quarterly "
         + "accounts, but it is on a boat, and they come out.",
+    },
+    Reading {
+      meaning: :endearment,
+      sentences: ["I dream"],
+      answer: "I am glad. It is the one thing that Mr. Gall has not had valued, and I shall keep it "
+        + "off the books. I have not asked what about, though not asking has taken all afternoon.",
     },
     Reading {
       meaning: :endearment,
@@ -383,9 +394,16 @@ pub const penny = Bill {
     },
     Reading {
       meaning: :endearment,
-      sentences: ["you are all I ask", "are all I ask", "you all I ask", "all I ask"],
+      sentences: ["you are all I ask", "are all I ask", "you all I ask"],
       answer: "It is the most modest demand ever received at this office, and the only one that I "
         + "could meet in full. I have marked it “Goods ready for collection”.",
+    },
+    Reading {
+      meaning: :endearment,
+      sentences: ["all I ask"],
+      answer: "It stops just short of saying what. I have held the swan up to the lamp, and it is "
+        + "very discreet. Nobody has ever applied here so gently, and whatever it may be, I hope "
+        + "that we have it in stock.",
     },
     Reading {
       meaning: :insult,

@@ -63,11 +63,11 @@ expect answer_to(3, "you will have every penny by Easter")
   == "Every penny is a great many pennies. I have ringed Easter on the office calendar, though "
     + "something on account before then would help my case with Mr. Gall."
 
-test "an endearment that doesn't name him isn't answered as if it did, and earns the same" {
-  (letter, short, long, remark) = each(
-    (4, "I wait", "I shall wait for you", "People do wait for me"),
-    (7, "I dream", "I must dream of you", "I hope that I behave myself"),
-    (8, "all I ask", "you are all I ask", "Goods ready for collection"),
+test "an endearment that doesn't name him isn't answered as if it did" {
+  (letter, short, long, remark, figures) = each(
+    (4, "I wait", "I shall wait for you", "People do wait for me", (14, 4, 7)),
+    (7, "I dream", "I must dream of you", "I hope that I behave myself", (14, 4, 10)),
+    (8, "all I ask", "you are all I ask", "Goods ready for collection", (15, 5, 10)),
   )
   earlier = helpers.tender_letters[..letter]
   unnamed = helpers.played(earlier + [short]).exchanges[letter]
@@ -75,7 +75,8 @@ test "an endearment that doesn't name him isn't answered as if it did, and earns
   expect reply_to(named).paragraphs[0].words.contains(remark)
   expect not reply_to(unnamed).paragraphs[0].words.contains(remark)
   expect unnamed.meaning == :endearment
-  expect unnamed.after == named.after
+  now = unnamed.after.standing
+  expect (now.debt, now.trust, now.fondness) == figures
 }
 
 // Words that are too common to show where he got them.

@@ -74,14 +74,19 @@ just before, and the ledger after it, pencil included. The first rule that fits 
 - Mr. Pell has no grammar, only a list of sentences for each bill, so he refuses some plain English.
 - A half-folded bill isn't saved. A reload loses its pleats, its hints and the sentences found so far.
 - A finger dragged up or down scrolls the page, so on a touch screen a row is pleated by its arrow.
+- On the tenth bill, the ledger can say ruin when keeping your promise to pay would still bring forgiveness. It doesn't
+  say so, and the desk then adds no warning to any letter.
+- If two tabs mail in the same instant, one of the two letters can be lost without a notice.
+- One misspelled word in a save, such as a bill's kind, can make all of it unreadable, even the sound letters before it.
 - Damage that leaves a save sound, as by turning one letter into another that could be mailed, brings no
   notice. A game counts as old if its first letter is saved without its bill's kind, even through damage.
 - A page from before bills could vary doesn't know the kinds. If one is still open, and is played on, it
   saves a new game as an old one, and reads its pleats on the threats. Reload such a tab first.
 - Likewise, a page from before payments were thanked goes by the old third rule. It reports a letter on a
   courtesy that only a payment earned as damage, and loses it if it's played on. Reload such a tab too.
+  Neither page tells you to, and going back to an earlier release loses letters in the same way.
 - Each letter is now saved with a mark to say that it has the new third rule. One that loses the mark, to
-  that page or through damage, counts as mailed under the old rule.
+  that page or through damage, counts as mailed under the old rule, so a payment may then bring a threat, with no notice.
 - A word's width is estimated from its letters, with room to spare, and is tested only in Liberation Serif. With
   large text, a much broader typeface, such as DejaVu Serif, can still be cut off.
 - A hint lets no pleat out, so a ringed phrase that you've folded away stays hidden.
@@ -122,8 +127,7 @@ nothing about a call that panics, as on an overflow, which is checked at run tim
 rectangle is checked as it's built.
 
 The proofs about saves don't cover the browser's storage. If that's full or blocked, a notice says so, and the
-letters that weren't saved last only until a reload. If two tabs mail in the same instant, one of the two letters
-can be lost without a notice.
+letters that weren't saved last only until a reload.
 
 ## The code
 It's all in site/src.

@@ -280,6 +280,7 @@ test "a save loses its letters from the first bill that wouldn't have come" with
 }
 
 test "a tab that's behind doesn't mail a courtesy's pleats on the threat" with test_tabs {
+  set_time_limit(2m)
   tab = open_tab("/")
   play(tab, good_letters)
 

@@ -114,7 +114,7 @@ was mailed before payments were thanked, or has lost its mark as the limits abov
 | The ledger's outlook can be trusted. | On the last bill, its good news comes true. If it says romance, any invitation or endearment brings that. If it says forgiveness, any payment or plea does. If it adds "if you keep your promise to pay", as it does on no other bill, you have that promise, any payment brings forgiveness and any plea brings ruin. Ruin means only that you now owe more than he'd vouch for, so the last letter may still bring either other ending. At fondness 8 and trust 5 it says romance, unless you have a promise to pay. On earlier bills it's just a guide. | Which words go with each outlook. |
 | No last letter ruins you unwarned. | If a game ends in Ruin, then on the tenth bill either the ledger's outlook was ruin, or that letter's forecast ended with the warning. No forecast ends with it on another bill, for a letter that brings another ending, or if the outlook is already ruin. | That the desk shows that forecast, and works it out from the account that the ledger shows. |
 | A mailed letter stays mailed, on its own bill. | A save that can be read is restored up to the first letter that couldn't have been mailed, so a sound one, old or new, is restored whole. The same letters give the same bills and replies. No letter is restored on a kind of bill other than the one that it was saved with. Mailing adds one letter after the restored ones, on the bill that was due, or else changes nothing. Putting a reply away keeps the letters. A tab changes a readable save only if it holds the game that the tab has seen. Only mailing, putting a reply away and starting over write to the save, and the page starts over only after asking. | Writing and reading the browser's storage, including two saves from before bills could vary and two from before payments were thanked, clearing a save only if it can't be read, and which letters a tab says that it has seen. |
-| Starting over erases only the game that you were asked about. | A readable save is erased just when its letters are the ones that the page names. | That the page names the letters that were there when it asked, and warns otherwise. That's tried with every run of up to three moves in another tab. |
+| Starting over erases only the game that you were asked about. | A readable save is erased just when the letters that can be restored from it are the ones that the page names. | That the page names the letters that were there when it asked, and warns otherwise. That's tried with every run of up to three moves in another tab. |
 | You're told if a save has lost letters. | For a save that can be read, damage is reported just when a letter isn't restored, with the number that were. A missing save is never reported, and an unreadable one is, unless the tab still has an earlier one. | Which saves can be read, the notice and when it goes, and that no copy is kept. |
 | The small print gives the rules. | Nothing. Its charges, marks, promises and numbers are written from the rules' own tables and constants. | Its words about those. The ones about unfolding, about which letters are loving and about which bill comes are written by hand. |
 | Asking for a hint never mails a letter or undoes a fold. | Nothing. | Three taps on where each Hint was, on bills 1 and 4, at every 35 pixels of scrolling on four shapes of screen. That the page is still if the rows were in view, and that Mail works again afterward. |

@@ -11,7 +11,7 @@ import os from "node:os";
 import path from "node:path";
 import { setTimeout as sleep } from "node:timers/promises";
 
-// Every fold that can be mailed, as helpers.tests reads them.
+// Every fold that can be mailed, as helpers/released.tests reads them.
 const released = fs.readFileSync("site/src/golden/released_letters.txt", "utf8")
   .trimEnd().split("\n").map(line => {
     const [name, , pleats, message] = line.split("|").map(part => part.trim());

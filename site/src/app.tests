@@ -1,5 +1,8 @@
 import test_tabs { css, open_tab, wait }
-import ./helpers { fold_to, play, send }
+import ./helpers/player { fold_to, play, read_on, send, start_over_and_confirm }
+import ./helpers/samples { honest_letters, loving_letters }
+import ./helpers/saves { open_old_game, saved_folds, saved_letters }
+import ./helpers/screen { expect_page_shows }
 
 with test_tabs
 
@@ -45,7 +48,7 @@ test "a reload keeps an unread reply, and the next bill arrives flat" {
   tab = open_tab("/")
   send(tab, 0, "I will pay")
   tab.reload()
-  helpers.read_on(tab)
+  read_on(tab)
   tab.reload()
   expect tab.has_text(css("#heading"), "Bill 2 of 10") and tab.is_disabled("Smooth it flat")
 }
@@ -55,7 +58,7 @@ test "a bill that's answered in one tab can't be answered again in another" {
   fold_to(second, 0, "I will not pay")
   send(first, 0, "I will pay")
   expect second.texts(css(".sent-words")) == ["I will pay"]
-  helpers.read_on(first)
+  read_on(first)
   expect second.has_text(css("#heading"), "Bill 2 of 10") and second.is_disabled("Smooth it flat")
 }
 
@@ -80,7 +83,7 @@ test "a tab that hasn't heard of a new game doesn't mail into it on the old one'
   tab.store(:local, "correspondence", other.stored(:local, "correspondence"), is_heard: false)
   expect tab.texts(css(".advice")) == ["Mr. Pell will take this as an endearment."]
   tab.click("Mail it")
-  expect helpers.saved_folds(tab) == helpers.saved_folds(other)
+  expect saved_folds(tab) == saved_folds(other)
   expect tab.has_text(css(".advice"), "It strains your promise to pay.")
   expect tab.has_text(css("body"), "That wasn't mailed")
 
@@ -97,7 +100,7 @@ test "a tab that hasn't heard of a new game doesn't put that game's reply away u
   tab = open_tab("/")
   send(tab, 0, "I will pay")
   tab.store(:local, "correspondence", other.stored(:local, "correspondence"), is_heard: false)
-  helpers.read_on(tab)
+  read_on(tab)
   expect tab.texts(css(".sent-words")) == ["I am so sorry"]
 }
 
@@ -107,9 +110,8 @@ test "a tab that hasn't heard of a new game doesn't erase it in place of the old
   tab = open_tab("/")
   send(tab, 0, "I will pay")
   tab.store(:local, "correspondence", other.stored(:local, "correspondence"), is_heard: false)
-  tab.click("Start over")
-  tab.click("Let them go")
-  expect helpers.saved_folds(tab) == helpers.saved_folds(other)
+  start_over_and_confirm(tab)
+  expect saved_folds(tab) == saved_folds(other)
   expect tab.count(css(".pair")) == 2 and tab.has_text(css("body"), "Nothing was erased")
 }
 
@@ -118,11 +120,11 @@ test "play goes on while the browser's storage is full, and is saved once there'
   play(tab, ["I will pay"])
   tab.set_storage_full(true)
   send(tab, 1, "two pounds")
-  helpers.read_on(tab)
+  read_on(tab)
   send(tab, 2, "I regret")
-  expect tab.has_text(css("body"), "couldn't be saved") and helpers.saved_folds(tab).size == 1
+  expect tab.has_text(css("body"), "couldn't be saved") and saved_folds(tab).size == 1
   tab.set_storage_full(false)
-  helpers.read_on(tab)
+  read_on(tab)
   tab.reload()
   expect tab.has_text(css("#heading"), "Bill 4 of 10")
 }
@@ -156,8 +158,7 @@ test "starting over asks first" {
   tab.click("Start over")
   tab.click("Keep them")
   expect tab.count(css(".pair")) == 1
-  tab.click("Start over")
-  tab.click("Let them go")
+  start_over_and_confirm(tab)
   tab.reload()
   expect tab.count(css(".pair")) == 0 and tab.has_text(css("#heading"), "Bill 1 of 10")
 }
@@ -165,10 +166,9 @@ test "starting over asks first" {
 const not_erased = "Nothing was erased, because the game has moved on in another tab."
 
 test "a question that's left open doesn't erase a new game that another tab has begun" {
-  (first, second) = (helpers.open_game(helpers.honest_letters), open_tab("/"))
+  (first, second) = (open_old_game(honest_letters), open_tab("/"))
   first.click("Run up another debt")
-  second.click("Start over")
-  second.click("Let them go")
+  start_over_and_confirm(second)
   send(second, 0, "I will pay")
   first.click("Let them go")
   expect first.has_text(css("body"), not_erased)
@@ -179,7 +179,7 @@ test "a question that's left open doesn't erase a new game that another tab has 
 }
 
 test "nor does it erase a letter that another tab has since added" {
-  (first, second) = (helpers.open_game(helpers.honest_letters[..2]), open_tab("/"))
+  (first, second) = (open_old_game(honest_letters[..2]), open_tab("/"))
   first.click("Start over")
   send(second, 2, "I regret")
   first.click("Let them go")
@@ -194,9 +194,9 @@ test "it still erases the game if another tab has only put a reply away, or done
   (first, second) = (open_tab("/"), open_tab("/"))
   send(first, 0, "I will pay")
   first.click("Start over")
-  if each(true, false) { helpers.read_on(second) }
+  if each(true, false) { read_on(second) }
   first.click("Let them go")
-  expect helpers.saved_letters(first) == [] and not first.has_text(css("body"), not_erased)
+  expect saved_letters(first) == [] and not first.has_text(css("body"), not_erased)
 }
 
 test "the small print gives the terms of each ending" {
@@ -246,7 +246,7 @@ test "the small print says what each meaning does to trust and fondness" {
 
 test "the small print gives the four rules, and says if this game is too old for them" {
   is_old = each(false, true)
-  tab = if is_old { helpers.open_game(["sorry"]) } else { open_tab("/") }
+  tab = if is_old { open_old_game(["sorry"]) } else { open_tab("/") }
   tab.click("The small print")
   expect tab.texts(css(".post li")) == [
     "If that letter was an insult, or strained or broke a promise, the threat comes.",
@@ -278,12 +278,12 @@ test "a bill can be answered from the keyboard" {
 test "clicking at random in the middle of a game keeps the page true to the saved letters" {
   set_time_limit(2m)
   tab = open_tab("/")
-  play(tab, helpers.loving_letters[..3])
+  play(tab, loving_letters[..3])
   for _ in 0..20 {
-    before = helpers.saved_letters(tab)
+    before = saved_letters(tab)
     tab.run_random_steps(4)
-    after = helpers.saved_letters(tab)
-    helpers.expect_page_shows(tab, after)
+    after = saved_letters(tab)
+    expect_page_shows(tab, after)
 
     // Four steps are enough to start over, but too few to mail a letter afterward.
     expect after.is_empty() or (after.size >= before.size and after[..before.size] == before)

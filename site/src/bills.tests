@@ -1,5 +1,5 @@
 import ./bill { Meaning }
-import ./helpers
+import ./helpers/released { released_letters }
 import ./sheet { Fold }
 
 test "every sentence that the clerk knows can be folded, and has just one meaning" {
@@ -100,10 +100,10 @@ test "no two bills share a title, a puzzle, a pencil or an answer" {
   expect Set.of(answers).size == answers.size
 }
 
-expect helpers.released_letters.size == all.sum(bill => bill.solutions().size)
+expect released_letters.size == all.sum(bill => bill.solutions().size)
 
 test "every letter that could ever be mailed still can, with the same words and meaning" {
-  for released in helpers.released_letters {
+  for released in released_letters {
     bill = chosen(released.letter, released.kind)
     expect bill.sheet.message(released.fold) == released.message
     expect bill.reading(released.fold)?.meaning == released.meaning

@@ -1,14 +1,15 @@
 import ./bills
-import ./helpers { fold_for }
+import ./early_bills { reminder }
+import ./helpers/games { fold_on }
 
 const promised = Account { promises: [Promise { pledge: :money, letter: 0, words: "I will pay" }] }
 
 fn answer(account: Account, letter: Int, sentence: Str) -> Exchange {
-  account.receive(letter, bills.fixed[letter], fold_for(letter, sentence))
-    else panic("not understood")
+  bill = bills.chosen(letter, :ordinary)
+  account.receive(letter, bill, fold_on(bill, sentence)) else panic("not understood")
 }
 
-expect Account {}.receive(0, bills.fixed[0], fold_for(0, "I not so")) is none
+expect Account {}.receive(0, reminder, fold_on(reminder, "I not so")) is none
 
 test effect {
   :apology    => Effect { debt: 1, trust: 1, fondness: 1 }

@@ -1,51 +1,45 @@
-import ./helpers { fold_for }
-import ./standing { Standing }
-
-// A game that was begun before bills could vary.
-fn played(sentences: [Text]) -> Correspondence {
-  var sent = restore([Mailed { pleats: fold_for(0, sentences[0]).pleats }])
-  for letter in 1..sentences.size {
-    expect sent.ending() is none
-    expect sent.mail(letter, fold_for(letter, sentences[letter]))
-  }
-
-  sent
+import ./early_bills { reminder, second_notice }
+import ./helpers/games { fold_on, new_game, old_game }
+import ./helpers/samples {
+  faithless_letters, good_letters, honest_letters, loving_letters, vouched_letters,
 }
+import ./late_bills { closing }
+import ./standing { Standing }
 
 fn standings(sent: Correspondence) -> List<Standing> {
   sent.exchanges.map(exchange => exchange.after.standing)
 }
 
 test "keeping your word leads to forgiveness" {
-  sent = played(helpers.honest_letters)
+  sent = old_game(honest_letters)
   expect standings(sent).map(now => now.debt) == [13, 11, 12, 10, 11, 9, 10, 8, 9, 9]
   expect standings(sent).map(now => now.trust) == [4, 6, 7, 9, 10, 10, 10, 10, 10, 10]
   expect sent.ending() == :forgiveness
 }
 
 test "courting him, and keeping your word, leads to romance" {
-  sent = played(helpers.loving_letters)
+  sent = old_game(loving_letters)
   expect standings(sent).map(now => now.fondness) == [0, 0, 1, 3, 5, 8, 8, 8, 10, 10]
   expect standings(sent).map(now => now.trust) == [4, 6, 5, 5, 5, 6, 7, 10, 10, 10]
   expect sent.ending() == :romance
 }
 
 test "breaking your word leads to ruin, whatever the last letter says" {
-  expect played(helpers.faithless_letters).ending() == :ruin
+  expect old_game(faithless_letters).ending() == :ruin
 }
 
 test "nonsense, a letter out of turn and an eleventh letter are all refused" {
   var sent = Correspondence()
   expect not sent.mail(0, Fold {})
-  expect not sent.mail(1, fold_for(1, "two pounds"))
-  expect sent.mail(0, fold_for(0, "sorry")) and not sent.mail(0, fold_for(0, "sorry"))
+  expect not sent.mail(1, fold_on(second_notice, "two pounds"))
+  expect sent.mail(0, fold_on(reminder, "sorry")) and not sent.mail(0, fold_on(reminder, "sorry"))
 
-  var finished = played(helpers.honest_letters)
-  expect not finished.mail(10, fold_for(9, "goodbye"))
+  var finished = old_game(honest_letters)
+  expect not finished.mail(10, fold_on(closing, "goodbye"))
 }
 
 test "a saved game is restored up to the first letter that couldn't have been mailed" {
-  sent = played(helpers.loving_letters)
+  sent = old_game(loving_letters)
   expect restore(sent.letters) == sent
   expect restore([sent.letters[0], Mailed {}, sent.letters[2]]).letters == [sent.letters[0]]
 }
@@ -53,34 +47,32 @@ test "a saved game is restored up to the first letter that couldn't have been ma
 test "the last letter decides between romance and forgiveness" {
   (last, earned) =
     each(("run away with me", Ending.romance), ("forgive the debt", Ending.forgiveness))
-  var letters = copy helpers.loving_letters
+  var letters = copy loving_letters
   letters[9] = last
-  expect played(letters).ending() == earned
+  expect old_game(letters).ending() == earned
 }
 
 test "an empty save is a new game, and one with eleven letters keeps ten" {
   expect restore([]) == Correspondence()
-  sent = played(helpers.honest_letters)
+  sent = old_game(honest_letters)
   expect restore(sent.letters + [sent.letters[9]]) == sent
 }
 
 test "an old save follows the new rules if it has no letter to keep" {
   var sent = restore(each(List<Mailed>(), [Mailed {}]))
-  for letter, sentence in helpers.good_letters {
-    expect sent.mail(letter, fold_for(letter, sentence))
-  }
+  for letter, mailed in new_game(good_letters).letters { expect sent.mail(letter, mailed.fold()) }
 
   expect sent.due()?.kind == :courtesy
 }
 
 test "a letter isn't restored on another bill, even if its pleats make a sentence there" {
-  var letters = helpers.played(helpers.vouched_letters + ["pay this Christmas"]).letters
+  var letters = new_game(vouched_letters + ["pay this Christmas"]).letters
   expect bills.fixed[4].sheet.message(letters[4].fold()) == "your pardon"
   expect restore(letters).letters == letters
 
   // Neither an insult nor an old game would have brought the courtesy.
   if each(true, false) {
-    letters[0].pleats = fold_for(0, "I will not pay").pleats
+    letters[0].pleats = fold_on(reminder, "I will not pay").pleats
   } else {
     for edit mailed in letters[..4] { mailed.kind = none }
   }
@@ -90,8 +82,7 @@ test "a letter isn't restored on another bill, even if its pleats make a sentenc
 }
 
 test "after a payment, a letter is restored only on the bill that the payment's own rule brought" {
-  var letters =
-    helpers.played(["I will not pay"] + helpers.good_letters[1..] + ["pay this Christmas"]).letters
+  var letters = new_game(["I will not pay"] + good_letters[1..] + ["pay this Christmas"]).letters
   (has_payment_rule, kind) = (each(true, false), each(Kind.courtesy, Kind.threat))
   for edit mailed in letters { mailed.has_payment_rule = has_payment_rule }
   letters[4].kind = kind
@@ -100,7 +91,7 @@ test "after a payment, a letter is restored only on the bill that the payment's 
 }
 
 test "a letter that has lost its kind isn't taken for one on the threat" {
-  var letters = helpers.played(helpers.good_letters + ["pay this Christmas"]).letters
+  var letters = new_game(good_letters + ["pay this Christmas"]).letters
   letters[4].kind = none
   expect restore(letters).letters == letters[..4]
 }

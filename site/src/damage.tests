@@ -1,5 +1,10 @@
 import test_tabs { BrowserTab, css, open_tab, wait }
-import ./helpers { folds_for, honest_letters, open_save, save_of, send }
+import ./helpers/games { old_game_folds }
+import ./helpers/player { fold_to, read_on, send, start_over_and_confirm }
+import ./helpers/samples { honest_letters }
+import ./helpers/saves {
+  new_game_save, old_game_save, old_game_save_of, open_old_game, open_save, saved_folds,
+}
 import ./sheet { Fold }
 
 with test_tabs
@@ -10,13 +15,13 @@ const none_kept = "Your saved game was damaged. No letters were kept, so this is
 fn notice(tab: BrowserTab) -> Text { tab.texts(css(".damage p")).join("") }
 
 test "a save that loses its third letter says that two were kept, until one is mailed" {
-  var folds = folds_for(honest_letters[..5])
+  var folds = old_game_folds(honest_letters[..5])
   folds[2] = Fold {}
-  tab = open_save(save_of(folds))
+  tab = open_save(old_game_save_of(folds))
   for _ in 0..2 {
     expect tab.has_text(css("#heading"), "Bill 3 of 10")
     expect notice(tab) == "Your saved game was damaged. The first 2 letters were kept."
-    expect tab.stored(:local, "correspondence") == save_of(folds)
+    expect tab.stored(:local, "correspondence") == old_game_save_of(folds)
     tab.reload()
   }
 
@@ -30,7 +35,7 @@ test "a save that can't be read says so, until the notice is dismissed" {
   tab = open_save("oops")
   expect tab.has_text(css("#heading"), "Bill 1 of 10") and notice(tab) == unreadable
   wait(10m)
-  helpers.fold_to(tab, 0, "sorry")
+  fold_to(tab, 0, "sorry")
   expect notice(tab) == unreadable
   tab.click("Dismiss the notice")
   expect notice(tab) == "" and tab.is_focused(css("#heading"))
@@ -41,10 +46,7 @@ test "a save that can't be read says so, until the notice is dismissed" {
 test "wherever a save is damaged, the player is told just when a letter is lost" {
   set_time_limit(12m)
   stray = each("x", "9")
-  sound = each(
-    save_of(folds_for(honest_letters[..2])),
-    helpers.new_save_of(helpers.played(honest_letters[..2]).letters),
-  )
+  sound = each(old_game_save(honest_letters[..2]), new_game_save(honest_letters[..2]))
   tab = open_tab("/")
   for at in 0..sound.size {
     damaged = "{sound[..at]}{stray}{sound[at + 1..]}"
@@ -67,14 +69,9 @@ test "no save, a sound one and one that was started over bring no notice" {
   send(tab, 0, "sorry")
   tab.reload()
   expect notice(tab) == ""
-  start_over(tab)
+  start_over_and_confirm(tab)
   tab.reload()
   expect notice(tab) == ""
-}
-
-fn start_over(tab: BrowserTab) {
-  tab.click("Start over")
-  tab.click("Let them go")
 }
 
 test "mailing or starting over ends the notice in every tab, and keeps no copy of the save" {
@@ -87,7 +84,7 @@ test "mailing or starting over ends the notice in every tab, and keeps no copy o
   )
   (tab, other) = (open_save(damaged), open_tab("/"))
   expect notice(tab) == expected and notice(other) == expected
-  if each(true, false) { send(tab, 0, "sorry") } else { start_over(tab) }
+  if each(true, false) { send(tab, 0, "sorry") } else { start_over_and_confirm(tab) }
   expect notice(tab) == "" and notice(other) == ""
   tab.reload()
   expect notice(tab) == ""
@@ -101,14 +98,14 @@ test "dismissing the notice hides neither new damage, nor the same after a reloa
   tab.reload()
   expect notice(tab) == unreadable
   tab.click("Dismiss the notice")
-  tab.store(:local, "correspondence", save_of([Fold {}]))
+  tab.store(:local, "correspondence", old_game_save_of([Fold {}]))
   expect notice(tab) == none_kept
 }
 
 test "putting a reply away, or declining to start over, leaves the notice up" {
-  save = save_of(folds_for(["sorry"]) + [Fold {}])
+  save = old_game_save_of(old_game_folds(["sorry"]) + [Fold {}])
   tab = open_save(save.replace(`"replies_read":2`, `"replies_read":0`))
-  helpers.read_on(tab)
+  read_on(tab)
   tab.click("Start over")
   tab.click("Keep them")
   expect notice(tab) == "Your saved game was damaged. The first letter was kept."
@@ -116,9 +113,9 @@ test "putting a reply away, or declining to start over, leaves the notice up" {
 
 test "a tab that shows the notice doesn't erase a game that it hasn't heard of" {
   tab = open_save("oops")
-  newer = save_of(folds_for(["sorry"]))
+  newer = old_game_save(["sorry"])
   tab.store(:local, "correspondence", newer, is_heard: false)
-  start_over(tab)
+  start_over_and_confirm(tab)
   expect tab.stored(:local, "correspondence") == newer and notice(tab) == ""
 }
 
@@ -135,15 +132,14 @@ test "an unreadable save that's too large to copy doesn't stop the next letter b
   // Asking for a layout moves the test to Chromium, whose storage really fills up.
   expect tab.bounding_box(css(".damage")).height > 0
   send(tab, 0, "sorry")
-  expect tab.stored(:local, "correspondence")?.size
-    == helpers.new_save_of(helpers.played(["sorry"]).letters).size
+  expect tab.stored(:local, "correspondence")?.size == new_game_save(["sorry"]).size
 }
 
 test "a tab whose save is spoiled while it's open plays on, and saves its letters again" {
-  tab = helpers.open_game(["sorry"])
+  tab = open_old_game(["sorry"])
   tab.store(:local, "correspondence", "oops")
   expect tab.has_text(css("#heading"), "Bill 2 of 10") and notice(tab) == ""
   send(tab, 1, "please")
-  expect helpers.saved_folds(tab) == folds_for(["sorry", "please"])
+  expect saved_folds(tab) == old_game_folds(["sorry", "please"])
   expect tab.stored(:local, "correspondence.unread") is none
 }

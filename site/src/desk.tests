@@ -1,5 +1,8 @@
-import test_tabs { BoundingBox, BrowserTab, css, open_tab, wait }
-import ./helpers { fold_to, play }
+import test_tabs { BoundingBox, css, open_tab, wait }
+import ./helpers/player { fold_to, forecast_for, mail_and_read_on, play, read_on }
+import ./helpers/samples { honest_letters, prompt_letters, tender_letters }
+import ./helpers/saves { open_new_game, open_old_game, turn_to }
+import ./helpers/screen { bill_on_desk, figures }
 
 with test_tabs
 
@@ -66,7 +69,7 @@ test "a sentence that was found can be folded again, until the next bill comes" 
   tab.click("Hint at an insult")
   tab.click("Mail it")
   expect tab.texts(css(".sent-words")) == ["I am so sorry"]
-  helpers.read_on(tab)
+  read_on(tab)
   expect tab.count(css(".sentence, .ringed")) == 0
 }
 
@@ -80,43 +83,36 @@ test "these plain sentences can be folded and mailed, and get answers that fit" 
     (8, "never come", "an insult", "I have put back my hat"),
     (10, "all I have", "a payment", "It came to two pounds, a button and a cough sweet."),
   )
-  tab = helpers.open_game(helpers.honest_letters[..bill_number - 1])
+  tab = open_old_game(honest_letters[..bill_number - 1])
   fold_to(tab, bill_number - 1, sentence)
   expect tab.has_text(css(".advice"), "Mr. Pell will take this as {meaning}.")
   tab.click("Mail it")
   expect tab.texts(css(".sent-words")) == [sentence] and tab.has_text(css(".reply"), answer)
 }
 
-// Folds and mails each letter, and returns what the desk said would come after it.
-fn foretellings(tab: BrowserTab, sentences: [Text], from: Int) -> List<Text> {
-  var said = List<Text>()
-  for i, sentence in sentences {
-    letter = from + i
-    fold_to(tab, letter, sentence)
-    said.push(tab.texts(css(".advice"))[0].cut_text(" Next will come ").1 else "")
-    tab.click("Mail it")
-    if letter < 9 { helpers.read_on(tab) }
-  }
-
-  said
-}
-
 test "the forecast ends with what will come, on bills 4, 5, 7 and 8 alone" {
   set_time_limit(2m)
-  (letters, next) =
-    each((helpers.prompt_letters, "a courtesy."), (helpers.tender_letters, "a private note."))
-  expect foretellings(open_tab("/"), letters, 0) == ["", "", "", next, next, "", next, next, "", ""]
+  (letters, next) = each((prompt_letters, "a courtesy."), (tender_letters, "a private note."))
+  tab = open_tab("/")
+  for letter, expected in ["", "", "", next, next, "", next, next, "", ""] {
+    (_, foretold) = forecast_for(tab, letter, letters[letter]).cut_text(" Next will come ")
+    expect (foretold else "") == expected
+    mail_and_read_on(tab, letter)
+  }
 }
 
 test "the forecast never says what will come in an old game" {
   set_time_limit(2m)
-  tab = helpers.open_game(helpers.honest_letters[..3])
-  expect foretellings(tab, helpers.honest_letters[3..], 3) == ["", "", "", "", "", "", ""]
+  tab = open_old_game(honest_letters[..3])
+  for letter in 3..10 {
+    expect not forecast_for(tab, letter, honest_letters[letter]).contains("Next will come")
+    mail_and_read_on(tab, letter)
+  }
 }
 
 test "the forecast warns that a strained promise will bring a threat, which comes in every tab" {
-  letters = helpers.prompt_letters[..5] + ["please give me more time"]
-  tab = helpers.open_save(helpers.new_save_of(helpers.played(letters).letters))
+  letters = prompt_letters[..5] + ["please give me more time"]
+  tab = open_new_game(letters)
   other = open_tab("/")
   fold_to(tab, 6, "I promise you two pounds a week")
   expect tab.texts(css(".advice")) == [
@@ -124,11 +120,11 @@ test "the forecast warns that a strained promise will bring a threat, which come
       + "and look at the back. Next will come a threat.",
   ]
   tab.click("Mail it")
-  helpers.read_on(tab)
+  read_on(tab)
   tab.reload()
   for shown in [tab, other] {
-    expect helpers.bill_on_desk(shown, 7).title == "Notice of Bailiffs"
-    expect helpers.figures(shown) == ("£12", 9, 2)
+    expect bill_on_desk(shown, 7).title == "Notice of Bailiffs"
+    expect figures(shown) == ("£12", 9, 2)
   }
 }
 
@@ -147,7 +143,7 @@ test "on a phone, each bill fits with its pleat count, and a hint leaves its rin
   bill = bills.all[each(0..bills.all.size)]
   tab = open_tab("/")
   tab.resize(phone_width, phone_height)
-  helpers.turn_to(tab, bill)
+  turn_to(tab, bill)
   wait(1s)
 
   // They fit even as the bill arrives, below the river.

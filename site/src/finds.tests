@@ -1,6 +1,7 @@
 import test_tabs { BrowserTab, css, open_blank_tab, wait }
 import ./bills
-import ./helpers { fold_to, saved_letters }
+import ./helpers/player { fold_to, make_fold, smooth_flat }
+import ./helpers/saves { saved_letters, turn_to }
 
 with test_tabs
 
@@ -97,10 +98,10 @@ test "however the page is scrolled, tapping on where a Hint was only ever asks f
   (width, height) = each((390, 660), (660, 390), (820, 1000), (1280, 480))
   bill = bills.fixed[each(0, 3)]
   tab = open_touch_screen(width, height)
-  helpers.turn_to(tab, bill)
+  turn_to(tab, bill)
   for meaning in bill.meanings() {
-    if tab.is_enabled("Smooth it flat") { tab.click("Smooth it flat") }
-    helpers.make_fold(tab, bill.best_fold(meaning) else panic("it has no fold"))
+    smooth_flat(tab)
+    make_fold(tab, bill.best_fold(meaning) else panic("it has no fold"))
   }
 
   (letters, message) = (saved_letters(tab), tab.texts(css(".message")))

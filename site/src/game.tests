@@ -1,7 +1,10 @@
 import random
 import test_tabs { BrowserTab, css, open_tab }
 import ./correspondence { Correspondence }
-import ./helpers { expect_page_shows, saved_letters }
+import ./helpers/player { make_fold, read_on, start_over_and_confirm }
+import ./helpers/released { released_folds }
+import ./helpers/saves { saved_letters }
+import ./helpers/screen { bill_on_desk, expect_page_shows, words_on_paper }
 
 with test_tabs
 
@@ -15,11 +18,11 @@ test "a whole game shared by two tabs sends what the paper showed, and keeps it"
   for letter in 0..10 {
     writer = if dice.below(2) == 0 { first } else { second }
     reader = if dice.below(2) == 0 { first } else { second }
-    folds = helpers.released_folds(letter, helpers.bill_on_desk(writer, letter).kind)
+    folds = released_folds(letter, bill_on_desk(writer, letter).kind)
     fold = folds[dice.below(folds.size)]
-    helpers.make_fold(writer, fold)
+    make_fold(writer, fold)
     expect_page_shows(writer, expected.letters)
-    seen.push(helpers.words_on_paper(writer))
+    seen.push(words_on_paper(writer))
     was_warned = writer.has_text(css(".advice"), "the back.")
     foretold =
       writer.texts(css(".advice"))[0].cut_text("Next will come ").1.map(words => Text(words))
@@ -31,10 +34,7 @@ test "a whole game shared by two tabs sends what the paper showed, and keeps it"
     expect saved_letters(reader) == expected.letters
     expect reader.texts(css(".sent-words")) == [seen[letter]]
     expect reader.is_visible("He unfolded it, and turned it over.") == was_warned
-    helpers.read_on(
-      reader,
-      button: if letter < 9 { "Open the next bill" } else { "Wait for the knock" },
-    )
+    read_on(reader, button: if letter < 9 { "Open the next bill" } else { "Wait for the knock" })
   }
 
   earned = expected.ending() else panic("the game hasn't ended")
@@ -55,14 +55,11 @@ fn make_move(tab: BrowserTab, move: Move) {
   is_at_desk = tab.count(css(".paper")) == 1
   match move {
     :mail(pick) => if is_at_desk {
-      helpers.make_fold(tab, helpers.released_folds(letter, :ordinary)[if pick { 1 } else { 0 }])
+      make_fold(tab, released_folds(letter, :ordinary)[if pick { 1 } else { 0 }])
       tab.click("Mail it")
     }
-    :put_reply_away => if not is_at_desk { helpers.read_on(tab) }
-    :start_over => if letter > 0 {
-      tab.click("Start over")
-      tab.click("Let them go")
-    }
+    :put_reply_away => if not is_at_desk { read_on(tab) }
+    :start_over => if letter > 0 { start_over_and_confirm(tab) }
   }
 }
 

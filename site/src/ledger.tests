@@ -1,6 +1,9 @@
 import test_tabs { BrowserTab, css, open_tab }
 import ./bills
-import ./helpers { figures, open_game, play, play_old_game }
+import ./helpers/player { forecast_for, play, read_on, send }
+import ./helpers/samples { honest_letters, loving_letters, tender_letters }
+import ./helpers/saves { open_new_game, open_old_game, play_old_game }
+import ./helpers/screen { figures }
 
 with test_tabs
 
@@ -13,7 +16,7 @@ test "a new account owes twelve pounds, and has promised nothing" {
 
 test "the ledger follows the letters, and lists only the promises that are open" {
   tab = open_tab("/")
-  play(tab, helpers.loving_letters[..5])
+  play(tab, loving_letters[..5])
   expect tab.texts(css(".debt, .vouched")) == ["£14", "£10"]
   expect tab.texts(css(".promises strong")) == ["to mend your ways", "to keep him company"]
   expect tab.texts(css(".promises small"))
@@ -21,7 +24,7 @@ test "the ledger follows the letters, and lists only the promises that are open"
 }
 
 test "a kept promise shows in the marks, and turns the outlook" {
-  tab = play_old_game(helpers.honest_letters[..5])
+  tab = play_old_game(honest_letters[..5])
   expect tab.count(css("[aria-label='Trust: 10 of 10'] .earned")) == 10
   expect tab.count(css("[aria-label='Fondness: 1 of 10'] .earned")) == 1
   expect tab.has_text(css(".outlook"), "forgiveness")
@@ -29,7 +32,7 @@ test "a kept promise shows in the marks, and turns the outlook" {
 
 test "the outlook is romance once he's fond and trusting enough" {
   tab = open_tab("/")
-  play(tab, helpers.loving_letters[..6])
+  play(tab, loving_letters[..6])
   expect tab.has_text(css(".outlook"), "romance")
 }
 
@@ -51,8 +54,8 @@ test "the outlook isn't romance when a loving word would strain a promise and en
   expect tab.texts(css(".promises strong")) == ["to pay"]
   outlook = tab.texts(css(".outlook"))
 
-  helpers.send(tab, 9, "I love you")
-  helpers.read_on(tab, button: "Wait for the knock")
+  send(tab, 9, "I love you")
+  read_on(tab, button: "Wait for the knock")
   expect tab.texts(css("#heading")) == ["Ruin"]
   expect outlook == ["This is drifting toward ruin. Owe less, or win him over."]
 }
@@ -70,47 +73,45 @@ const eight_letters: List<Text> = [
 ]
 
 fn ending_shown(tab: BrowserTab) -> Text {
-  helpers.read_on(tab, button: "Wait for the knock")
+  read_on(tab, button: "Wait for the knock")
   tab.texts(css("#heading")).join("")
 }
 
 test "swearing to pay on the ninth bill, and only pleading on the tenth, ends in ruin" {
-  tab = open_game(eight_letters + ["I swear to pay everything"])
+  tab = open_old_game(eight_letters + ["I swear to pay everything"])
   expect figures(tab) == ("£14", 7, 7)
   outlook = tab.texts(css(".outlook"))
-  helpers.fold_to(tab, 9, "forgive the debt")
-  forecast = tab.texts(css(".advice"))
+  said = forecast_for(tab, 9, "forgive the debt")
   tab.click("Mail it")
   reply = tab.texts(css(".paragraph p")).join(" ")
   margin = tab.texts(css(".entries li"))
   expect ending_shown(tab) == "Ruin" and figures(tab) == ("£14", 5, 9)
 
   expect outlook == ["This is drifting toward forgiveness, if you keep your promise to pay."]
-  expect forecast == [
-    "Mr. Pell will take this as a plea. It strains your promise to pay. It's too thick to stay "
-      + "shut, so he'll see the back. This would end in ruin.",
-  ]
+  expect said
+    == "Mr. Pell will take this as a plea. It strains your promise to pay. It's too thick to stay "
+      + "shut, so he'll see the back. This would end in ruin."
   expect reply.contains("you wrote “I swear to pay everything”")
   expect reply.contains("I have seen the back.")
   expect margin == ["Fondness +1", "Trust −2", "Fondness +1"]
 }
 
 test "an oath that's kept on the tenth bill ends in forgiveness" {
-  tab = open_game(eight_letters + ["I swear to pay everything"])
-  helpers.send(tab, 9, "here is all I have")
+  tab = open_old_game(eight_letters + ["I swear to pay everything"])
+  send(tab, 9, "here is all I have")
   expect tab.has_text(css(".reply"), "“I swear to pay everything”. And here is the money.")
   expect ending_shown(tab) == "Forgiveness" and figures(tab) == ("£12", 9, 7)
 }
 
 test "a promise to mend your ways costs nothing by being open at the end" {
-  tab = open_game(eight_letters + ["I plead guilty"])
-  helpers.send(tab, 9, "forgive the debt")
+  tab = open_old_game(eight_letters + ["I plead guilty"])
+  send(tab, 9, "forgive the debt")
   expect ending_shown(tab) == "Forgiveness" and figures(tab) == ("£14", 7, 10)
   expect tab.texts(css(".promises strong")) == ["to mend your ways"]
 }
 
 test "the ledger sets no condition if a plea would be forgiven even with the promise strained" {
-  tab = open_game([
+  tab = open_old_game([
     "I will pay",
     "please accept two pounds enclosed",
     "you will have every penny by Easter",
@@ -123,13 +124,13 @@ test "the ledger sets no condition if a plea would be forgiven even with the pro
   ])
   expect figures(tab) == ("£9", 10, 0)
   expect tab.texts(css(".outlook")) == ["This is drifting toward forgiveness."]
-  helpers.send(tab, 9, "forgive the debt")
+  send(tab, 9, "forgive the debt")
   expect tab.texts(css(".entries li")).has("Trust −2")
   expect ending_shown(tab) == "Forgiveness" and figures(tab) == ("£9", 8, 2)
 }
 
 test "a finished game is judged again as it's opened" {
-  tab = open_game(eight_letters + ["I swear to pay everything", "forgive the debt"])
+  tab = open_old_game(eight_letters + ["I swear to pay everything", "forgive the debt"])
   expect tab.texts(css("#heading")) == ["Ruin"] and figures(tab) == ("£14", 5, 9)
 }
 
@@ -145,30 +146,19 @@ const seven_letters: List<Text> = [
   "the swans are for you",
 ]
 
-fn open_new_game(sentences: [Text]) -> BrowserTab {
-  helpers.open_save(helpers.new_save_of(helpers.played(sentences).letters))
-}
-
-// Leaves the tenth bill folded to this sentence.
-fn last_forecast(tab: BrowserTab, sentence: Str) -> Text {
-  if tab.is_enabled("Smooth it flat") { tab.click("Smooth it flat") }
-  helpers.fold_to(tab, 9, sentence)
-  tab.texts(css(".advice"))[0]
-}
-
 test "the desk warns of a last letter that would throw forgiveness away, but lets it be mailed" {
   tab = open_new_game(seven_letters + ["please let me off", "you are a bad penny"])
   expect figures(tab) == ("£12", 6, 5)
   expect tab.texts(css(".outlook")) == ["This is drifting toward forgiveness."]
   for sentence in ["run away with me", "goodbye"] {
-    expect last_forecast(tab, sentence).ends_with(warned)
+    expect forecast_for(tab, 9, sentence).ends_with(warned)
   }
 
   for sentence in ["here is all I have", "forgive the debt"] {
-    expect not last_forecast(tab, sentence).contains("ruin")
+    expect not forecast_for(tab, 9, sentence).contains("ruin")
   }
 
-  expect last_forecast(tab, "I love you")
+  expect forecast_for(tab, 9, "I love you")
     == "Mr. Pell will take this as an endearment. This would end in ruin."
   tab.click("Mail it")
   expect ending_shown(tab) == "Ruin" and figures(tab).0 == "£13"
@@ -179,20 +169,20 @@ test "where forgiveness hangs on a promise to pay, the warning comes after the w
   expect figures(tab) == ("£13", 8, 4)
   expect tab.texts(css(".outlook"))
     == ["This is drifting toward forgiveness, if you keep your promise to pay."]
-  expect last_forecast(tab, "forgive the debt")
+  expect forecast_for(tab, 9, "forgive the debt")
     == "Mr. Pell will take this as a plea. It strains your promise to pay. It's too thick to stay "
       + "shut, so he'll see the back. This would end in ruin."
-  expect last_forecast(tab, "I love you").ends_with("look at the back.{warned}")
-  expect not last_forecast(tab, "here is all I have").contains("ruin")
+  expect forecast_for(tab, 9, "I love you").ends_with("look at the back.{warned}")
+  expect not forecast_for(tab, 9, "here is all I have").contains("ruin")
   tab.click("Mail it")
   expect ending_shown(tab) == "Forgiveness"
 }
 
 test "where the ledger holds out romance, even a payment may be warned of" {
-  tab = open_new_game(helpers.tender_letters[..9])
+  tab = open_new_game(tender_letters[..9])
   expect figures(tab) == ("£15", 5, 10) and tab.has_text(css(".outlook"), "romance")
-  expect last_forecast(tab, "here is all I have").ends_with(warned)
-  expect not last_forecast(tab, "I love you").contains("ruin")
+  expect forecast_for(tab, 9, "here is all I have").ends_with(warned)
+  expect not forecast_for(tab, 9, "I love you").contains("ruin")
   tab.click("Mail it")
   expect ending_shown(tab) == "Romance"
 }
@@ -213,10 +203,10 @@ test "the desk adds no warning if the ledger already says ruin" {
   expect figures(tab).0 == "£14" and figures(tab).1 == 5
   expect tab.has_text(css(".outlook"), "toward ruin")
   for reading in bills.fixed[9].readings {
-    expect not last_forecast(tab, reading.sentences[0]).contains("ruin")
+    expect not forecast_for(tab, 9, reading.sentences[0]).contains("ruin")
   }
 
-  expect not last_forecast(tab, "here is all I have").contains("ruin")
+  expect not forecast_for(tab, 9, "here is all I have").contains("ruin")
   tab.click("Mail it")
   expect ending_shown(tab) == "Forgiveness"
 }

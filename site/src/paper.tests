@@ -1,7 +1,7 @@
 import test_tabs { BrowserTab, css, open_blank_tab, open_tab, wait }
 import ./bill { Kind }
 import ./bills
-import ./helpers
+import ./helpers/saves { turn_to }
 
 with test_tabs
 
@@ -84,7 +84,7 @@ test "no phrase is cut off, on a small phone, a tablet or a narrow desk" {
   tab = open_tab("/")
   tab.set_reduced_motion(true)
   for bill in bills.all {
-    helpers.turn_to(tab, bill)
+    turn_to(tab, bill)
     for width in [340, 820, 1070] {
       tab.resize(width, 800)
       panels = tab.bounding_boxes(css(".phrase"))
@@ -101,7 +101,7 @@ test "each kind of bill has its own paper, and is named on the desk" {
   tab = open_tab("/")
   var names = List<Text>()
   for bill in [bills.fixed[3]] + Kind.all[1..].map(kind => bills.chosen(4, kind)) {
-    helpers.turn_to(tab, bill)
+    turn_to(tab, bill)
     expect tab.count(css(".paper.on-{bill.kind.name}")) == 1
     names.push(tab.texts(css("#heading .kind")).join("").lower_ascii())
   }

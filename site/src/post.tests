@@ -1,12 +1,19 @@
-import test_tabs { BrowserTab, css, open_tab }
+import test_tabs { css, open_tab }
 import ./correspondence { Correspondence }
-import ./helpers { figures, good_letters, play, played, prompt_letters, tender_letters }
+import ./helpers/games { new_game, old_game_bills }
+import ./helpers/player { fold_to, forecast_for, mail_and_read_on, play, start_over_and_confirm }
+import ./helpers/released { released_folds }
+import ./helpers/samples {
+  good_letters, loving_letters, prompt_letters, tender_letters, vouched_letters,
+}
+import ./helpers/saves { open_save }
+import ./helpers/screen { bill_in_dialog, figures, title_on_desk }
 import ./standing { Standing }
 
 fn kinds(sent: Correspondence) -> List<Kind> { sent.exchanges.map(exchange => exchange.bill.kind) }
 
 fn after(sentences: List<Text>) -> (Int, Int, Int, Text) {
-  sent = played(sentences)
+  sent = new_game(sentences)
   Standing { debt, trust, fondness } = sent.account().standing
   (debt, trust, fondness, sent.due()?.title else "")
 }
@@ -19,7 +26,7 @@ test "fondness of 6 brings the private note, and the pencil counts toward it" {
 }
 
 test "owing just what he'd vouch for brings the courtesy, and a pound more brings the threat" {
-  expect after(helpers.vouched_letters) is (12, 6, _, "Seasonal Thanks")
+  expect after(vouched_letters) is (12, 6, _, "Seasonal Thanks")
   expect after(["I will not pay"] + good_letters[1..] + ["will you meet me halfway"])
     is (11, 5, _, "Stoppage of Coal")
 }
@@ -44,7 +51,7 @@ test "an insult brings the threat, even if it breaks no promise" {
 
 test "all eight alternatives can be reached" {
   (letters, kind) = each((prompt_letters, Kind.courtesy), (tender_letters, Kind.private_note))
-  expect kinds(played(letters))[4..] == [kind, kind, :ordinary, kind, kind, :ordinary]
+  expect kinds(new_game(letters))[4..] == [kind, kind, :ordinary, kind, kind, :ordinary]
 }
 
 test "in any game, the bills follow the four rules, and the save opens as the same game" (
@@ -54,7 +61,7 @@ test "in any game, the bills follow the four rules, and the save opens as the sa
   for letter, pick in picks {
     bill = sent.due() else panic("no bill is due")
     expect bill.kind == if [5, 6, 8, 9].has(letter + 1) { earned } else { :ordinary }
-    folds = helpers.released_folds(letter, bill.kind)
+    folds = released_folds(letter, bill.kind)
     expect sent.mail(letter, folds[Int(pick) % folds.size])
     expect correspondence.restore(sent.letters) == sent
 
@@ -70,13 +77,11 @@ test "in any game, the bills follow the four rules, and the save opens as the sa
   }
 }
 
-fn title(tab: BrowserTab) -> Text { tab.texts(css(".head .title"))[0] }
-
 test "a good customer gets four courtesies, and is forgiven" with test_tabs {
   set_time_limit(2m)
   tab = open_tab("/")
   play(tab, good_letters)
-  expect figures(tab) == ("£10", 9, 0) and title(tab) == "SEASONAL THANKS"
+  expect figures(tab) == ("£10", 9, 0) and title_on_desk(tab) == "SEASONAL THANKS"
   expect tab.has_text(css("#heading"), "Bill 5 of 10 · 21st December")
   expect tab.texts(css(".meaning"))
     == ["an apology", "a promise", "a plea", "an invitation", "an insult"]
@@ -105,7 +110,7 @@ test "fondness brings private notes, and each swan keeps its own bill" with test
     tab,
     good_letters + [invitation, "you brighten my whole year", "the swans are my heart for you"],
   )
-  expect figures(tab) == ("£13", 10, 7) and title(tab) == "SUNDRIES (FLORAL)"
+  expect figures(tab) == ("£13", 10, 7) and title_on_desk(tab) == "SUNDRIES (FLORAL)"
   expect tab.texts(css(".meaning")) == ["a payment", "an invitation", "an endearment", "an insult"]
 
   play(tab, ["I must dream of you", "let us have an hour at Easter", "I love you"], from: 7)
@@ -120,19 +125,10 @@ test "fondness brings private notes, and each swan keeps its own bill" with test
 
   tab.reload()
   tab.click("Letter 5: {invitation}")
-  expect helpers.bill_in_dialog(tab) == ("SEASONAL THANKS", invitation)
+  expect bill_in_dialog(tab) == ("SEASONAL THANKS", invitation)
   tab.click("Set it back on the water")
   tab.click("Letter 8: I must dream of you")
-  expect helpers.bill_in_dialog(tab) == ("SUNDRIES (FLORAL)", "I must dream of you")
-}
-
-// Folds and mails a letter, and returns what the desk had forecast for it.
-fn forecast_and_mail(tab: BrowserTab, letter: Int, sentence: Str) -> Text {
-  helpers.fold_to(tab, letter, sentence)
-  forecast = tab.texts(css(".advice"))[0]
-  tab.click("Mail it")
-  helpers.read_on(tab)
-  forecast
+  expect bill_in_dialog(tab) == ("SUNDRIES (FLORAL)", "I must dream of you")
 }
 
 const penitent_letters: List<Text> = [
@@ -144,16 +140,19 @@ const penitent_letters: List<Text> = [
 test "a payment is thanked as the desk foretold, and only by the next bill" with test_tabs {
   tab = open_tab("/")
   play(tab, penitent_letters)
-  expect forecast_and_mail(tab, 3, "take the spoons and the kettle")
+  expect forecast_for(tab, 3, "take the spoons and the kettle")
     .ends_with(" Next will come a courtesy.")
-  expect figures(tab) == ("£12", 3, 4) and title(tab) == "SEASONAL THANKS"
-  expect forecast_and_mail(tab, 4, "I will pay on Friday").ends_with(" Next will come a threat.")
-  expect tab.texts(css(".debt, .vouched")) == ["£13", "£8"] and title(tab) == "STOPPAGE OF COAL"
+  mail_and_read_on(tab, 3)
+  expect figures(tab) == ("£12", 3, 4) and title_on_desk(tab) == "SEASONAL THANKS"
+  expect forecast_for(tab, 4, "I will pay on Friday").ends_with(" Next will come a threat.")
+  mail_and_read_on(tab, 4)
+  expect tab.texts(css(".debt, .vouched")) == ["£13", "£8"]
+    and title_on_desk(tab) == "STOPPAGE OF COAL"
 }
 
 test "a payment is thanked even if he unfolds it and dislikes the pencil" {
   letters = penitent_letters + ["take the spoons"]
-  expect played(letters).exchanges[3].unfolding == :sprang_open
+  expect new_game(letters).exchanges[3].unfolding == :sprang_open
   expect after(letters) is (_, 1, _, "Seasonal Thanks")
 }
 
@@ -179,20 +178,24 @@ const tardy_letters: List<Text> = [
 test "the thanks for a payment on bill 6 aren't carried forward to bill 8" with test_tabs {
   tab = open_tab("/")
   play(tab, tardy_letters[..5])
-  expect not forecast_and_mail(tab, 5, tardy_letters[5]).contains("Next will come")
-  expect title(tab) == "CONCERNING SWANS"
+  expect not forecast_for(tab, 5, tardy_letters[5]).contains("Next will come")
+  mail_and_read_on(tab, 5)
+  expect title_on_desk(tab) == "CONCERNING SWANS"
   play(tab, ["I promise you two pounds a week"], from: 6)
-  expect tab.texts(css(".debt, .vouched")) == ["£14", "£12"] and title(tab) == "NOTICE OF BAILIFFS"
+  expect tab.texts(css(".debt, .vouched")) == ["£14", "£12"]
+    and title_on_desk(tab) == "NOTICE OF BAILIFFS"
 }
 
 test "a payment to the bailiffs is thanked, and the game can still end in ruin" with test_tabs {
   set_time_limit(2m)
   tab = open_tab("/")
   play(tab, tardy_letters + ["the swans never stop"])
-  expect title(tab) == "NOTICE OF BAILIFFS"
-  expect forecast_and_mail(tab, 7, "I have the money and it is enclosed")
+  expect title_on_desk(tab) == "NOTICE OF BAILIFFS"
+  expect forecast_for(tab, 7, "I have the money and it is enclosed")
     .ends_with(" Next will come a courtesy.")
-  expect tab.texts(css(".debt, .vouched")) == ["£13", "£8"] and title(tab) == "OFFER OF A NEW LOAN"
+  mail_and_read_on(tab, 7)
+  expect tab.texts(css(".debt, .vouched")) == ["£13", "£8"]
+    and title_on_desk(tab) == "OFFER OF A NEW LOAN"
   play(tab, ["you are a thief", "here is all I have"], from: 8)
   expect figures(tab) == ("£13", 3, 2) and tab.texts(css("#heading")) == ["Ruin"]
 }
@@ -202,29 +205,28 @@ const old_save: Str = embed "golden/old_save.json"
 const old_finished_save: Str = embed "golden/old_finished_save.json"
 
 test "an old game keeps the threats, and the next game doesn't" with test_tabs {
-  tab = helpers.open_save(old_save)
-  expect tab.count(css(".damage")) == 0 and title(tab) == "FINAL DEMAND"
+  tab = open_save(old_save)
+  expect tab.count(css(".damage")) == 0 and title_on_desk(tab) == "FINAL DEMAND"
   play(tab, ["I will settle up with the firm on Monday"], from: 4)
   tab.reload()
-  expect tab.count(css(".damage")) == 0 and title(tab) == "STOPPAGE OF COAL"
+  expect tab.count(css(".damage")) == 0 and title_on_desk(tab) == "STOPPAGE OF COAL"
 
-  tab.click("Start over")
-  tab.click("Let them go")
+  start_over_and_confirm(tab)
   play(tab, good_letters)
-  expect title(tab) == "SEASONAL THANKS"
+  expect title_on_desk(tab) == "SEASONAL THANKS"
 }
 
 test "a finished old game opens with the same letters and the same ending" with test_tabs {
-  tab = helpers.open_save(old_finished_save)
+  tab = open_save(old_finished_save)
   expect tab.count(css(".damage")) == 0 and tab.texts(css("#heading")) == ["Romance"]
-  expect tab.texts(css(".collected span")) == helpers.loving_letters
-  expect tab.texts(css(".collected cite")) == bills.fixed.map(bill => bill.title)
+  expect tab.texts(css(".collected span")) == loving_letters
+  expect tab.texts(css(".collected cite")) == old_game_bills.map(bill => bill.title)
 }
 
 test "an old save with no letters is a new game" with test_tabs {
-  tab = helpers.open_save(`{"folds":[],"replies_read":0}`)
+  tab = open_save(`{"folds":[],"replies_read":0}`)
   play(tab, good_letters)
-  expect title(tab) == "SEASONAL THANKS"
+  expect title_on_desk(tab) == "SEASONAL THANKS"
 }
 
 // The page wrote these two before payments were thanked. It answered the fourth letter, a payment,
@@ -234,38 +236,39 @@ const unthanked_finished_save: Str = embed "golden/unthanked_finished_save.json"
 
 test "a threat that has already come for a payment stays, and so does the answer to it"
     with test_tabs {
-  tab = helpers.open_save(unthanked_save)
-  expect tab.count(css(".damage")) == 0 and title(tab) == "FINAL DEMAND"
+  tab = open_save(unthanked_save)
+  expect tab.count(css(".damage")) == 0 and title_on_desk(tab) == "FINAL DEMAND"
   expect tab.stored(:local, "correspondence") == unthanked_save
   play(tab, ["I beg you"], from: 4)
   tab.reload()
-  expect tab.count(css(".damage")) == 0 and title(tab) == "STOPPAGE OF COAL"
+  expect tab.count(css(".damage")) == 0 and title_on_desk(tab) == "STOPPAGE OF COAL"
   tab.click("Letter 5: I beg you")
-  expect helpers.bill_in_dialog(tab) == ("FINAL DEMAND", "I beg you")
+  expect bill_in_dialog(tab) == ("FINAL DEMAND", "I beg you")
 }
 
 test "a game that was begun before payments were thanked has its next one thanked" with test_tabs {
-  (tab, other) = (helpers.open_save(unthanked_save), open_tab("/"))
+  (tab, other) = (open_save(unthanked_save), open_tab("/"))
   play(tab, ["I beg you", "your letters make good kindling", "the swans never stop"], from: 4)
-  expect forecast_and_mail(tab, 7, "I have the money and it is enclosed")
+  expect forecast_for(tab, 7, "I have the money and it is enclosed")
     .ends_with(" Next will come a courtesy.")
+  mail_and_read_on(tab, 7)
   tab.reload()
   for shown in [tab, other] {
-    expect shown.count(css(".damage")) == 0 and title(shown) == "OFFER OF A NEW LOAN"
+    expect shown.count(css(".damage")) == 0 and title_on_desk(shown) == "OFFER OF A NEW LOAN"
   }
 }
 
 test "a finished game whose payments weren't thanked keeps its bills and its ending"
     with test_tabs {
-  tab = helpers.open_save(unthanked_finished_save)
+  tab = open_save(unthanked_finished_save)
   expect tab.count(css(".damage")) == 0 and tab.texts(css("#heading")) == ["Ruin"]
   expect figures(tab) == ("£12", 5, 1)
-  expect tab.texts(css(".collected cite")) == bills.fixed.map(bill => bill.title)
+  expect tab.texts(css(".collected cite")) == old_game_bills.map(bill => bill.title)
 }
 
 test "a save loses its letters from the first bill that wouldn't have come" with test_tabs {
   tab = open_tab("/")
-  play(tab, helpers.vouched_letters + ["spare me", "take two pounds today"])
+  play(tab, vouched_letters + ["spare me", "take two pounds today"])
   sound = tab.stored(:local, "correspondence") else panic("nothing was saved")
   edited = sound.replace(
     `"folds":[{"pleats":[{"row":1},{"row":2},{"row":3},`,
@@ -273,7 +276,7 @@ test "a save loses its letters from the first bill that wouldn't have come" with
   )
   tab.store(:local, "correspondence", edited)
   tab.reload()
-  expect tab.is_visible("Letter 1: I will not pay") and title(tab) == "FINAL DEMAND"
+  expect tab.is_visible("Letter 1: I will not pay") and title_on_desk(tab) == "FINAL DEMAND"
   expect tab.texts(css(".damage p"))
     == ["Your saved game was damaged. The first 4 letters were kept."]
   expect tab.stored(:local, "correspondence") == edited
@@ -285,13 +288,13 @@ test "a tab that's behind doesn't mail a courtesy's pleats on the threat" with t
   play(tab, good_letters)
 
   // On the Final Demand, these pleats would say "your pardon".
-  helpers.fold_to(tab, 4, "pay this Christmas")
+  fold_to(tab, 4, "pay this Christmas")
   tab.click("Hint at a plea")
 
   // The old game has the very same pleats in its four letters.
   tab.store(:local, "correspondence", old_save, is_heard: false)
   tab.click("Mail it")
   expect tab.stored(:local, "correspondence") == old_save
-  expect title(tab) == "FINAL DEMAND" and tab.is_disabled("Smooth it flat")
+  expect title_on_desk(tab) == "FINAL DEMAND" and tab.is_disabled("Smooth it flat")
   expect tab.count(css(".sentence, .ringed")) == 0
 }

@@ -1,5 +1,6 @@
 import test_tabs { css, open_tab }
-import ./helpers { fold_to, play }
+import ./helpers/player { fold_to, play }
+import ./helpers/screen { bill_in_dialog }
 
 with test_tabs
 
@@ -28,10 +29,10 @@ test "a swan shows its bill as it was folded, and the pencil only if he saw it" 
   tab = open_tab("/")
   play(tab, ["I will pay", "two pounds"])
   tab.click("Letter 1: I will pay")
-  expect helpers.bill_in_dialog(tab) == ("A POLITE REMINDER", "I will pay")
+  expect bill_in_dialog(tab) == ("A POLITE REMINDER", "I will pay")
   expect tab.count(css("dialog .unfolded span")) == 12 and tab.count(css("dialog .pencilled")) == 0
   tab.click("Set it back on the water")
   tab.click("Letter 2: two pounds")
-  expect helpers.bill_in_dialog(tab) == ("SECOND NOTICE", "two pounds")
+  expect bill_in_dialog(tab) == ("SECOND NOTICE", "two pounds")
   expect tab.has_text(css("dialog .pencilled"), "vulture")
 }

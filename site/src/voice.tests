@@ -1,6 +1,8 @@
 import ./bill { Bill, Kind }
 import ./clerk { Account }
-import ./helpers
+import ./helpers/games { fold_on, new_game }
+import ./helpers/released { released_folds }
+import ./helpers/samples { tender_letters }
 import ./sheet { Fold }
 import ./standing { Standing }
 
@@ -10,7 +12,7 @@ test "in any game, the entries in a reply's margin are what changed in the ledge
   var account = Account {}
   for letter, (kind, pick) in picks {
     bill = bills.chosen(letter, kind)
-    folds = helpers.released_folds(letter, bill.kind)
+    folds = released_folds(letter, bill.kind)
     fold = folds[Int(pick) % folds.size]
     exchange = account.receive(letter, bill, fold) else panic("not understood")
     paragraphs = reply_to(exchange).paragraphs
@@ -31,16 +33,16 @@ test "in any game, the entries in a reply's margin are what changed in the ledge
 test "his greeting warms with fondness, and not with trust alone" {
   (trust, fondness, greeting) =
     each((9, 1, "Dear Account 417,"), (4, 9, "My dear 417,"), (5, 8, "Dearest 417,"))
-  exchange =
-    Account {}.receive(0, bills.fixed[0], helpers.fold_for(0, "sorry")) else panic("not understood")
+  exchange = new_game(["sorry"]).exchanges[0]
   after = Account { standing: Standing { trust, fondness } }
   expect reply_to(Exchange { ..exchange, after }).greeting == greeting
 }
 
+// Where the bill can vary, it's the threat.
 fn answer_to(bill_number: Int, sentence: Str) -> Text {
   letter = bill_number - 1
-  exchange = Account {}.receive(letter, bills.fixed[letter], helpers.fold_for(letter, sentence))
-    else panic("not understood")
+  bill = bills.chosen(letter, :threat)
+  exchange = Account {}.receive(letter, bill, fold_on(bill, sentence)) else panic("not understood")
   reply_to(exchange).paragraphs[0].words
 }
 
@@ -69,9 +71,9 @@ test "an endearment that doesn't name him isn't answered as if it did" {
     (7, "I dream", "I must dream of you", "I hope that I behave myself", (14, 4, 10)),
     (8, "all I ask", "you are all I ask", "Goods ready for collection", (15, 5, 10)),
   )
-  earlier = helpers.tender_letters[..letter]
-  unnamed = helpers.played(earlier + [short]).exchanges[letter]
-  named = helpers.played(earlier + [long]).exchanges[letter]
+  earlier = tender_letters[..letter]
+  unnamed = new_game(earlier + [short]).exchanges[letter]
+  named = new_game(earlier + [long]).exchanges[letter]
   expect reply_to(named).paragraphs[0].words.contains(remark)
   expect not reply_to(unnamed).paragraphs[0].words.contains(remark)
   expect unnamed.meaning == :endearment

@@ -3,13 +3,9 @@
 // browser's font size, so this drives Chromium itself. To run it alone:
 //     stet build && SITE=site/tmp/site test/large_text.mjs
 import assert from "node:assert/strict";
-import { spawn } from "node:child_process";
-import { once } from "node:events";
 import fs from "node:fs";
-import http from "node:http";
-import os from "node:os";
-import path from "node:path";
 import { setTimeout as sleep } from "node:timers/promises";
+import { inPage, onScreen, send } from "./chromium.mjs";
 
 // Every fold that can be mailed, as helpers/released.tests reads them.
 const released = fs.readFileSync("site/src/golden/released_letters.txt", "utf8")
@@ -20,7 +16,7 @@ const released = fs.readFileSync("site/src/golden/released_letters.txt", "utf8")
     return { letter: number - 1, kind, message, pleats: pleats.split(/ +/).map(pleat) };
   });
 
-// A game whose letters have no kinds gets the fixed ten bills.
+// A game whose letters have no kinds gets the threats.
 const oldGame = Array.from({ length: 10 }, (_, letter) => ({
   pleats: released.find(it => it.letter == letter && !it.kind).pleats,
 }));
@@ -43,43 +39,6 @@ const tenderGame = newGame([
   "I think of you often", "I shall wait for you", "I enclose two pounds",
   "the swans are my heart for you", "walk me home", "you are all I ask", "I love you",
 ]);
-
-const site = http.createServer((request, response) => {
-  const file = path.join(process.env.SITE, request.url == "/" ? "index.html" : request.url);
-  if (!fs.existsSync(file)) return response.writeHead(404).end();
-  response.setHeader("content-type", file.endsWith(".js") ? "text/javascript" : "text/html");
-  response.end(fs.readFileSync(file));
-}).listen(0, "127.0.0.1");
-
-const profile = fs.mkdtempSync(path.join(os.tmpdir(), "large-text-"));
-const sandbox = process.env.STET_NO_BROWSER_SANDBOX ? ["--no-sandbox"] : [];
-const chromium = spawn(
-  process.env.CHROME_PATH ?? "chromium",
-  ["--headless", "--remote-debugging-pipe", `--user-data-dir=${profile}`, ...sandbox],
-  { stdio: ["ignore", "ignore", "ignore", "pipe", "pipe"], timeout: 300_000 },
-);
-
-const waiting = [];
-let unread = "", sessionId;
-chromium.stdio[4].setEncoding("utf8").on("data", data => {
-  const messages = (unread + data).split("\0");
-  unread = messages.pop();
-  for (const message of messages.map(JSON.parse)) waiting[message.id]?.(message);
-});
-
-async function send(method, params = {}) {
-  const reply = await new Promise(resolve => {
-    const id = waiting.push(resolve) - 1;
-    chromium.stdio[3].write(JSON.stringify({ id, method, params, sessionId }) + "\0");
-  });
-  assert.ifError(reply.error ?? reply.result.exceptionDetails);
-  return reply.result;
-}
-
-async function inPage(work, argument = null) {
-  const expression = `(${work})(${JSON.stringify(argument)})`;
-  return (await send("Runtime.evaluate", { expression, returnByValue: true })).result.value;
-}
 
 // The page hears of the save as if another tab had written it.
 async function showGame(folds, replies_read = folds.length) {
@@ -188,24 +147,7 @@ async function check() {
   await checkDialog("the question about starting over", "main .primary");
 }
 
-try {
-  const { targetId } = await send("Target.createTarget", { url: "about:blank" });
-  ({ sessionId } = await send("Target.attachToTarget", { targetId, flatten: true }));
-  await send("Emulation.setDeviceMetricsOverride", {
-    width: 390, height: 660, deviceScaleFactor: 1, mobile: true,
-  });
-  await send("Emulation.setEmulatedMedia", {
-    features: [{ name: "prefers-reduced-motion", value: "reduce" }],
-  });
-  await send("Page.navigate", { url: `http://127.0.0.1:${site.address().port}/` });
-  while (!await inPage(() => document.querySelector(".paper") != null)) await sleep(50);
-  await check();
-} finally {
-  chromium.kill();
-  await once(chromium, "close");
-  site.close();
-  fs.rmSync(profile, { recursive: true, maxRetries: 5 });
-}
+await onScreen({ width: 390, height: 660, mobile: true }, check);
 
 for (const fault of faults) console.error(fault);
 process.exitCode = faults.length > 0 ? 1 : 0;

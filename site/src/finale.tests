@@ -1,6 +1,7 @@
-import test_tabs { css }
+import test_tabs { css, open_tab }
 import ./helpers/games { old_game_bills }
-import ./helpers/samples { faithless_letters, honest_letters, loving_letters }
+import ./helpers/player { play, read_on, send }
+import ./helpers/samples { faithless_letters, honest_letters, loving_letters, tender_letters }
 import ./helpers/saves { play_old_game }
 
 with test_tabs
@@ -22,4 +23,18 @@ test "ten letters end the story, with twenty swans on the river" {
   tab.click("Run up another debt")
   tab.click("Let them go")
   expect tab.has_text(css("#heading"), "Bill 1 of 10") and tab.texts(css(".debt")) == ["£12"]
+}
+
+test "the ending waits until the last reply is put away, even after a reload" {
+  set_time_limit(2m)
+  tab = open_tab("/")
+  play(tab, tender_letters[..9])
+  send(tab, 9, "I love you")
+  tab.reload()
+  expect tab.texts(css(".signature")) == ["Ambrose"] and tab.is_visible("Closed")
+  expect tab.count(css(".sky-night")) == 1 and tab.count(css(".finale")) == 0
+
+  read_on(tab, button: "Wait for the knock")
+  expect tab.texts(css("#heading")) == ["Romance"] and tab.count(css(".sky-romance")) == 1
+  expect tab.has_text(css(".finale"), "your £16 under Acts of God")
 }

@@ -1,7 +1,8 @@
-import test_tabs { BrowserTab, css, open_blank_tab, wait }
+import test_tabs { BrowserTab, css, open_blank_tab, open_tab, wait }
 import ./bills
 import ./helpers/player { fold_to, make_fold, smooth_flat }
 import ./helpers/saves { saved_letters, turn_to }
+import ./helpers/screen { words_on_paper }
 
 with test_tabs
 
@@ -132,4 +133,29 @@ test "however the page is scrolled, tapping on where a Hint was only ever asks f
   }
 
   expect tried >= bill.meanings().size
+}
+
+test "a hint and the small print leave the fold alone, and a reload loses the fold and the finds" {
+  tab = open_tab("/")
+  fold_to(tab, 0, "I am so sorry")
+  tab.click("Smooth it flat")
+  fold_to(tab, 0, "sorry")
+  expect tab.texts(css(".sentence")) == ["“sorry”"]
+
+  tab.click("Hint at a promise")
+  expect tab.texts(css(".clue")) == ["Try: I …"] and words_on_paper(tab) == "sorry"
+
+  // The style sheet gives the message a capital, which only Chromium reports.
+  expect tab.texts(css(".message"))[0].lower_ascii() == "sorry"
+  expect tab.count(css(".strip:nth-child(3) .pleated:nth-child(2) .ringed")) == 1
+  expect not tab.is_visible(css(".ringed"))
+
+  tab.click("The small print")
+  expect tab.is_visible(css(".small-print"))
+  tab.press("escape")
+  expect tab.count(css(".small-print")) == 0
+  expect tab.texts(css(".clue")) == ["Try: I …"] and words_on_paper(tab) == "sorry"
+
+  tab.reload()
+  expect tab.count(css(".phrase span")) == 15 and tab.count(css(".pleated, .clue, .sentence")) == 0
 }

@@ -79,3 +79,13 @@ test "whatever another tab does meanwhile, a yes erases just the letters that we
   expect asking.has_text(css("body"), "Nothing was erased") == not is_same_game
   for tab in [asking, other] { expect_page_shows(tab, saved_letters(other)) }
 }
+
+test "a letter is saved as its pleats in the order that they were made, its kind and its mark" {
+  tab = open_tab("/")
+  for line in ["row 3", "row 5", "column 2", "column 3"] { tab.click("Pleat {line}") }
+  tab.click("Mail it")
+  expect tab.texts(css(".sent-words")) == ["I will pay"]
+  expect tab.stored(:local, "correspondence")
+    == `{"folds":[{"pleats":[{"row":2},{"row":4},{"column":1},{"column":2}],`
+      + `"kind":"ordinary","has_payment_rule":true}],"replies_read":0}`
+}

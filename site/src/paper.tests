@@ -12,14 +12,15 @@ fn pleats(tab: BrowserTab) -> List<Text> {
   names.filter(line => tab.attribute("Pleat {line}", "aria-pressed") == "true")
 }
 
-// Presses on a phrase and moves the pointer, without letting go.
-fn pull(tab: BrowserTab, words: Str, across: F64, down: F64) {
+// Presses on a phrase, and moves the pointer to each of these distances across and down from there,
+// without letting go.
+fn pull(tab: BrowserTab, words: Str, path: List<(F64, F64)>) {
   phrase = tab.bounding_box(css(".phrase", text: words))
   blotter = tab.bounding_box(css(".blotter"))
   (x, y) = (phrase.x - blotter.x + 20.0, phrase.y - blotter.y + 20.0)
   tab.point_at(css(".blotter"), x, y)
   tab.pointer_down()
-  tab.point_at(css(".blotter"), x + across, y + down)
+  for (across, down) in path { tab.point_at(css(".blotter"), x + across, y + down) }
 }
 
 fn let_go(tab: BrowserTab) {
@@ -29,21 +30,35 @@ fn let_go(tab: BrowserTab) {
 
 test "dragging sideways pleats a column, and dragging up pleats a row" {
   tab = open_tab("/")
-  pull(tab, "you kindly", 70.0, 10.0)
+  pull(tab, "you kindly", [(70.0, 10.0)])
   expect pleats(tab) == []
   let_go(tab)
   expect pleats(tab) == ["column 2"]
-  pull(tab, "pay", 4.0, -40.0)
+  pull(tab, "pay", [(4.0, -40.0)])
   let_go(tab)
   expect pleats(tab) == ["row 4", "column 2"]
 }
 
 test "a short drag springs back, and a click on a phrase does nothing" {
   tab = open_tab("/")
-  pull(tab, "you kindly", 20.0, 0.0)
+  pull(tab, "you kindly", [(20.0, 0.0)])
   let_go(tab)
   tab.click(css(".phrase", text: "pay"))
   expect pleats(tab) == []
+}
+
+test "a drag pleats if it's let go 28 pixels away, and keeps to the line that it began on" {
+  drags: List<(List<(F64, F64)>, List<Text>)> = [
+    ([(27.0, 0.0)], []),
+    ([(28.0, 0.0)], ["column 2"]),
+    ([(70.0, 0.0), (10.0, 0.0)], []),
+    ([(10.0, 0.0), (40.0, 90.0)], ["column 2"]),
+  ]
+  (path, pleated) = drags[each(0..drags.size)]
+  tab = open_tab("/")
+  pull(tab, "you kindly", path)
+  let_go(tab)
+  expect pleats(tab) == pleated
 }
 
 test "pressing on a pleat lets it out" {

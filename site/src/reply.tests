@@ -1,0 +1,58 @@
+import test_tabs { BrowserTab, css, open_tab }
+import ./helpers/player { forecast_for, play, send }
+import ./helpers/screen { figures, title_on_desk }
+
+with test_tabs
+
+fn farewell(tab: BrowserTab) -> Text { tab.texts(css(".farewell")).join("") }
+
+test "he mentions a promise to pay that's left standing, with nothing in the margin" {
+  tab = open_tab("/")
+  play(tab, ["I will pay"])
+  send(tab, 1, "please give me one more chance")
+  expect tab.texts(css(".paragraph p"))[1..] == [
+    "On 3rd October you wrote “I will pay”. Nothing has come yet, but you are civil about it, and "
+      + "I can wait.",
+  ]
+  expect tab.texts(css(".paragraph:nth-of-type(1) .entries li")) == ["Fondness +1"]
+  expect tab.count(css(".paragraph:nth-of-type(2) .entries li")) == 0
+  expect farewell(tab).starts_with("Your obedient servant,")
+  expect tab.texts(css(".signature")) == ["A. Pell"] and figures(tab) == ("£13", 4, 1)
+}
+
+test "he passes over any other promise that's left standing, though the ledger lists it" {
+  tab = open_tab("/")
+  play(tab, ["I am so sorry"])
+  send(tab, 1, "please give me one more chance")
+  expect tab.count(css(".paragraph")) == 1 and not tab.has_text(css(".reply"), "you wrote")
+  expect tab.texts(css(".promises strong")) == ["to mend your ways"]
+}
+
+test "an insult breaks all three promises, and he quotes them in the order that they were made" {
+  tab = open_tab("/")
+  play(tab, [
+    "I will pay",
+    "please give me one more chance",
+    "I regret this delay",
+    "I have one chair left",
+    "will you have dinner with me",
+  ])
+  expect title_on_desk(tab) == "STOPPAGE OF COAL"
+  expect forecast_for(tab, 5, "your letters make good kindling")
+    == "Mr. Pell will take this as an insult. It breaks your promise to pay. It breaks your "
+      + "promise to mend your ways. It breaks your promise to keep him company. He'll be "
+      + "suspicious, and look at the back."
+
+  tab.click("Mail it")
+  expect tab.texts(css(".greeting")) == ["To the Debtor,"]
+  paragraphs = tab.texts(css(".paragraph p"))
+  expect paragraphs.size == 5
+  expect paragraphs[1].starts_with("On 3rd October you wrote “I will pay”.")
+  expect paragraphs[2].starts_with("On 14th November you wrote “I regret this delay”.")
+  expect paragraphs[3].starts_with("On 21st December you wrote “will you have dinner with me”.")
+  expect farewell(tab).starts_with("For the firm,")
+  expect tab.texts(css(".signature")) == ["A. Pell, Clerk"]
+  expect tab.texts(css(".entries li"))
+    == ["Debt +£2", "Trust −1", "Fondness −1", "Trust −3", "Trust −2", "Fondness −3", "Trust +1"]
+  expect figures(tab) == ("£17", 0, 2) and tab.count(css(".promises li")) == 0
+}

@@ -4,6 +4,7 @@ import ./bills
 import ./clerk { Account, Exchange, Unfolding }
 import ./correspondence { Correspondence }
 import ./ending
+import ./older_saves { Rules }
 import ./post
 import ./promises { Verdict }
 import ./sheet { Fold, Phrase }
@@ -55,8 +56,8 @@ pub fn way_forward(bill: Bill, fold: Fold, solutions: [Solution]) -> WayForward 
 }
 
 // For one that he does. `account` is what the ledger shows before it's mailed.
-pub fn forecast(account: Account, exchange: Exchange, has_fixed_bills: Bool) -> Text {
-  claim if post.foretold(exchange, has_fixed_bills) is some(kind) {
+pub fn forecast(account: Account, exchange: Exchange, rules: Rules) -> Text {
+  claim if post.foretold(exchange, rules) is some(kind) {
     result.ends_with(" Next will come {kind.label}.")
   }
 
@@ -82,9 +83,7 @@ pub fn forecast(account: Account, exchange: Exchange, has_fixed_bills: Bool) -> 
   }
 
   if exchange.unfolding is some(unfolding) { words.add(" {warning(unfolding)}") }
-  if post.foretold(exchange, has_fixed_bills) is some(kind) {
-    words.add(" Next will come {kind.label}.")
-  }
+  if post.foretold(exchange, rules) is some(kind) { words.add(" Next will come {kind.label}.") }
 
   prove words.size >= 3 and words[words.size - 3] != 'i'
   prove not words.ends_with(" This would end in ruin.")
@@ -169,7 +168,7 @@ pub proof fn nobody_is_ruined_unwarned(finished: Correspondence) {
 
   spec before = finished.exchanges[8].after
   claim if finished.ending() == :ruin and outlook(before, 9) returns held_out {
-    if forecast(before, finished.exchanges[9], finished.has_fixed_bills()) returns said {
+    if forecast(before, finished.exchanges[9], finished.rules()) returns said {
       held_out == :ruin or said.ends_with(" This would end in ruin.")
     }
   }

@@ -38,14 +38,14 @@ view Page() {
           letter={@letter}
           bill={bill}
           account={game.account}
-          has_fixed_bills={game.has_fixed_bills}
+          rules={game.rules}
           on.mail={mail(@letter, value)}
         />
       }
       <Ledger account={game.account} letter={@letter}/>
     </main>
     <footer class="colophon">
-      <SmallPrint has_fixed_bills={game.has_fixed_bills}/>
+      <SmallPrint rules={game.rules}/>
       <button
         class="link"
         disabled={@letter == 0 and game.damage is none}

@@ -5,21 +5,18 @@ import ./bill { Bill, Kind }
 import ./bills
 import ./clerk { Account, Exchange }
 import ./ending { Ending }
+import ./older_saves { Rules }
 import ./post
 import ./promises
 import ./sheet { Fold, Line }
 import ./standing { Standing }
 
-// A letter as it's saved. In a game that was begun before bills could vary, no letter has a kind.
-// One that was mailed before payments were thanked lacks the payment rule, so it still brings the
-// bill that was foretold for it, and the letter that was folded from that bill isn't lost.
+// A letter as it's saved. Today's has its bill's kind and the payment rule, and older_saves.stet
+// says what it means to lack either.
 pub data Mailed { pleats: List<Line> = [], kind: Kind? = none, has_payment_rule: Bool = false }
 pub Mailed is Json
 
 pub fn Mailed.fold(self) -> Fold { Fold { pleats: @pleats } }
-
-// The first letter settles this, so a game with none follows the new rules.
-fn has_fixed_bills(letters: [Mailed]) -> Bool { letters.size > 0 and letters[0].kind is none }
 
 // The account that a letter arrives at: a new one, or else what the letter before it left.
 spec fn account_before(exchanges: [Exchange], letter: Int) -> Account {
@@ -38,12 +35,11 @@ pub type Correspondence {
     exchange.bill == post.bill_for(
       letter,
       @exchanges.get(letter - 1),
-      has_fixed_bills(@letters),
-      letter > 0 and @letters[letter - 1].has_payment_rule,
+      older_saves.rules_after(@letters.get(letter - 1)),
     )
   }
   claim every letter, mailed in @letters {
-    if has_fixed_bills(@letters) {
+    if @letters[0].kind is none {
       mailed.kind is none
     } else {
       mailed.kind == @exchanges[letter].bill.kind
@@ -74,10 +70,12 @@ pub type Correspondence {
 
 pub fn Correspondence.new() -> Correspondence { Correspondence { letters: [], exchanges: [] } }
 
-pub fn Correspondence.has_fixed_bills(self) -> Bool {
-  claim result == any mailed in @letters { mailed.kind is none }
+// The rules that the next letter will be mailed under.
+pub fn Correspondence.rules(self) -> Rules {
+  claim (result == :threats_only) == any mailed in @letters { mailed.kind is none }
+  claim result is :todays | :threats_only
 
-  has_fixed_bills(@letters)
+  older_saves.rules_after(@letters.last()).from_now_on()
 }
 
 pub fn Correspondence.account(self) -> Account { @exchanges.last()?.after else Account {} }
@@ -87,8 +85,7 @@ pub fn Correspondence.due(self) -> Bill? {
   claim (result is none) == (@letters.size == 10)
 
   if @letters.size == bills.fixed.size { return none }
-  has_payment_rule = @letters.last() is some(last) and last.has_payment_rule
-  post.bill_for(@letters.size, @exchanges.last(), @has_fixed_bills(), has_payment_rule)
+  post.bill_for(@letters.size, @exchanges.last(), older_saves.rules_after(@letters.last()))
 }
 
 pub spec fn Correspondence.understands(self, fold: Fold) -> Bool {
@@ -100,9 +97,9 @@ pub spec fn Correspondence.understands(self, fold: Fold) -> Bool {
 pub spec fn Correspondence.accepts(self, mailed: Mailed) -> Bool {
   @understands(mailed.fold())
     and if mailed.kind is some(kind) {
-      not @has_fixed_bills() and @due()?.kind == kind
+      @rules() == :todays and @due()?.kind == kind
     } else {
-      @letters.is_empty() or @has_fixed_bills()
+      @letters.is_empty() or @rules() == :threats_only
     }
 }
 
@@ -115,16 +112,12 @@ fn Correspondence.add(edit self, mailed: Mailed) -> Bool {
   }
 
   bill = @due() else return false
-  is_fixed = if @letters.is_empty() { mailed.kind is none } else { @has_fixed_bills() }
-  if mailed.kind != kind_to_save(bill, is_fixed) { return false }
+  if mailed.kind is some(kind) and kind != bill.kind { return false }
+  if not older_saves.can_follow(mailed, @letters.last()) { return false }
   exchange = @account().receive(@letters.size, bill, mailed.fold()) else return false
   @letters.push(mailed)
   @exchanges.push(exchange)
   true
-}
-
-fn kind_to_save(bill: Bill, is_fixed: Bool) -> Kind? {
-  if is_fixed { none } else { bill.kind }
 }
 
 // The caller says which bill was folded, so that a second click or a stale tab can't answer the
@@ -148,22 +141,21 @@ pub fn Correspondence.mail(edit self, letter: Int, fold: Fold) -> Bool {
     (old self).account().receive(letter, bill, fold) == @exchanges[letter]
   }
 
-  claim if result and post.foretold(@exchanges[letter], @has_fixed_bills()) is some(kind) {
+  claim if result and post.foretold(@exchanges[letter], @rules()) is some(kind) {
     @due()?.kind == kind
   }
 
   // Whatever was promised or is owed, paying never brings a threat where bills can vary.
-  claim if result and @exchanges[letter].meaning == :payment and not @has_fixed_bills() {
+  claim if result and @exchanges[letter].meaning == :payment and @rules() == :todays {
     @due()?.kind != :threat
   }
 
   // An old game keeps its bills to the end, and no new game becomes an old one.
-  claim @has_fixed_bills() == (old self).has_fixed_bills()
+  claim @rules() == (old self).rules()
 
   if letter != @letters.size { return false }
   bill = @due() else return false
-  kind = kind_to_save(bill, @has_fixed_bills())
-  @add(Mailed { pleats: fold.pleats, kind, has_payment_rule: true })
+  @add(Mailed { pleats: fold.pleats, kind: @rules().kind_to_save(bill), has_payment_rule: true })
 }
 
 // A saved game may have been edited, so its letters are mailed again, as far as they make sense.
@@ -209,22 +201,10 @@ pub proof fn same_letters_get_same_replies(one: Correspondence, other: Correspon
   if count > 0 { same_letters_get_same_replies(one, other, count - 1) }
 }
 
-// Nor is a letter lost from any game that was saved before bills could vary.
-pub proof fn an_old_game_is_restored_whole(letters: [Mailed]) {
-  require letters.size <= 10
-  require every letter, mailed in letters {
-    mailed.kind is none and any reading in bills.fixed[letter].readings {
-      reading.sentences.has(bills.fixed[letter].sheet.message(mailed.fold()))
-    }
-  }
-
-  claim if restore(letters) returns restored { restored.letters == letters }
-}
-
 // In a new game, a player who is civil, keeps their word and owes what he'd vouch for is never
 // threatened.
 pub proof fn a_good_customer_gets_no_threat(sent: Correspondence) {
-  require not sent.has_fixed_bills()
+  require sent.rules() == :todays
 
   claim every letter in 1..sent.exchanges.size {
     last = sent.exchanges[letter - 1]
@@ -238,7 +218,7 @@ pub proof fn a_good_customer_gets_no_threat(sent: Correspondence) {
 // Nor is a payment answered with a threat, even in an edited save, if it has the payment rule, as
 // every letter that's mailed now does.
 pub proof fn a_payment_gets_no_threat(sent: Correspondence) {
-  require not sent.has_fixed_bills()
+  require sent.rules() == :todays
 
   claim every letter in 1..sent.exchanges.size {
     if sent.exchanges[letter - 1].meaning == :payment

@@ -5,10 +5,11 @@ import ./bill { Bill, Meaning }
 import ./bills
 import ./clerk { Account }
 import ./finds { Finds, Spot }
+import ./older_saves { Rules }
 import ./paper { Paper }
 import ./sheet { Fold, Line }
 
-pub view Desk(letter: Int, bill: Bill, account: Account, has_fixed_bills: Bool, on.mail: Fold) {
+pub view Desk(letter: Int, bill: Bill, account: Account, rules: Rules, on.mail: Fold) {
   var fold = Fold {}
   var found = Map<Meaning, Fold>()
   var hint: Hint? = none
@@ -63,7 +64,7 @@ pub view Desk(letter: Int, bill: Bill, account: Account, has_fixed_bills: Bool, 
       <p class="message" class.understood={@outcome is not none}>{@message}</p>
       <p class="advice">
         if @outcome is some(outcome) {
-          {advice.forecast(account, outcome, has_fixed_bills)}
+          {advice.forecast(account, outcome, rules)}
         } else {
           {@way_forward.words}
         }

@@ -40,7 +40,7 @@ fn Saved.mail(edit self, seen: Correspondence, letter: Int, fold: Fold) -> Bool 
 
   // It's saved as being on the bill that the player saw.
   claim if result {
-    if seen.has_fixed_bills() {
+    if seen.rules() == :threats_only {
       @letters[letter].kind is none
     } else {
       @letters[letter].kind == seen.due()?.kind
@@ -103,7 +103,7 @@ pub live sent = correspondence.restore(@saved.value.letters)
 pub live damage = damage_to(@saved.found, @saved.is_unreadable)
 pub live exchanges = @sent.exchanges
 pub live account = @sent.account()
-pub live has_fixed_bills = @sent.has_fixed_bills()
+pub live rules = @sent.rules()
 pub live due = @sent.due()
 pub live unread = if @saved.value.replies_read < @exchanges.size { @exchanges.last() } else { none }
 

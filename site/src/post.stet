@@ -3,16 +3,16 @@ import ./bill { Bill, Kind }
 import ./bills
 import ./clerk { Exchange }
 import ./ending
+import ./older_saves { Rules }
 
 pub const fondness_for_private_note = 6
 
-// The four rules, of which the first that fits decides. For a letter that was mailed before the
-// third rule named payments, that rule goes by the ledger alone.
-pub fn kind_earned_by(last: Exchange, has_payment_rule: Bool) -> Kind {
+// The four rules, of which the first that fits decides.
+pub fn kind_earned_by(last: Exchange) -> Kind {
   spec now = last.after.standing
   spec has_offended = last.meaning == :insult
     or any weighing in last.weighings { weighing.verdict is :strained | :broken }
-  spec is_in_favour = (has_payment_rule and last.meaning == :payment) or now.debt <= now.trust * 2
+  spec is_in_favour = last.meaning == :payment or now.debt <= now.trust * 2
 
   claim (result == :private_note) == (not has_offended and now.fondness >= 6)
   claim (result == :courtesy) == (not has_offended and now.fondness < 6 and is_in_favour)
@@ -23,21 +23,16 @@ pub fn kind_earned_by(last: Exchange, has_payment_rule: Bool) -> Kind {
   }
 
   if last.after.standing.fondness >= fondness_for_private_note { return :private_note }
-  if has_payment_rule and last.meaning == :payment { return :courtesy }
-  if ending.would_forgive(last.after.standing) { :courtesy } else { :threat }
+  if last.meaning == :payment or ending.would_forgive(last.after.standing) { return :courtesy }
+  :threat
 }
 
 // The bill that has this place in a game, after the exchange just before it.
-pub fn bill_for(
-  letter: Int,
-  last: read Exchange?,
-  has_fixed_bills: Bool,
-  has_payment_rule: Bool,
-) -> Bill {
+pub fn bill_for(letter: Int, last: read Exchange?, rules: Rules) -> Bill {
   require 0 <= letter < 10
 
-  claim if not has_fixed_bills and letter is 4 | 5 | 7 | 8 and last is some(before) {
-    result.kind == kind_earned_by(before, has_payment_rule)
+  claim if rules != :threats_only and letter is 4 | 5 | 7 | 8 and last is some(before) {
+    result.kind == rules.allow_for_age(kind_earned_by(before), before)
   } else {
     result == bills.fixed[letter]
   }
@@ -45,20 +40,15 @@ pub fn bill_for(
   claim result.date == bills.fixed[letter].date
   claim bills.all.has(result)
 
-  if not has_fixed_bills and last is some(before) {
-    return bills.chosen(letter, kind_earned_by(before, has_payment_rule))
-  }
-
-  bills.fixed[letter]
+  before = last else return bills.fixed[letter]
+  bills.chosen(letter, rules.allow_for_age(kind_earned_by(before), before))
 }
 
-// What the desk says will come after this exchange, if it's mailed now and there's any choice.
-pub fn foretold(last: Exchange, has_fixed_bills: Bool) -> Kind? {
-  claim (result is not none) == (not has_fixed_bills and last.letter is 3 | 4 | 6 | 7)
-  claim if result is some(kind) {
-    bill_for(last.letter + 1, last, has_fixed_bills, true).kind == kind
-  }
+// What the desk says will come after this exchange, if there's any choice.
+pub fn foretold(last: Exchange, rules: Rules) -> Kind? {
+  claim (result is not none) == (rules != :threats_only and last.letter is 3 | 4 | 6 | 7)
+  claim if result is some(kind) { bill_for(last.letter + 1, last, rules).kind == kind }
 
-  if has_fixed_bills or bills.fixed.get(last.letter + 1)?.kind != :threat { return none }
-  kind_earned_by(last, true)
+  if not rules.let_bills_vary() or bills.fixed.get(last.letter + 1)?.kind != :threat { return none }
+  rules.allow_for_age(kind_earned_by(last), last)
 }

@@ -2,12 +2,13 @@
 import widgets/dialog
 import ./bill { Meaning }
 import ./ending { fondness_for_romance, trust_for_romance }
+import ./older_saves { Rules }
 import ./post { fondness_for_private_note }
 import ./promises { Pledge }
 import ./standing { most_marks, pounds_vouched_per_mark }
 import ./terms
 
-pub view SmallPrint(has_fixed_bills: Bool) {
+pub view SmallPrint(rules: Rules) {
   var is_open = false
 
   <button class="link" on.click={@is_open = true}>"The small print"</button>
@@ -52,7 +53,7 @@ pub view SmallPrint(has_fixed_bills: Bool) {
           </li>
           <li>"Otherwise the threat comes."</li>
         </ol>
-        if has_fixed_bills {
+        if not rules.let_bills_vary() {
           <p>"This game was begun before those rules, so it gets the threats to its end."</p>
         }
         <p>

@@ -114,7 +114,7 @@ pub type Outlook = ruin | forgiveness_if_paid | forgiveness | romance
 pub fn outlook(account: Account, letter: Int) -> Outlook {
   // With the last bill in hand, a player who trusts the ledger gets the ending that it held out.
   claim every fold: Fold {
-    if letter == 9 and account.receive(9, bills.fixed[9], fold) returns some(last) {
+    if letter == 9 and account.receive(9, bills.tenth, fold) returns some(last) {
       reached = ending.decide(last.after.standing, last.meaning)
       match last.meaning {
         :invitation | :endearment => result != :romance or reached == :romance
@@ -127,7 +127,7 @@ pub fn outlook(account: Account, letter: Int) -> Outlook {
 
   // It asks for a payment only where a plea would fail.
   claim every fold: Fold {
-    if letter == 9 and account.receive(9, bills.fixed[9], fold) returns some(last) {
+    if letter == 9 and account.receive(9, bills.tenth, fold) returns some(last) {
       if result == :forgiveness_if_paid and last.meaning == :plea {
         ending.decide(last.after.standing, last.meaning) == :ruin
       }
@@ -149,9 +149,9 @@ pub fn outlook(account: Account, letter: Int) -> Outlook {
   after_pleading = account.standing.after(account.effects_of(:plea, letter))
 
   // The pencil on the last bill can't win back what a plea loses.
-  prove bills.fixed[9].back.effect.debt == 0 and bills.fixed[9].back.effect.trust == 0
+  prove bills.tenth.back.effect.debt == 0 and bills.tenth.back.effect.trust == 0
   prove every fold: Fold {
-    if letter == 9 and account.receive(9, bills.fixed[9], fold) returns some(last) {
+    if letter == 9 and account.receive(9, bills.tenth, fold) returns some(last) {
       if last.meaning == :plea {
         last.after.standing.debt == after_pleading.debt
           and last.after.standing.trust == after_pleading.trust

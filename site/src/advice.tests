@@ -1,10 +1,11 @@
 import ./bills
+import ./early_bills { reminder }
 import ./promises { Pledge, Promise }
 import ./sheet { Line }
 import ./standing { Marks, Standing }
 
 fn on_first_bill(pleats: List<Line>) -> WayForward {
-  way_forward(bills.fixed[0], Fold { pleats }, bills.fixed[0].solutions())
+  way_forward(reminder, Fold { pleats }, reminder.solutions())
 }
 
 test on_first_bill {

@@ -51,7 +51,7 @@ test "the sentence that's hinted at springs open only if all with its meaning do
 }
 
 test "a promise to pay can always be kept with the very next letter" {
-  letter = each(0..fixed.size)
+  letter = each(0..in_a_game)
   if Kind.all.any(kind => chosen(letter, kind).meanings().has(:promise)) {
     expect Kind.all.all(kind => chosen(letter + 1, kind).foldable_meanings().has(:payment))
   }
@@ -73,7 +73,9 @@ test "a private note has them too, but with no plea, and with an invitation and 
   })
 }
 
-expect all.size == 18
+const alternatives: List<Bill> = all.filter(bill => bill.kind is :courtesy | :private_note)
+
+expect all.size == 18 and alternatives.size == 8
 
 test "an alternative has 16 sentences, and the hints at each meaning lead to one that stays shut" {
   bill = alternatives[each(0..alternatives.size)]

@@ -146,7 +146,7 @@ pub proof fn only_the_paper_is_judged(
 // A false oath doesn't pay. However the last bill is folded, a promise to pay is either kept with
 // money or held against the player.
 pub proof fn the_last_bill_calls_in_a_promise_to_pay(account: Account, fold: Fold) {
-  claim if account.receive(9, bills.fixed[9], fold) returns some(last) {
+  claim if account.receive(9, bills.tenth, fold) returns some(last) {
     every weighing in last.weighings {
       if weighing.promise.pledge == :money and last.meaning != :payment {
         promises.effect(:money, weighing.verdict).trust < 0 and last.unfolding is not none

@@ -1,6 +1,6 @@
 import ./bills
 import ./early_bills { reminder }
-import ./helpers/games { fold_on }
+import ./helpers/games { fold_on, old_game_bills }
 
 const promised = Account { promises: [Promise { pledge: :money, letter: 0, words: "I will pay" }] }
 
@@ -22,7 +22,7 @@ test effect {
 }
 
 test "the pencil on each bill moves his regard, and never the debt" {
-  backs = bills.fixed.map(bill => bill.back.effect)
+  backs = old_game_bills.map(bill => bill.back.effect)
   expect backs.map(back => back.trust) == [0, 0, -2, -2, 0, 1, 0, -2, 1, 0]
   expect backs.map(back => back.fondness) == [1, -2, 0, 0, 1, 0, 1, -1, 0, 1]
   expect bills.all.all(bill => bill.back.effect.debt == 0)

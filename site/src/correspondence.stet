@@ -84,7 +84,7 @@ pub fn Correspondence.account(self) -> Account { @exchanges.last()?.after else A
 pub fn Correspondence.due(self) -> Bill? {
   claim (result is none) == (@letters.size == 10)
 
-  if @letters.size == bills.fixed.size { return none }
+  if @letters.size == bills.in_a_game { return none }
   post.bill_for(@letters.size, @exchanges.last(), older_saves.rules_after(@letters.last()))
 }
 
@@ -170,7 +170,7 @@ pub fn restore(letters: [Mailed]) -> Correspondence {
     if letters[letter].kind is some(kind) {
       exchange.bill.kind == kind
     } else {
-      exchange.bill == bills.fixed[letter]
+      exchange.bill == bills.chosen(letter, :threat)
     }
   }
 
@@ -237,7 +237,7 @@ pub fn Correspondence.ending(self) -> Ending? {
     reached == ending.decide(tenth.after.standing, tenth.meaning)
   }
 
-  if @letters.size < bills.fixed.size { return none }
+  if @letters.size < bills.in_a_game { return none }
   last = try @exchanges.last()
   ending.decide(last.after.standing, last.meaning)
 }

@@ -67,7 +67,7 @@ test "an old save follows the new rules if it has no letter to keep" {
 
 test "a letter isn't restored on another bill, even if its pleats make a sentence there" {
   var letters = new_game(vouched_letters + ["pay this Christmas"]).letters
-  expect bills.fixed[4].sheet.message(letters[4].fold()) == "your pardon"
+  expect bills.chosen(4, :threat).sheet.message(letters[4].fold()) == "your pardon"
   expect restore(letters).letters == letters
 
   // Neither an insult nor an old game would have brought the courtesy.

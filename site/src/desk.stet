@@ -50,7 +50,7 @@ pub view Desk(letter: Int, bill: Bill, account: Account, rules: Rules, on.mail: 
 
   <section class="work">
     <h2 class="caption" id="heading" tabindex="-1">
-      "Bill {letter + 1} of {bills.fixed.size} · {bill.date}"
+      "Bill {letter + 1} of {bills.in_a_game} · {bill.date}"
       if bill.kind != :ordinary {
         " " <span class="kind on-{bill.kind.name}">{bill.kind.label}</span>
       }

@@ -97,7 +97,7 @@ fn shows_whole(tab: BrowserTab, target: Str, height: Int) -> Bool {
 test "however the page is scrolled, tapping on where a Hint was only ever asks for hints" {
   set_time_limit(8m)
   (width, height) = each((390, 660), (660, 390), (820, 1000), (1280, 480))
-  bill = bills.fixed[each(0, 3)]
+  bill = bills.chosen(each(0, 3), :ordinary)
   tab = open_touch_screen(width, height)
   turn_to(tab, bill)
   for meaning in bill.meanings() {

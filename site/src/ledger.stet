@@ -17,7 +17,7 @@ pub view Ledger(account: Account, letter: Int) {
         <dt>"Fondness"</dt><dd><Tally name="Fondness" marks={now.fondness}/></dd>
       </div>
     </dl>
-    if letter == bills.fixed.size {
+    if letter == bills.in_a_game {
       <p class="stamp">"Closed"</p>
     } else {
       <p class="outlook">{prospect(advice.outlook(account, letter))}</p>
@@ -28,7 +28,7 @@ pub view Ledger(account: Account, letter: Int) {
       for promise in account.promises key promise.letter {
         <li>
           <strong>{promise.pledge.label}</strong>
-          <small>"“{promise.words}”, {bills.fixed[promise.letter].date}"</small>
+          <small>"“{promise.words}”, {bills.dates[promise.letter]}"</small>
         </li>
       }
     </ul>

@@ -202,7 +202,7 @@ test "the desk adds no warning if the ledger already says ruin" {
   ])
   expect figures(tab).0 == "£14" and figures(tab).1 == 5
   expect tab.has_text(css(".outlook"), "toward ruin")
-  for reading in bills.fixed[9].readings {
+  for reading in bills.tenth.readings {
     expect not forecast_for(tab, 9, reading.sentences[0]).contains("ruin")
   }
 

@@ -80,9 +80,9 @@ pub proof fn an_unthanked_letter_goes_by_the_ledger_alone(last: Exchange) {
 pub proof fn an_old_game_is_restored_whole(letters: [Mailed]) {
   require letters.size <= 10
   require every letter, mailed in letters {
-    mailed.kind is none and any reading in bills.fixed[letter].readings {
-      reading.sentences.has(bills.fixed[letter].sheet.message(mailed.fold()))
-    }
+    bill = bills.chosen(letter, :threat)
+    mailed.kind is none
+      and any reading in bill.readings { reading.sentences.has(bill.sheet.message(mailed.fold())) }
   }
 
   claim if correspondence.restore(letters) returns restored { restored.letters == letters }

@@ -115,7 +115,7 @@ test "no phrase is cut off, on a small phone, a tablet or a narrow desk" {
 test "each kind of bill has its own paper, and is named on the desk" {
   tab = open_tab("/")
   var names = List<Text>()
-  for bill in [bills.fixed[3]] + Kind.all[1..].map(kind => bills.chosen(4, kind)) {
+  for bill in [bills.chosen(3, :ordinary)] + Kind.all[1..].map(kind => bills.chosen(4, kind)) {
     turn_to(tab, bill)
     expect tab.count(css(".paper.on-{bill.kind.name}")) == 1
     names.push(tab.texts(css("#heading .kind")).join("").lower_ascii())

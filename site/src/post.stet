@@ -34,13 +34,13 @@ pub fn bill_for(letter: Int, last: read Exchange?, rules: Rules) -> Bill {
   claim if rules != :threats_only and letter is 4 | 5 | 7 | 8 and last is some(before) {
     result.kind == rules.allow_for_age(kind_earned_by(before), before)
   } else {
-    result == bills.fixed[letter]
+    result == bills.chosen(letter, :threat)
   }
 
-  claim result.date == bills.fixed[letter].date
+  claim result.date == bills.dates[letter]
   claim bills.all.has(result)
 
-  before = last else return bills.fixed[letter]
+  before = last else return bills.chosen(letter, :ordinary)
   bills.chosen(letter, rules.allow_for_age(kind_earned_by(before), before))
 }
 
@@ -49,6 +49,6 @@ pub fn foretold(last: Exchange, rules: Rules) -> Kind? {
   claim (result is not none) == (rules != :threats_only and last.letter is 3 | 4 | 6 | 7)
   claim if result is some(kind) { bill_for(last.letter + 1, last, rules).kind == kind }
 
-  if not rules.let_bills_vary() or bills.fixed.get(last.letter + 1)?.kind != :threat { return none }
+  if not (rules.let_bills_vary() and bills.can_vary(last.letter + 1)) { return none }
   rules.allow_for_age(kind_earned_by(last), last)
 }

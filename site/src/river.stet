@@ -19,7 +19,7 @@ pub view River(exchanges: List<Exchange>) {
       <p>"You are too poor to buy paper. You must reply on the bills."</p>
     </div>
     <ol class="flock" aria-label="Your letters">
-      for letter in 0..bills.fixed.size {
+      for letter in 0..bills.in_a_game {
         <li style.--place={letter}>
           if exchanges.get(letter) is some(exchange) {
             <Pair exchange={exchange} on.open={@rereading = exchange}/>

@@ -46,7 +46,7 @@ fn weighed(weighing: Weighing) -> Paragraph? {
   promise = weighing.promise
   said = try remark(promise.pledge, weighing.verdict)
   Paragraph {
-    words: "On {bills.fixed[promise.letter].date} you wrote “{promise.words}”. {said}",
+    words: "On {bills.dates[promise.letter]} you wrote “{promise.words}”. {said}",
     effect: promises.effect(promise.pledge, weighing.verdict),
   }
 }

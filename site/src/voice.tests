@@ -104,29 +104,28 @@ fn stem(word: Str) -> Text {
 }
 
 // Where he uses a word from a bill on his own account, and not as the player's. Add a phrase only
-// after reading its answer against each sentence that gets it. The alternatives need none.
-table his_own_words(bill_number: Int) -> List<Text> {
-  2    => ["Two sovereigns", "our notices"]
-  3    => ["the office calendar", "it has come back", "the end of it", "You do not say"]
-  4    => ["a noise like your kettle"]
-  5    => ["the part about dinner", "goes to his sister's", "I could call at eight"]
-  6    => ["The coal will be round", "We had run out", "I stop your coal"]
-  7    => ["what that promise will cost"]
-  8    => ["I ran after the bailiffs", "so much about the bed", "The bailiffs have been sent", "bailiffs may not", "Whether that is meant for the bailiffs"]
-  9    => ["guilty of anything but being poor", "read out in court"]
-  10   => ["ever being of use"]
-  else => []
+// after reading its answer against each sentence that gets it.
+table his_own_words(title: Str) -> List<Text> {
+  "Second Notice"          => ["Two sovereigns", "our notices"]
+  "Statement of Charges"   => ["the office calendar", "it has come back", "the end of it", "You do not say"]
+  "Inventory of Goods"     => ["a noise like your kettle"]
+  "Final Demand"           => ["the part about dinner", "goes to his sister's", "I could call at eight"]
+  "Stoppage of Coal"       => ["The coal will be round", "We had run out", "I stop your coal"]
+  "Concerning Swans"       => ["what that promise will cost"]
+  "Notice of Bailiffs"     => ["I ran after the bailiffs", "so much about the bed", "The bailiffs have been sent", "bailiffs may not", "Whether that is meant for the bailiffs"]
+  "Summons to Court"       => ["guilty of anything but being poor", "read out in court"]
+  "Closing of the Account" => ["ever being of use"]
+  else                     => []
 }
 
 test "no answer has a word that was folded away, unless he uses it as his own" {
-  bill_number = each(1..=bills.all.size)
-  bill = bills.all[bill_number - 1]
+  bill = bills.all[each(0..bills.all.size)]
   printed = stems(bill.sheet.message(Fold {}))
   var borrowed = List<Text>()
   for solution in bill.solutions() {
     message = bill.sheet.message(solution.fold)
     var answer = bill.reading(solution.fold)?.answer else panic("not understood")
-    for phrase in his_own_words(bill_number) { answer = answer.replace(phrase, "") }
+    for phrase in his_own_words(bill.title) { answer = answer.replace(phrase, "") }
     for word in stems(answer) {
       if printed.has(word) and not stems(message).has(word) { borrowed.push("{message}: {word}") }
     }

@@ -30,7 +30,7 @@ fn continued(begun: Correspondence, sentences: [Text]) -> Correspondence {
   sent
 }
 
-pub const old_game_bills: List<Bill> = bills.fixed
+pub const old_game_bills: List<Bill> = List.filled_by(10, letter => bills.chosen(letter, :threat))
 
 pub fn old_game_folds(sentences: [Text]) -> List<Fold> {
   List.filled_by(sentences.size, letter => fold_on(old_game_bills[letter], sentences[letter]))

@@ -48,7 +48,7 @@ pub fn play_old_game(sentences: [Text]) -> BrowserTab {
 
 // Puts a bill on the desk, by opening a game that has come to it.
 pub fn turn_to(tab: BrowserTab, bill: Bill) {
-  letter = bills.fixed.find_where(other => other.date == bill.date) else panic("it has no place")
+  letter = bills.dates.find(bill.date) else panic("it has no place")
   save = match bill.kind {
     :ordinary | :threat => old_game_save(honest_letters[..letter])
     :courtesy => new_game_save(prompt_letters[..letter])

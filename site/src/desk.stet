@@ -1,13 +1,15 @@
 // The desk, where a bill is folded and mailed.
 import icons { Icon }
-import ./advice { Hint }
 import ./bill { Bill, Meaning }
 import ./bills
 import ./clerk { Account }
 import ./finds { Finds, Spot }
+import ./forecast
+import ./hints { Hint }
 import ./older_saves { Rules }
 import ./paper { Paper }
 import ./sheet { Fold, Line }
+import ./way_forward
 
 pub view Desk(letter: Int, bill: Bill, account: Account, rules: Rules, on.mail: Fold) {
   var fold = Fold {}
@@ -18,7 +20,7 @@ pub view Desk(letter: Int, bill: Bill, account: Account, rules: Rules, on.mail: 
   var covered: Spot? = none
 
   live solutions = bill.solutions()
-  live way_forward = advice.way_forward(bill, @fold, @solutions)
+  live way_on = way_forward.find(bill, @fold, @solutions)
   live message = bill.sheet.message(@fold)
 
   // What would come of mailing the bill as it's folded now.
@@ -30,7 +32,7 @@ pub view Desk(letter: Int, bill: Bill, account: Account, rules: Rules, on.mail: 
   }
 
   fn give_hint(meaning: Meaning, tapped: Spot) {
-    @hint = advice.next_hint(bill, meaning, @hint)
+    @hint = hints.next_hint(bill, meaning, @hint)
     if not paper.has_rows_in_view() {
       Window.scroll_into_view("bill")
       cover(tapped)
@@ -64,9 +66,9 @@ pub view Desk(letter: Int, bill: Bill, account: Account, rules: Rules, on.mail: 
       <p class="message" class.understood={@outcome is not none}>{@message}</p>
       <p class="advice">
         if @outcome is some(outcome) {
-          {advice.forecast(account, outcome, rules)}
+          {forecast.text(account, outcome, rules)}
         } else {
-          {@way_forward.words}
+          {@way_on.words}
         }
       </p>
     </div>

@@ -1,6 +1,6 @@
 // The meanings that a bill allows, with the player's sentence for each or a hint toward one.
-import ./advice { Hint }
 import ./bill { Bill, Meaning }
+import ./hints { Hint }
 import ./sheet { Fold }
 
 // A place in the window, which stays where it is however the page moves under it.

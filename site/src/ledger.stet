@@ -1,7 +1,7 @@
 // The player's page in the firm's ledger.
-import ./advice { Outlook }
 import ./bills
 import ./clerk { Account }
+import ./outlook
 import ./standing { most_marks }
 
 pub view Ledger(account: Account, letter: Int) {
@@ -20,7 +20,7 @@ pub view Ledger(account: Account, letter: Int) {
     if letter == bills.in_a_game {
       <p class="stamp">"Closed"</p>
     } else {
-      <p class="outlook">{prospect(advice.outlook(account, letter))}</p>
+      <p class="outlook">{outlook.of(account, letter).words}</p>
     }
     <h3 class="caption">"You have promised"</h3>
     if account.promises.is_empty() { <p class="nothing">"Nothing that he's still waiting on."</p> }
@@ -33,13 +33,6 @@ pub view Ledger(account: Account, letter: Int) {
       }
     </ul>
   </section>
-}
-
-table prospect(outlook: Outlook) -> Str {
-  :romance             => "This is drifting toward romance, if you end on a loving word."
-  :forgiveness         => "This is drifting toward forgiveness."
-  :forgiveness_if_paid => "This is drifting toward forgiveness, if you keep your promise to pay."
-  :ruin                => "This is drifting toward ruin. Owe less, or win him over."
 }
 
 view Tally(name: Str, marks: Int) {

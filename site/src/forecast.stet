@@ -1,4 +1,5 @@
 // What the desk says will come of a letter that the clerk understands, before it's mailed.
+import ./bill { Kind, Meaning }
 import ./bills
 import ./clerk { Account, Exchange, Unfolding }
 import ./correspondence { Correspondence }
@@ -6,9 +7,68 @@ import ./ending
 import ./older_saves { Rules }
 import ./outlook
 import ./post
-import ./promises { Verdict }
+import ./promises { Pledge, Verdict }
 
-// `account` is what the ledger shows before it's mailed.
+// One sentence of a forecast.
+type Remark =
+  | taken_as(Meaning)
+  | keeps(Pledge)
+  | strains(Pledge)
+  | breaks(Pledge)
+  | binds(Pledge)
+  | unfolds(Unfolding)
+  | next_comes(Kind)
+  | ruin
+
+fn Remark.words(self) -> Text {
+  // No other remark can be taken for the warning.
+  claim result.ends_with("ruin.") == (self == :ruin)
+
+  match self {
+    :taken_as(meaning) => "Mr. Pell will take this as {meaning.label}."
+    :keeps(pledge) => "It keeps your promise {pledge.label}."
+    :strains(pledge) => "It strains your promise {pledge.label}."
+    :breaks(pledge) => "It breaks your promise {pledge.label}."
+    :binds(pledge) => "It binds you {pledge.label}."
+    :unfolds(:sprang_open) => "It's too thick to stay shut, so he'll see the back."
+    :unfolds(:suspected) => "He'll be suspicious, and look at the back."
+    :next_comes(kind) => "Next will come {kind.label}."
+    :ruin => "This would end in ruin."
+  }
+}
+
+// Whether this is the last letter, and would lose the better ending that the ledger holds out.
+fn needs_warning(account: Account, exchange: Exchange) -> Bool {
+  bills.is_last(exchange.letter)
+    and outlook.of(account, exchange.letter) != :ruin
+    and ending.decide(exchange.after.standing, exchange.meaning) == :ruin
+}
+
+fn remarks(account: Account, exchange: Exchange, rules: Rules) -> List<Remark> {
+  claim result.first() == :taken_as(exchange.meaning)
+  claim if post.foretold(exchange, rules) is some(kind) { result.last() == :next_comes(kind) }
+  claim (result.last() == :ruin) == needs_warning(account, exchange)
+
+  var said: List<Remark> = [:taken_as(exchange.meaning)]
+  for weighing in exchange.weighings {
+    pledge = weighing.promise.pledge
+    match weighing.verdict {
+      :kept => said.push(:keeps(pledge))
+      :strained => said.push(:strains(pledge))
+      :broken => said.push(:breaks(pledge))
+      :standing => {}
+    }
+  }
+
+  made = exchange.after.promises.first_where(promise => promise.letter == exchange.letter)
+  if made is some(promise) { said.push(:binds(promise.pledge)) }
+  if exchange.unfolding is some(unfolding) { said.push(:unfolds(unfolding)) }
+  if post.foretold(exchange, rules) is some(kind) { said.push(:next_comes(kind)) }
+  if needs_warning(account, exchange) { said.push(:ruin) }
+  said
+}
+
+// `account` is what the ledger shows before the letter is mailed.
 pub fn text(account: Account, exchange: Exchange, rules: Rules) -> Text {
   claim if post.foretold(exchange, rules) is some(kind) {
     result.ends_with(" Next will come {kind.label}.")
@@ -20,45 +80,15 @@ pub fn text(account: Account, exchange: Exchange, rules: Rules) -> Text {
       and outlook.of(account, 9) != :ruin
       and ending.decide(exchange.after.standing, exchange.meaning) == :ruin)
 
-  var words = "Mr. Pell will take this as {exchange.meaning.label}."
-  for weighing in exchange.weighings {
-    // No sentence but the warning ends in "in.".
-    invariant words.size >= 3 and words[words.size - 3] != 'i'
-
-    if verb(weighing.verdict) is some(does) {
-      words.add(" It {does} your promise {weighing.promise.pledge.label}.")
-    }
-  }
-
-  if exchange.after.promises.first_where(promise => promise.letter == exchange.letter)
-      is some(made) {
-    words.add(" It binds you {made.pledge.label}.")
-  }
-
-  if exchange.unfolding is some(unfolding) { words.add(" {warning(unfolding)}") }
-  if post.foretold(exchange, rules) is some(kind) { words.add(" Next will come {kind.label}.") }
-
-  prove words.size >= 3 and words[words.size - 3] != 'i'
-  prove not words.ends_with(" This would end in ruin.")
-  if bills.is_last(exchange.letter)
-      and outlook.of(account, exchange.letter) != :ruin
-      and ending.decide(exchange.after.standing, exchange.meaning) == :ruin {
-    words.add(" This would end in ruin.")
-  }
-
-  words
+  written_out(remarks(account, exchange, rules))
 }
 
-table verb(verdict: Verdict) -> Str? {
-  :kept     => "keeps"
-  :strained => "strains"
-  :broken   => "breaks"
-  :standing => none
-}
+fn written_out(said: [Remark]) -> Text {
+  claim if said.last() is some(last) {
+    if said.size == 1 { result == last.words() } else { result.ends_with(" {last.words()}") }
+  }
 
-table warning(unfolding: Unfolding) -> Str {
-  :sprang_open => "It's too thick to stay shut, so he'll see the back."
-  :suspected   => "He'll be suspicious, and look at the back."
+  said.map(remark => remark.words()).join(" ")
 }
 
 // Whoever ends in Ruin was told so before the last letter went, by the ledger or by the desk.

@@ -27,9 +27,6 @@
 .notes section { display: grid; gap: .45rem }
 .notes .caption { color: var(--candle) }
 
-/* It can't be seen, and takes the taps that were meant for a Hint that has moved. */
-.cover { position: fixed; z-index: 1; width: 3.5rem; height: 3.5rem; translate: -50% -50% }
-
 /* A phone has room for the bill, its pleat count, the forecast and the hints all at once. */
 @media (max-width: 560px) {
   .work { gap: .25rem }

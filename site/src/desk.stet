@@ -3,7 +3,7 @@ import icons { Icon }
 import ./bill { Bill, Meaning }
 import ./bills
 import ./clerk { Account }
-import ./finds { Finds, Spot }
+import ./finds { Finds }
 import ./forecast
 import ./hints { Hint }
 import ./older_saves { Rules }
@@ -16,9 +16,6 @@ pub view Desk(letter: Int, bill: Bill, account: Account, rules: Rules, on.mail: 
   var found = Map<Meaning, Fold>()
   var hint: Hint? = none
 
-  // Where a Hint was tapped, if the page has just moved something else there.
-  var covered: Spot? = none
-
   live solutions = bill.solutions()
   live way_on = way_forward.find(bill, @fold, @solutions)
   live message = bill.sheet.message(@fold)
@@ -29,25 +26,6 @@ pub view Desk(letter: Int, bill: Bill, account: Account, rules: Rules, on.mail: 
   fn pleat(line: Line) {
     @fold.toggle(line)
     if @outcome is some(outcome) { @found[outcome.meaning] = @fold }
-  }
-
-  fn give_hint(meaning: Meaning, tapped: Spot) {
-    @hint = hints.next_hint(bill, meaning, @hint)
-    if not paper.has_rows_in_view() {
-      Window.scroll_into_view("bill")
-      cover(tapped)
-    } else if @covered is some(spot) {
-      cover(spot)
-    }
-  }
-
-  // A tap on the cover or on a Hint renews it, so asking again and again never gets through it.
-  action cover(spot: Spot) {
-    restart if running
-
-    @covered = spot
-    await sleep(2s)
-    @covered = none
   }
 
   <section class="work">
@@ -88,19 +66,11 @@ pub view Desk(letter: Int, bill: Bill, account: Account, rules: Rules, on.mail: 
         bill={bill}
         found={@found}
         hint={@hint}
-        on.hint={give_hint(value.0, value.1)}
+        on.hint={@hint = hints.next_hint(bill, value, @hint)}
         on.refold={@fold = value}
       />
     </section>
     <Back bill={bill} fold={@fold}/>
-    if @covered is some(spot) {
-      <div
-        class="cover"
-        style.left="{spot.x}px"
-        style.top="{spot.y}px"
-        on.pointerdown={cover(spot)}
-      ></div>
-    }
   </div>
 }
 

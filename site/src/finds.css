@@ -7,9 +7,6 @@ li { display: grid; margin: 0; padding: .25rem 0; border-bottom: 1px solid #efe4
 .offer::before { content: ""; width: .6rem; height: .6rem; margin-left: 2px; border: 1px solid var(--tint); rotate: 45deg }
 .found .offer::before { background: var(--tint) }
 
-/* A Hint that has more to give lies above the desk's cover. */
-.link:enabled { position: relative; z-index: 2 }
-
 .link { color: var(--faint-chalk); font-size: .9rem }
 .sentence, .clue { padding-left: 1.3rem; font-size: .95rem; font-style: italic; line-height: 1.2; text-align: left }
 .sentence { color: var(--tint); cursor: pointer }

@@ -1,32 +1,31 @@
 // The meanings that a bill allows, with the player's sentence for each or a hint toward one.
 import ./bill { Bill, Meaning }
+import ./hint_guard { Cover, Guard, HintButton }
 import ./hints { Hint }
 import ./sheet { Fold }
-
-// A place in the window, which stays where it is however the page moves under it.
-pub data Spot { x: F64, y: F64 }
 
 pub view Finds(
   bill: Bill,
   found: Map<Meaning, Fold>,
   hint: Hint?,
-  on.hint: (Meaning, Spot),
+  on.hint: Meaning,
   on.refold: Fold,
 ) {
+  var guard = Guard {}
+
   <h2 class="caption">"This bill could become"</h2>
   <ul class="finds" tabindex="-1">
     for meaning in bill.meanings() key meaning.name {
       <li class="as-{meaning.name}" class.found={found.has(meaning)}>
         <div class="offer">
           <span class="meaning">{meaning.label}</span>
-          <button
+          <HintButton
+            guard={edit @guard}
             class="link"
             aria-label="Hint at {meaning.label}"
             disabled={hint is some(given) and given.meaning == meaning and given.is_whole}
-            on.click={on.hint((meaning, Spot { x: event.client_x, y: event.client_y }))}
-          >
-            "Hint"
-          </button>
+            on.ask={on.hint(meaning)}
+          />
         </div>
         if found.get(meaning) is some(fold) {
           <button class="plain sentence" on.click={on.refold(fold)}>
@@ -40,4 +39,5 @@ pub view Finds(
       <li><span class="clue" role="status">{given.text()}</span></li>
     }
   </ul>
+  <Cover guard={edit @guard}/>
 }

@@ -1,6 +1,5 @@
 // The bill as a sheet of paper, with a tab to pleat each row and column.
 import icons { Icon }
-import page
 import ./bill { Bill }
 import ./pinch { Pinch }
 import ./sheet { Fold, Line, Phrase }
@@ -108,14 +107,6 @@ fn widest_word(phrase: Str) -> F64 {
   var widest = 0.0
   for word in phrase.bytes.words() { widest = max(widest, word.sum(letter_width)) }
   widest
-}
-
-// The rows, pleated or not, are what lies between the columns' tabs and the foot.
-pub fn has_rows_in_view() -> Bool {
-  tabs = page.rect(".paper .tabs") else return false
-  foot = page.rect(".paper .foot") else return false
-  (_, height) = Window.size()
-  tabs.y + tabs.height >= 0.0 and foot.y <= F64(height)
 }
 
 view Tab(line: Line, fold: Fold, edit aimed: Line?, on.pleat: Line) {

@@ -18,15 +18,15 @@ claim never uses Storage.set except [game.mail, game.put_reply_away, game.start_
 view Page() {
   live letter = game.exchanges.size
 
-  <div class="dark room sky-{game.outcome?.name else "night"}" id="top">
+  <div class="dark room sky-{game.ending?.name else "night"}" id="top">
     <River exchanges={game.exchanges}/>
     if game.damage is some(found) { <DamageNotice key={found} damage={found}/> }
     <main class="tabletop">
       if game.unread is some(exchange) {
         <Delivery key={exchange.letter} exchange={exchange}/>
-      } else if game.outcome is some(outcome) {
+      } else if game.ending is some(reached) {
         <Finale
-          outcome={outcome}
+          reached={reached}
           final={game.account.standing}
           exchanges={game.exchanges}
           on.restart={ask_to_start_over()}

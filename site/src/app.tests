@@ -28,7 +28,7 @@ test "only a sentence that the clerk understands can be mailed, and that's what 
   expect tab.texts(css(".sent-words")) == ["I am so sorry"]
   expect tab.has_text(css(".reply"), "I have filed it under S.")
   expect tab.texts(css(".entries li")) == ["Debt +£1", "Trust +1", "Fondness +1"]
-  expect tab.texts(css(".entries .welcome")) == ["Trust +1", "Fondness +1"]
+  expect tab.texts(css(".entries .gain")) == ["Trust +1", "Fondness +1"]
   expect tab.is_visible("He left it folded.") and tab.is_focused(css("#heading"))
 }
 
@@ -40,7 +40,7 @@ test "a reply quotes the promise that was broken, and shows the bill unfolded" {
   expect tab.has_text(css(".reply"), "what you were hiding")
   expect tab.texts(css(".entries li"))
     == ["Debt +£2", "Trust −1", "Fondness −1", "Trust −3", "Fondness −2"]
-  expect tab.texts(css(".unfolded mark")) == ["please", "give me", "two pounds"]
+  expect tab.texts(css(".creased mark")) == ["please", "give me", "two pounds"]
   expect tab.has_text(css(".pencilled"), "vulture") and tab.is_visible("To the Debtor,")
 }
 

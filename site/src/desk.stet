@@ -21,11 +21,11 @@ pub view Desk(letter: Int, bill: Bill, account: Account, rules: Rules, on.mail: 
   live message = bill.sheet.message(@fold)
 
   // What would come of mailing the bill as it's folded now.
-  live outcome = account.receive(letter, bill, @fold)
+  live preview = account.receive(letter, bill, @fold)
 
   fn pleat(line: Line) {
     @fold.toggle(line)
-    if @outcome is some(outcome) { @found[outcome.meaning] = @fold }
+    if @preview is some(exchange) { @found[exchange.meaning] = @fold }
   }
 
   <section class="work">
@@ -41,10 +41,10 @@ pub view Desk(letter: Int, bill: Bill, account: Account, rules: Rules, on.mail: 
     </div>
     <p class="aside pleat-count narrow-only">{pleat_count(bill, @fold)}</p>
     <div class="reading" role="status">
-      <p class="message" class.understood={@outcome is not none}>{@message}</p>
+      <p class="message" class.understood={@preview is not none}>{@message}</p>
       <p class="advice">
-        if @outcome is some(outcome) {
-          {forecast.text(account, outcome, rules)}
+        if @preview is some(exchange) {
+          {forecast.text(account, exchange, rules)}
         } else {
           {@way_on.words}
         }
@@ -54,7 +54,7 @@ pub view Desk(letter: Int, bill: Bill, account: Account, rules: Rules, on.mail: 
       <button class="ghost" disabled={@fold.pleats.is_empty()} on.click={@fold = Fold {}}>
         "Smooth it flat"
       </button>
-      <button class="primary" disabled={@outcome is none} on.click={on.mail(@fold)}>
+      <button class="primary" disabled={@preview is none} on.click={on.mail(@fold)}>
         <Icon name={icons.origami}/>"Mail it"
       </button>
     </div>

@@ -4,14 +4,14 @@ import ./ending { Ending }
 import ./standing { Standing }
 import ./swan { Swan }
 
-table title(outcome: Ending) -> Str {
+table title(reached: Ending) -> Str {
   :ruin        => "Ruin"
   :forgiveness => "Forgiveness"
   :romance     => "Romance"
 }
 
-fn story(outcome: Ending, final: Standing) -> List<Text> {
-  match outcome {
+fn story(reached: Ending, final: Standing) -> List<Text> {
+  match reached {
     :ruin => [
       "The knock is the bailiffs'. Mr. Gall asked his clerk whether he would answer for "
         + "£{final.debt} of yours, and Mr. Pell looked for a long time at the floor.",
@@ -33,16 +33,16 @@ fn story(outcome: Ending, final: Standing) -> List<Text> {
   }
 }
 
-pub view Finale(outcome: Ending, final: Standing, exchanges: List<Exchange>, on.restart) {
+pub view Finale(reached: Ending, final: Standing, exchanges: List<Exchange>, on.restart) {
   <section class="work">
     <p class="caption">"The account is closed"</p>
-    <article class="finale {outcome.name}">
+    <article class="finale {reached.name}">
       <div class="tableau" aria-hidden="true">
         <span class="yours"><Swan/></span>
-        if outcome == :romance { <span class="his"><Swan/></span> }
+        if reached == :romance { <span class="his"><Swan/></span> }
       </div>
-      <h2 id="heading" tabindex="-1">{title(outcome)}</h2>
-      for paragraph in story(outcome, final) { <p>{paragraph}</p> }
+      <h2 id="heading" tabindex="-1">{title(reached)}</h2>
+      for paragraph in story(reached, final) { <p>{paragraph}</p> }
     </article>
     <div class="buttons">
       <button class="primary" on.click={on.restart()}>"Run up another debt"</button>

@@ -108,7 +108,7 @@ pub live due = @sent.due()
 pub live unread = if @saved.value.replies_read < @exchanges.size { @exchanges.last() } else { none }
 
 // The ending is held back until the last reply has been read.
-pub live outcome = if @unread is none { @sent.ending() } else { none }
+pub live ending = if @unread is none { @sent.ending() } else { none }
 
 // Returns false if the game has moved on in another tab, and this one has only now caught up.
 pub fn mail(letter: Int, fold: Fold) -> Bool {

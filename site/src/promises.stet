@@ -72,7 +72,7 @@ claim every pledge: Pledge {
   }
 }
 
-pub table effect(pledge: Pledge, outcome: Verdict) -> Effect {
+pub table effect(pledge: Pledge, verdict_given: Verdict) -> Effect {
   _        | :standing => Effect {}
   :money   | :kept     => Effect { trust: 2 }
   :money   | :strained => Effect { trust: -2 }
@@ -101,7 +101,7 @@ claim every pledge: Pledge {
 
 // There's no fee that the small print doesn't mention.
 claim every pledge: Pledge {
-  every outcome: Verdict { effect(pledge, outcome).debt == 0 }
+  every verdict_given: Verdict { effect(pledge, verdict_given).debt == 0 }
 }
 
 pub fn Verdict.is_lapse(self) -> Bool { self is :strained | :broken }

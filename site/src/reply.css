@@ -10,7 +10,7 @@
 .sent-words { font-size: 1.3rem; font-style: italic; line-height: 1.2 }
 .sent-words::first-letter { text-transform: uppercase }
 
-.unfolded {
+.creased {
   display: grid;
   grid-template-columns: repeat(var(--columns), 1fr);
   padding: 6px;
@@ -22,11 +22,11 @@
   box-shadow: var(--lift);
 }
 
-.unfolded > * { display: grid; place-content: center; padding: 4px 2px }
-.unfolded .caption { grid-column: 1 / -1; color: var(--letterhead) }
-.unfolded span { background: linear-gradient(var(--angle, 180deg), #0000, #462d0f2a 50%, #fff6 50%, #0000) }
-.unfolded .sideways { --angle: 90deg }
-.unfolded mark { border-radius: 0; background: var(--tint); color: var(--ink); font-weight: 700 }
+.creased > * { display: grid; place-content: center; padding: 4px 2px }
+.creased .caption { grid-column: 1 / -1; color: var(--letterhead) }
+.creased span { background: linear-gradient(var(--angle, 180deg), #0000, #462d0f2a 50%, #fff6 50%, #0000) }
+.creased .sideways { --angle: 90deg }
+.creased mark { border-radius: 0; background: var(--tint); color: var(--ink); font-weight: 700 }
 
 .reply {
   display: grid;
@@ -57,7 +57,7 @@
 }
 
 .entries li { margin: 0 }
-.welcome { color: var(--green-ink) }
+.gain { color: var(--green-ink) }
 .farewell { text-align: right }
 .signature { display: block; font-size: 1.7rem; font-style: italic }
 

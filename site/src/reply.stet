@@ -25,7 +25,7 @@ pub view Sent(exchange: Exchange, shows_bill: Bool = false) {
 view Creased(exchange: Exchange) {
   bill = exchange.bill
 
-  <div class="unfolded" style.--columns={bill.sheet.width()}>
+  <div class="creased" style.--columns={bill.sheet.width()}>
     <h3 class="caption">{bill.title}</h3>
     for row, printed in bill.sheet.rows key row {
       for column, words in printed key column {
@@ -59,13 +59,13 @@ pub view Reply(exchange: Exchange) {
 view Entries(effect: Effect) {
   <ul class="entries">
     if effect.debt != 0 {
-      <li class.welcome={effect.debt < 0}>"Debt {sign(effect.debt)}£{effect.debt.abs()}"</li>
+      <li class.gain={effect.debt < 0}>"Debt {sign(effect.debt)}£{effect.debt.abs()}"</li>
     }
     if effect.trust != 0 {
-      <li class.welcome={effect.trust > 0}>"Trust {sign(effect.trust)}{effect.trust.abs()}"</li>
+      <li class.gain={effect.trust > 0}>"Trust {sign(effect.trust)}{effect.trust.abs()}"</li>
     }
     if effect.fondness != 0 {
-      <li class.welcome={effect.fondness > 0}>
+      <li class.gain={effect.fondness > 0}>
         "Fondness {sign(effect.fondness)}{effect.fondness.abs()}"
       </li>
     }

@@ -30,7 +30,7 @@ test "a swan shows its bill as it was folded, and the pencil only if he saw it" 
   play(tab, ["I will pay", "two pounds"])
   tab.click("Letter 1: I will pay")
   expect bill_in_dialog(tab) == ("A POLITE REMINDER", "I will pay")
-  expect tab.count(css("dialog .unfolded span")) == 12 and tab.count(css("dialog .pencilled")) == 0
+  expect tab.count(css("dialog .creased span")) == 12 and tab.count(css("dialog .pencilled")) == 0
   tab.click("Set it back on the water")
   tab.click("Letter 2: two pounds")
   expect bill_in_dialog(tab) == ("SECOND NOTICE", "two pounds")

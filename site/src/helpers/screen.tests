@@ -23,8 +23,8 @@ pub fn words_on_paper(tab: BrowserTab) -> Text {
 // is in capitals, as Chromium reports it.
 pub fn bill_in_dialog(tab: BrowserTab) -> (Text, Text) {
   (
-    tab.texts(css("dialog .unfolded h3")).join("").upper_ascii(),
-    tab.texts(css("dialog .unfolded mark")).join(" "),
+    tab.texts(css("dialog .creased h3")).join("").upper_ascii(),
+    tab.texts(css("dialog .creased mark")).join(" "),
   )
 }
 

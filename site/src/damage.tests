@@ -78,13 +78,21 @@ test "mailing or starting over ends the notice in every tab, and keeps no copy o
   (damaged, expected) = each(
     ("oops", unreadable),
     ("", unreadable),
+    ("\{", unreadable),
     ("\{}", unreadable),
     (`{"folds":[{"pleats":[]}],"replies_read":1}`, none_kept),
+    (`{"folds":[{"pleats":[]}],"replies_read":7}`, none_kept),
     (`{"folds":[{"plaits":[{"row":1}]}],"replies_read":1}`, none_kept),
   )
   (tab, other) = (open_save(damaged), open_tab("/"))
   expect notice(tab) == expected and notice(other) == expected
-  if each(true, false) { send(tab, 0, "sorry") } else { start_over_and_confirm(tab) }
+  if each(true, false) {
+    send(tab, 0, "sorry")
+    expect tab.texts(css(".sent-words")) == ["sorry"]
+  } else {
+    start_over_and_confirm(tab)
+  }
+
   expect notice(tab) == "" and notice(other) == ""
   tab.reload()
   expect notice(tab) == ""
@@ -142,4 +150,18 @@ test "a tab whose save is spoiled while it's open plays on, and saves its letter
   send(tab, 1, "please")
   expect saved_folds(tab) == old_game_folds(["sorry", "please"])
   expect tab.stored(:local, "correspondence.unread") is none
+}
+
+test "a saved pleat that's repeated, or isn't on the bill, doesn't unfold the letter" {
+  extra = each(`{"row":4}`, `{"row":99}`, `{"column":-1}`)
+  tab = open_tab("/")
+  send(tab, 0, "I will pay")
+  saved = tab.stored(:local, "correspondence") else panic("nothing was saved")
+  edited = saved.replace(`{"row":4}`, `{"row":4},` + extra)
+  expect edited != saved
+  tab.store(:local, "correspondence", edited)
+  tab.reload()
+  expect tab.texts(css(".sent-words")) == ["I will pay"]
+  expect tab.is_visible("He left it folded.")
+  expect tab.texts(css(".entries li")) == ["Debt +£1", "Trust +1"]
 }

@@ -56,3 +56,15 @@ test "an insult breaks all three promises, and he quotes them in the order that 
     == ["Debt +£2", "Trust −1", "Fondness −1", "Trust −3", "Trust −2", "Fondness −3", "Trust +1"]
   expect figures(tab) == ("£17", 0, 2) and tab.count(css(".promises li")) == 0
 }
+
+test "a reply quotes the promise that was broken, and shows the bill unfolded" {
+  tab = open_tab("/")
+  play(tab, ["I will pay"])
+  send(tab, 1, "please give me two pounds")
+  expect tab.has_text(css(".reply"), "On 3rd October you wrote “I will pay”. I repeated that")
+  expect tab.has_text(css(".reply"), "what you were hiding")
+  expect tab.texts(css(".entries li"))
+    == ["Debt +£2", "Trust −1", "Fondness −1", "Trust −3", "Fondness −2"]
+  expect tab.texts(css(".creased mark")) == ["please", "give me", "two pounds"]
+  expect tab.has_text(css(".pencilled"), "vulture") and tab.is_visible("To the Debtor,")
+}

@@ -1,131 +1,42 @@
 import test_tabs { BoundingBox, css, open_tab, wait }
-import ./helpers/player { fold_to, forecast_for, mail_and_read_on, play, read_on }
-import ./helpers/samples { honest_letters, prompt_letters, tender_letters }
-import ./helpers/saves { open_new_game, open_old_game, turn_to }
-import ./helpers/screen { bill_on_desk, figures }
+import ./helpers/player { fold_to, send }
+import ./helpers/saves { turn_to }
 
 with test_tabs
 
-test "the desk says whether to keep folding or to let a pleat out" {
+test "the message is the phrases that can be seen on the paper" {
   tab = open_tab("/")
-  expect tab.has_text(css(".advice"), "still their demand")
-  tab.click("Pleat column 1")
-  expect tab.has_text(css(".advice"), "Keep folding")
-  tab.click("Pleat column 2")
-  expect tab.has_text(css(".advice"), "no reply in these words")
-  tab.click("Pleat column 3")
-  expect tab.has_text(css(".advice"), "folded away every word") and tab.is_disabled("Mail it")
+  expect tab.count(css(".phrase span")) == 15
+  for line in ["row 2", "column 3", "row 4", "row 3"] { tab.click("Pleat {line}") }
+  wait(1s)
+  expect tab.texts(css(".phrase span")) == ["I", "am", "so", "sorry"]
+  expect tab.texts(css(".message")) == ["I am so sorry"]
+
+  tab.click("Pleat row 3")
+  expect tab.texts(css(".message")) == ["I am not one penny so sorry"]
 }
 
-test "the forecast names the promise that a letter makes, and warns of a thick one" {
+test "only a sentence that the clerk understands can be mailed, and that's what is sent" {
   tab = open_tab("/")
-  fold_to(tab, 0, "I will pay")
-  expect tab.texts(css(".advice")) == ["Mr. Pell will take this as a promise. It binds you to pay."]
-  expect tab.has_text(css(".back"), "holds 4 pleats, and you have made 4.")
-  tab.click("Pleat row 1")
-  expect tab.has_text(css(".advice"), "too thick")
-  tab.click("Mail it")
-  expect tab.has_text(css(".reply"), "sprang a pleat")
-}
-
-test "the forecast weighs the letter against each open promise" {
-  tab = open_tab("/")
-  play(tab, ["I will pay", "please", "come for a walk on Sunday"])
-  fold_to(tab, 3, "I have one chair left and you")
-  expect tab.texts(css(".advice")) == [
-    "Mr. Pell will take this as an endearment. It strains your promise to pay. It keeps your "
-      + "promise to keep him company. He'll be suspicious, and look at the back. Next will come "
-      + "a threat.",
-  ]
-}
-
-test "each hint rings one more phrase, and a hint at another meaning starts again" {
-  tab = open_tab("/")
-  expect tab.texts(css(".meaning")) == ["an apology", "a promise", "an insult"]
-  for _ in 0..3 { tab.click("Hint at an apology") }
-  expect tab.texts(css(".ringed")) == ["I", "am", "so"]
-  expect tab.texts(css(".clue")) == ["Try: I am so …"]
-  tab.click("Hint at an apology")
-  expect tab.texts(css(".clue")) == ["Try: I am so sorry"] and tab.is_disabled("Hint at an apology")
-  tab.click("Hint at a promise")
-  expect tab.texts(css(".ringed")) == ["I"]
-}
-
-test "a meaning that has several answers is offered once, with a hint at its best sentence" {
-  tab = open_tab("/")
-  play(tab, ["sorry", "please"])
-  expect tab.texts(css(".meaning")) == ["an apology", "a promise", "an invitation", "an insult"]
-  for _ in 0..6 { tab.click("Hint at a promise") }
-  expect tab.texts(css(".clue")) == ["Try: you will have every penny by Easter"]
-}
-
-test "a sentence that was found can be folded again, until the next bill comes" {
-  tab = open_tab("/")
-  fold_to(tab, 0, "I am so sorry")
+  expect tab.is_disabled("Mail it")
+  fold_to(tab, 0, "I not so")
+  expect tab.is_disabled("Mail it")
   tab.click("Smooth it flat")
-  fold_to(tab, 0, "I will not pay")
-  expect tab.texts(css(".sentence")) == ["“I am so sorry”", "“I will not pay”"]
-  tab.click("“I am so sorry”")
-  tab.click("Hint at an insult")
-  tab.click("Mail it")
+  send(tab, 0, "I am so sorry")
   expect tab.texts(css(".sent-words")) == ["I am so sorry"]
-  read_on(tab)
-  expect tab.count(css(".sentence, .ringed")) == 0
+  expect tab.has_text(css(".reply"), "I have filed it under S.")
+  expect tab.texts(css(".entries li")) == ["Debt +£1", "Trust +1", "Fondness +1"]
+  expect tab.texts(css(".entries .gain")) == ["Trust +1", "Fondness +1"]
+  expect tab.is_visible("He left it folded.") and tab.is_focused(css("#heading"))
 }
 
-test "these plain sentences can be folded and mailed, and get answers that fit" {
-  (bill_number, sentence, meaning, answer) = each(
-    (2, "one more letter", "a plea", "You shall have one more"),
-    (4, "the clock and the kettle", "a payment", "I have valued the pair at two pounds"),
-    (5, "have dinner", "an invitation", "you have asked me to dinner"),
-    (5, "settle up with me", "an insult", "So it is I who am to pay you."),
-    (8, "come", "an invitation", "an officer of the firm is calling there"),
-    (8, "never come", "an insult", "I have put back my hat"),
-    (10, "all I have", "a payment", "It came to two pounds, a button and a cough sweet."),
-  )
-  tab = open_old_game(honest_letters[..bill_number - 1])
-  fold_to(tab, bill_number - 1, sentence)
-  expect tab.has_text(css(".advice"), "Mr. Pell will take this as {meaning}.")
-  tab.click("Mail it")
-  expect tab.texts(css(".sent-words")) == [sentence] and tab.has_text(css(".reply"), answer)
-}
-
-test "the forecast ends with what will come, on bills 4, 5, 7 and 8 alone" {
-  set_time_limit(2m)
-  (letters, next) = each((prompt_letters, "a courtesy."), (tender_letters, "a private note."))
+test "a bill can be answered from the keyboard" {
   tab = open_tab("/")
-  for letter, expected in ["", "", "", next, next, "", next, next, "", ""] {
-    (_, foretold) = forecast_for(tab, letter, letters[letter]).cut_text(" Next will come ")
-    expect (foretold else "") == expected
-    mail_and_read_on(tab, letter)
-  }
-}
-
-test "the forecast never says what will come in an old game" {
-  set_time_limit(2m)
-  tab = open_old_game(honest_letters[..3])
-  for letter in 3..10 {
-    expect not forecast_for(tab, letter, honest_letters[letter]).contains("Next will come")
-    mail_and_read_on(tab, letter)
-  }
-}
-
-test "the forecast warns that a strained promise will bring a threat, which comes in every tab" {
-  letters = prompt_letters[..5] + ["please give me more time"]
-  tab = open_new_game(letters)
-  other = open_tab("/")
-  fold_to(tab, 6, "I promise you two pounds a week")
-  expect tab.texts(css(".advice")) == [
-    "Mr. Pell will take this as a promise. It strains your promise to pay. He'll be suspicious, "
-      + "and look at the back. Next will come a threat.",
-  ]
-  tab.click("Mail it")
-  read_on(tab)
-  tab.reload()
-  for shown in [tab, other] {
-    expect bill_on_desk(shown, 7).title == "Notice of Bailiffs"
-    expect figures(shown) == ("£12", 9, 2)
-  }
+  for line in ["column 2", "column 3", "row 5"] { tab.press_in("Pleat {line}", "space") }
+  tab.press("tab")
+  tab.press("tab")
+  tab.press("enter")
+  expect tab.texts(css(".sent-words")) == ["I will not pay"]
 }
 
 const phone_width = 390

@@ -1,8 +1,22 @@
 import test_tabs { css, open_tab }
-import ./helpers/player { fold_to }
+import ./helpers/player { fold_to, read_on }
 import ./helpers/screen { words_on_paper }
 
 with test_tabs
+
+test "a sentence that was found can be folded again, until the next bill comes" {
+  tab = open_tab("/")
+  fold_to(tab, 0, "I am so sorry")
+  tab.click("Smooth it flat")
+  fold_to(tab, 0, "I will not pay")
+  expect tab.texts(css(".sentence")) == ["“I am so sorry”", "“I will not pay”"]
+  tab.click("“I am so sorry”")
+  tab.click("Hint at an insult")
+  tab.click("Mail it")
+  expect tab.texts(css(".sent-words")) == ["I am so sorry"]
+  read_on(tab)
+  expect tab.count(css(".sentence, .ringed")) == 0
+}
 
 test "a hint and the small print leave the fold alone, and a reload loses the fold and the finds" {
   tab = open_tab("/")

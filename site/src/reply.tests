@@ -1,5 +1,7 @@
 import test_tabs { BrowserTab, css, open_tab }
-import ./helpers/player { forecast_for, play, send }
+import ./helpers/player { fold_to, forecast_for, play, send }
+import ./helpers/samples { honest_letters }
+import ./helpers/saves { open_old_game }
 import ./helpers/screen { figures, title_on_desk }
 
 with test_tabs
@@ -67,4 +69,21 @@ test "a reply quotes the promise that was broken, and shows the bill unfolded" {
     == ["Debt +£2", "Trust −1", "Fondness −1", "Trust −3", "Fondness −2"]
   expect tab.texts(css(".creased mark")) == ["please", "give me", "two pounds"]
   expect tab.has_text(css(".pencilled"), "vulture") and tab.is_visible("To the Debtor,")
+}
+
+test "these plain sentences can be folded and mailed, and get answers that fit" {
+  (bill_number, sentence, meaning, answer) = each(
+    (2, "one more letter", "a plea", "You shall have one more"),
+    (4, "the clock and the kettle", "a payment", "I have valued the pair at two pounds"),
+    (5, "have dinner", "an invitation", "you have asked me to dinner"),
+    (5, "settle up with me", "an insult", "So it is I who am to pay you."),
+    (8, "come", "an invitation", "an officer of the firm is calling there"),
+    (8, "never come", "an insult", "I have put back my hat"),
+    (10, "all I have", "a payment", "It came to two pounds, a button and a cough sweet."),
+  )
+  tab = open_old_game(honest_letters[..bill_number - 1])
+  fold_to(tab, bill_number - 1, sentence)
+  expect tab.has_text(css(".advice"), "Mr. Pell will take this as {meaning}.")
+  tab.click("Mail it")
+  expect tab.texts(css(".sent-words")) == [sentence] and tab.has_text(css(".reply"), answer)
 }

@@ -56,3 +56,9 @@ pub fn start_over_and_confirm(tab: BrowserTab) {
   tab.click("Start over")
   tab.click("Let them go")
 }
+
+// Puts the tenth reply away, and returns the ending's title.
+pub fn wait_for_the_knock(tab: BrowserTab) -> Text {
+  read_on(tab, button: "Wait for the knock")
+  tab.texts(css("#heading")).join("")
+}

@@ -75,3 +75,17 @@ pub const faithless_letters: List<Text> = [
   "the law is an ass",
   "I love you",
 ]
+
+// An old game that comes to the tenth bill with a promise to pay, on which forgiveness hangs.
+// Before the oath it has £13, trust 5, fondness 7 and no promise.
+pub const sworn_letters: List<Text> = [
+  "I will pay",
+  "please accept two pounds enclosed",
+  "you will have every penny by Easter",
+  "I have one chair left",
+  "I will settle up with the firm on Monday",
+  "your letters keep me warm all winter",
+  "the swans are my heart for you",
+  "I have the money and it is enclosed",
+  "I swear to pay everything",
+]

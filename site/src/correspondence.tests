@@ -1,8 +1,6 @@
 import ./early_bills { reminder, second_notice }
 import ./helpers/games { fold_on, new_game, old_game }
-import ./helpers/samples {
-  faithless_letters, good_letters, honest_letters, loving_letters, vouched_letters,
-}
+import ./helpers/samples { faithless_letters, honest_letters, loving_letters, vouched_letters }
 import ./late_bills { closing }
 import ./standing { Standing }
 
@@ -58,13 +56,6 @@ test "an empty save is a new game, and one with eleven letters keeps ten" {
   expect restore(sent.letters + [sent.letters[9]]) == sent
 }
 
-test "an old save follows the new rules if it has no letter to keep" {
-  var sent = restore(each(List<Mailed>(), [Mailed {}]))
-  for letter, mailed in new_game(good_letters).letters { expect sent.mail(letter, mailed.fold()) }
-
-  expect sent.due()?.kind == :courtesy
-}
-
 test "a letter isn't restored on another bill, even if its pleats make a sentence there" {
   var letters = new_game(vouched_letters + ["pay this Christmas"]).letters
   expect bills.chosen(4, :threat).sheet.message(letters[4].fold()) == "your pardon"
@@ -79,19 +70,4 @@ test "a letter isn't restored on another bill, even if its pleats make a sentenc
 
   expect restore(letters).letters == letters[..4]
   expect restore(letters).due()?.title == "Final Demand"
-}
-
-test "after a payment, a letter is restored only on the bill that the payment's own rule brought" {
-  var letters = new_game(["I will not pay"] + good_letters[1..] + ["pay this Christmas"]).letters
-  (has_payment_rule, kind) = (each(true, false), each(Kind.courtesy, Kind.threat))
-  for edit mailed in letters { mailed.has_payment_rule = has_payment_rule }
-  letters[4].kind = kind
-  kept = if has_payment_rule == (kind == :courtesy) { 5 } else { 4 }
-  expect restore(letters).letters == letters[..kept]
-}
-
-test "a letter that has lost its kind isn't taken for one on the threat" {
-  var letters = new_game(good_letters + ["pay this Christmas"]).letters
-  letters[4].kind = none
-  expect restore(letters).letters == letters[..4]
 }

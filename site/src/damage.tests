@@ -1,10 +1,11 @@
 import test_tabs { BrowserTab, css, open_tab, wait }
 import ./helpers/games { old_game_folds }
-import ./helpers/player { fold_to, read_on, send, start_over_and_confirm }
-import ./helpers/samples { honest_letters }
+import ./helpers/player { fold_to, play, read_on, send, start_over_and_confirm }
+import ./helpers/samples { honest_letters, vouched_letters }
 import ./helpers/saves {
   new_game_save, old_game_save, old_game_save_of, open_old_game, open_save, saved_folds,
 }
+import ./helpers/screen { title_on_desk }
 import ./sheet { Fold }
 
 with test_tabs
@@ -164,4 +165,20 @@ test "a saved pleat that's repeated, or isn't on the bill, doesn't unfold the le
   expect tab.texts(css(".sent-words")) == ["I will pay"]
   expect tab.is_visible("He left it folded.")
   expect tab.texts(css(".entries li")) == ["Debt +£1", "Trust +1"]
+}
+
+test "a save loses its letters from the first bill that wouldn't have come" {
+  tab = open_tab("/")
+  play(tab, vouched_letters + ["spare me", "take two pounds today"])
+  sound = tab.stored(:local, "correspondence") else panic("nothing was saved")
+  edited = sound.replace(
+    `"folds":[{"pleats":[{"row":1},{"row":2},{"row":3},`,
+    `"folds":[{"pleats":[{"row":4},{"column":1},`,
+  )
+  tab.store(:local, "correspondence", edited)
+  tab.reload()
+  expect tab.is_visible("Letter 1: I will not pay") and title_on_desk(tab) == "FINAL DEMAND"
+  expect tab.texts(css(".damage p"))
+    == ["Your saved game was damaged. The first 4 letters were kept."]
+  expect tab.stored(:local, "correspondence") == edited
 }

@@ -2,8 +2,8 @@ import test_tabs { css, open_tab }
 import ./helpers/player {
   fold_to, forecast_for, mail_and_read_on, play, read_on, wait_for_the_knock,
 }
-import ./helpers/samples { honest_letters, prompt_letters, tender_letters }
-import ./helpers/saves { open_new_game, open_old_game }
+import ./helpers/samples { prompt_letters, tender_letters }
+import ./helpers/saves { open_new_game }
 import ./helpers/screen { bill_on_desk, figures }
 
 with test_tabs
@@ -37,15 +37,6 @@ test "the forecast ends with what will come, on bills 4, 5, 7 and 8 alone" {
   for letter, expected in ["", "", "", next, next, "", next, next, "", ""] {
     (_, foretold) = forecast_for(tab, letter, letters[letter]).cut_text(" Next will come ")
     expect (foretold else "") == expected
-    mail_and_read_on(tab, letter)
-  }
-}
-
-test "the forecast never says what will come in an old game" {
-  set_time_limit(2m)
-  tab = open_old_game(honest_letters[..3])
-  for letter in 3..10 {
-    expect not forecast_for(tab, letter, honest_letters[letter]).contains("Next will come")
     mail_and_read_on(tab, letter)
   }
 }

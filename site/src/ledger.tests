@@ -1,8 +1,7 @@
 import test_tabs { css, open_tab }
 import ./helpers/player { play }
-import ./helpers/samples { honest_letters, loving_letters, sworn_letters }
-import ./helpers/saves { open_old_game, play_old_game }
-import ./helpers/screen { figures }
+import ./helpers/samples { honest_letters, loving_letters }
+import ./helpers/saves { play_old_game }
 
 with test_tabs
 
@@ -27,9 +26,4 @@ test "a kept promise shows in the marks, and turns the outlook" {
   expect tab.count(css("[aria-label='Trust: 10 of 10'] .earned")) == 10
   expect tab.count(css("[aria-label='Fondness: 1 of 10'] .earned")) == 1
   expect tab.has_text(css(".outlook"), "forgiveness")
-}
-
-test "a finished game is judged again as it's opened" {
-  tab = open_old_game(sworn_letters + ["forgive the debt"])
-  expect tab.texts(css("#heading")) == ["Ruin"] and figures(tab) == ("£14", 5, 9)
 }

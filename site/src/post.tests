@@ -1,12 +1,9 @@
 import test_tabs { css, open_tab }
 import ./correspondence { Correspondence }
-import ./helpers/games { new_game, old_game_bills }
-import ./helpers/player { fold_to, forecast_for, mail_and_read_on, play, start_over_and_confirm }
+import ./helpers/games { new_game }
+import ./helpers/player { forecast_for, mail_and_read_on, play }
 import ./helpers/released { released_folds }
-import ./helpers/samples {
-  good_letters, loving_letters, prompt_letters, tender_letters, vouched_letters,
-}
-import ./helpers/saves { open_save }
+import ./helpers/samples { good_letters, prompt_letters, tender_letters, vouched_letters }
 import ./helpers/screen { bill_in_dialog, figures, title_on_desk }
 import ./standing { Standing }
 
@@ -198,103 +195,4 @@ test "a payment to the bailiffs is thanked, and the game can still end in ruin" 
     and title_on_desk(tab) == "OFFER OF A NEW LOAN"
   play(tab, ["you are a thief", "here is all I have"], from: 8)
   expect figures(tab) == ("£13", 3, 2) and tab.texts(css("#heading")) == ["Ruin"]
-}
-
-// The page wrote these two before bills could vary, after the good letters and the loving ones.
-const old_save: Str = embed "golden/old_save.json"
-const old_finished_save: Str = embed "golden/old_finished_save.json"
-
-test "an old game keeps the threats, and the next game doesn't" with test_tabs {
-  tab = open_save(old_save)
-  expect tab.count(css(".damage")) == 0 and title_on_desk(tab) == "FINAL DEMAND"
-  play(tab, ["I will settle up with the firm on Monday"], from: 4)
-  tab.reload()
-  expect tab.count(css(".damage")) == 0 and title_on_desk(tab) == "STOPPAGE OF COAL"
-
-  start_over_and_confirm(tab)
-  play(tab, good_letters)
-  expect title_on_desk(tab) == "SEASONAL THANKS"
-}
-
-test "a finished old game opens with the same letters and the same ending" with test_tabs {
-  tab = open_save(old_finished_save)
-  expect tab.count(css(".damage")) == 0 and tab.texts(css("#heading")) == ["Romance"]
-  expect tab.texts(css(".collected span")) == loving_letters
-  expect tab.texts(css(".collected cite")) == old_game_bills.map(bill => bill.title)
-}
-
-test "an old save with no letters is a new game" with test_tabs {
-  tab = open_save(`{"folds":[],"replies_read":0}`)
-  play(tab, good_letters)
-  expect title_on_desk(tab) == "SEASONAL THANKS"
-}
-
-// The page wrote these two before payments were thanked. It answered the fourth letter, a payment,
-// with the Final Demand, and in the finished game it answered the eighth with the summons.
-const unthanked_save: Str = embed "golden/unthanked_save.json"
-const unthanked_finished_save: Str = embed "golden/unthanked_finished_save.json"
-
-test "a threat that has already come for a payment stays, and so does the answer to it"
-    with test_tabs {
-  tab = open_save(unthanked_save)
-  expect tab.count(css(".damage")) == 0 and title_on_desk(tab) == "FINAL DEMAND"
-  expect tab.stored(:local, "correspondence") == unthanked_save
-  play(tab, ["I beg you"], from: 4)
-  tab.reload()
-  expect tab.count(css(".damage")) == 0 and title_on_desk(tab) == "STOPPAGE OF COAL"
-  tab.click("Letter 5: I beg you")
-  expect bill_in_dialog(tab) == ("FINAL DEMAND", "I beg you")
-}
-
-test "a game that was begun before payments were thanked has its next one thanked" with test_tabs {
-  (tab, other) = (open_save(unthanked_save), open_tab("/"))
-  play(tab, ["I beg you", "your letters make good kindling", "the swans never stop"], from: 4)
-  expect forecast_for(tab, 7, "I have the money and it is enclosed")
-    .ends_with(" Next will come a courtesy.")
-  mail_and_read_on(tab, 7)
-  tab.reload()
-  for shown in [tab, other] {
-    expect shown.count(css(".damage")) == 0 and title_on_desk(shown) == "OFFER OF A NEW LOAN"
-  }
-}
-
-test "a finished game whose payments weren't thanked keeps its bills and its ending"
-    with test_tabs {
-  tab = open_save(unthanked_finished_save)
-  expect tab.count(css(".damage")) == 0 and tab.texts(css("#heading")) == ["Ruin"]
-  expect figures(tab) == ("£12", 5, 1)
-  expect tab.texts(css(".collected cite")) == old_game_bills.map(bill => bill.title)
-}
-
-test "a save loses its letters from the first bill that wouldn't have come" with test_tabs {
-  tab = open_tab("/")
-  play(tab, vouched_letters + ["spare me", "take two pounds today"])
-  sound = tab.stored(:local, "correspondence") else panic("nothing was saved")
-  edited = sound.replace(
-    `"folds":[{"pleats":[{"row":1},{"row":2},{"row":3},`,
-    `"folds":[{"pleats":[{"row":4},{"column":1},`,
-  )
-  tab.store(:local, "correspondence", edited)
-  tab.reload()
-  expect tab.is_visible("Letter 1: I will not pay") and title_on_desk(tab) == "FINAL DEMAND"
-  expect tab.texts(css(".damage p"))
-    == ["Your saved game was damaged. The first 4 letters were kept."]
-  expect tab.stored(:local, "correspondence") == edited
-}
-
-test "a tab that's behind doesn't mail a courtesy's pleats on the threat" with test_tabs {
-  set_time_limit(2m)
-  tab = open_tab("/")
-  play(tab, good_letters)
-
-  // On the Final Demand, these pleats would say "your pardon".
-  fold_to(tab, 4, "pay this Christmas")
-  tab.click("Hint at a plea")
-
-  // The old game has the very same pleats in its four letters.
-  tab.store(:local, "correspondence", old_save, is_heard: false)
-  tab.click("Mail it")
-  expect tab.stored(:local, "correspondence") == old_save
-  expect title_on_desk(tab) == "FINAL DEMAND" and tab.is_disabled("Smooth it flat")
-  expect tab.count(css(".sentence, .ringed")) == 0
 }

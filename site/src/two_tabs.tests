@@ -5,8 +5,9 @@ import test_tabs { css, open_tab, wait }
 import ./correspondence { Correspondence }
 import ./helpers/player { fold_to, make_fold, play, read_on, send }
 import ./helpers/released { released_folds }
-import ./helpers/saves { saved_folds, saved_letters }
-import ./helpers/screen { bill_on_desk, expect_page_shows, words_on_paper }
+import ./helpers/samples { good_letters }
+import ./helpers/saves { old_game_save, saved_folds, saved_letters }
+import ./helpers/screen { bill_on_desk, expect_page_shows, title_on_desk, words_on_paper }
 
 with test_tabs
 
@@ -59,6 +60,24 @@ test "a tab that hasn't heard of a new game doesn't put that game's reply away u
   tab.store(:local, "correspondence", other.stored(:local, "correspondence"), is_heard: false)
   read_on(tab)
   expect tab.texts(css(".sent-words")) == ["I am so sorry"]
+}
+
+test "a tab that's behind doesn't mail a courtesy's pleats on the threat" {
+  set_time_limit(2m)
+  tab = open_tab("/")
+  play(tab, good_letters)
+
+  // On the Final Demand, these pleats would say "your pardon".
+  fold_to(tab, 4, "pay this Christmas")
+  tab.click("Hint at a plea")
+
+  // The old game has the very same pleats in its four letters.
+  old_save = old_game_save(good_letters)
+  tab.store(:local, "correspondence", old_save, is_heard: false)
+  tab.click("Mail it")
+  expect tab.stored(:local, "correspondence") == old_save
+  expect title_on_desk(tab) == "FINAL DEMAND" and tab.is_disabled("Smooth it flat")
+  expect tab.count(css(".sentence, .ringed")) == 0
 }
 
 // Clicking at random hardly ever mails a letter, so this draws from the folds that can be mailed.

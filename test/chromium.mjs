@@ -63,6 +63,8 @@ export async function onScreen({ width, height, mobile }, check) {
     chromium.kill();
     await once(chromium, "close");
     site.close();
-    fs.rmSync(profile, { recursive: true, maxRetries: 5 });
+
+    // Its helpers may still be writing there. Unlike rmSync, this lists the folder again to retry.
+    await fs.promises.rm(profile, { recursive: true, maxRetries: 5 });
   }
 }

@@ -1,6 +1,6 @@
 // The meanings that a bill allows, with the player's sentence for each or a hint toward one.
 import ./bill { Bill, Meaning }
-import ./hint_guard { Cover, Guard, HintButton }
+import ./hint_guard { Cover, Guard, Spot }
 import ./hints { Hint }
 import ./sheet { Fold }
 
@@ -13,19 +13,25 @@ pub view Finds(
 ) {
   var guard = Guard {}
 
+  fn ask(meaning: Meaning, tap: Spot) {
+    on.hint(meaning)
+    @guard.show_bill(tap)
+  }
+
   <h2 class="caption">"This bill could become"</h2>
   <ul class="finds" tabindex="-1">
     for meaning in bill.meanings() key meaning.name {
       <li class="as-{meaning.name}" class.found={found.has(meaning)}>
         <div class="offer">
           <span class="meaning">{meaning.label}</span>
-          <HintButton
-            guard={edit @guard}
-            class="link"
+          <button
+            class="link above-cover"
             aria-label="Hint at {meaning.label}"
             disabled={hint is some(given) and given.meaning == meaning and given.is_whole}
-            on.ask={on.hint(meaning)}
-          />
+            on.click={ask(meaning, Spot { x: event.client_x, y: event.client_y })}
+          >
+            "Hint"
+          </button>
         </div>
         if found.get(meaning) is some(fold) {
           <button class="plain sentence" on.click={on.refold(fold)}>
@@ -39,5 +45,5 @@ pub view Finds(
       <li><span class="clue" role="status">{given.text()}</span></li>
     }
   </ul>
-  <Cover guard={edit @guard}/>
+  if @guard.covered is some(spot) { <Cover spot={spot} guard={edit @guard}/> }
 }

@@ -5,7 +5,8 @@
 // laid where the tap was, and takes the taps there until there has been none for two seconds. A
 // Hint that has more to give lies above the cover, as hint_guard.css arranges, so it still works.
 //
-// The view that lists the Hints keeps a Guard, and passes it to each HintButton and to one Cover.
+// The view that lists the Hints keeps a Guard, and draws a Cover while a spot is covered. Each Hint
+// has the class above-cover, and calls show_bill when it's pressed.
 import page
 
 const pause = 2s
@@ -16,36 +17,28 @@ pub data Spot { x: F64, y: F64 }
 // Each tap on the cover or on a Hint is counted, and begins the pause again.
 pub data Guard { covered: Spot? = none, taps: Int = 0 }
 
-pub view HintButton(edit guard: Guard, on.ask, ...button) {
-  fn ask(tapped: Spot) {
-    on.ask()
-    @guard.taps += 1
-    if not has_rows_in_view() {
-      Window.scroll_into_view("bill")  // The desk gives its blotter this id.
-      @guard.covered = tapped
-    }
+pub fn Guard.show_bill(edit self, tap: Spot) {
+  @taps += 1
+  if not has_rows_in_view() {
+    Window.scroll_into_view("bill")  // The desk gives its blotter this id.
+    @covered = tap
   }
-
-  <button ... on.click={ask(Spot { x: event.client_x, y: event.client_y })}>"Hint"</button>
 }
 
-pub view Cover(edit guard: Guard) {
+pub view Cover(spot: Spot, edit guard: Guard) {
   task lift {
-    run while @guard.covered is not none
     restart on @guard.taps
 
     await sleep(pause)
     @guard.covered = none
   }
 
-  if @guard.covered is some(spot) {
-    <div
-      class="cover"
-      style.left="{spot.x}px"
-      style.top="{spot.y}px"
-      on.pointerdown={@guard.taps += 1}
-    ></div>
-  }
+  <div
+    class="cover"
+    style.left="{spot.x}px"
+    style.top="{spot.y}px"
+    on.pointerdown={@guard.taps += 1}
+  ></div>
 }
 
 // The rows, pleated or not, are what paper.stet draws between the columns' tabs and the foot.
